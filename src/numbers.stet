@@ -133,3 +133,5 @@ pub fn say_whole(digits: Str) -> List<Text> {
 
   say_digits(digits)
 }
+
+pub fn is_number_word(word: Str) -> Bool { Word.from_name(word) is not none }

@@ -49,6 +49,9 @@ pub fn split(text: Str) -> List<Token> {
   tokens
 }
 
+// Splits a phrase that's already in its spoken form.
+pub fn words(phrase: Str) -> List<Text> { phrase.split(' ').map(word => "{word}") }
+
 // A line break isn't a space, since it calls for a pause.
 fn is_space(c: Char) -> Bool { c != '\n' and unicode.trim("{c}").is_empty() }
 

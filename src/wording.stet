@@ -1,5 +1,6 @@
 // Works out the words that a person would say for a piece of text.
 import ./numbers
+import ./quantities { Context }
 import ./tokens { Token }
 
 // What comes before a term. `joined` is a hyphen or nothing at all.
@@ -36,18 +37,33 @@ fn is_pause(mark: Char) -> Bool { ",.;:!?()[]\{}|•…–—\n".char_list().has
 fn is_silent(mark: Char) -> Bool { "'\"`´‘’“”«»_®™©℮".char_list().has(mark) }
 
 // Returns the term that starts at a token, and the position after it. Punctuation has no term.
-fn term_at(all: [Token], at: Int) -> (Term, Int)? {
+fn term_at(all: [Token], at: Int, follows_number: Bool, context: Context) -> (Term, Int)? {
+  if quantities.amount_at(all, at, context) is some(amount) {
+    return (Term { words: amount.words, is_number: true }, amount.end)
+  }
+
+  if quantities.sign_at(all, at, follows_number, context) is some(sign) {
+    return (Term { words: [sign] }, at + 1)
+  }
+
   match all[at] {
     :word(word) => (Term { words: [word] }, at + 1)
-    :digits(digits) => (Term { words: numbers.say_whole(digits), is_number: true }, at + 1)
+    :digits(_) => panic("digits always start an amount")
     :space => none
     :mark(mark) if mark == '-' or is_pause(mark) or is_silent(mark) => none
     // A symbol with no name is a word of its own, so that it can't go unsaid.
-    :mark(mark) => (Term { words: split_words(symbol_name(mark) else "{mark}") }, at + 1)
+    :mark(mark) => (Term { words: tokens.words(symbol_name(mark) else "{mark}") }, at + 1)
   }
 }
 
-fn split_words(phrase: Str) -> List<Text> { phrase.split(' ').map(word => "{word}") }
+// Whether the end of one term and the start of another could be heard as one number, as "twenty"
+// and "five grams" could.
+pub fn runs_together(first: Term, second: Term) -> Bool {
+  first.words.last() is some(end)
+    and numbers.is_number_word(end)
+    and second.words.first() is some(start)
+    and numbers.is_number_word(start)
+}
 
 fn widened(gap: Gap, token: Token) -> Gap {
   match token {
@@ -57,11 +73,18 @@ fn widened(gap: Gap, token: Token) -> Gap {
   }
 }
 
-pub fn terms(text: Str) -> List<Term> {
+pub fn terms(text: Str, context: Context = :prose) -> List<Term> {
   all = tokens.split(text)
   var found = List<Term>(), gap = Gap.space, at = 0
   while at < all.size {
-    if term_at(all, at) is some((term, end)) {
+    follows_number = found.last() is some(last) and last.is_number
+    if term_at(all, at, follows_number, context) is some((term, end)) {
+      if (follows_number or term.is_number)
+          and found.last() is some(last)
+          and runs_together(last, term) {
+        gap = :pause
+      }
+
       found.push(Term { ..term, gap })
       gap = :joined
       at = end
@@ -75,3 +98,11 @@ pub fn terms(text: Str) -> List<Term> {
 }
 
 pub fn words_of(all: [Term]) -> List<Text> { all.flat_map(term => term.words) }
+
+// Whether a quantity could be read as two different amounts, as 1,5 l and 1 500 g could.
+pub fn is_ambiguous(quantity: Str) -> Bool {
+  all = terms(quantity, :quantity)
+  quantities.has_stray_point(tokens.split(quantity))
+    or words_of(all).has("comma")
+    or any at in 1..all.size { all[at].is_number and runs_together(all[at - 1], all[at]) }
+}

@@ -41,3 +41,100 @@ test "no letter is lost, whatever the punctuation" (fragments: List<Fragment>) {
   letters = fragments.filter(each => each is :letters | :accented).map(each => each.text)
   expect words_of(terms(text)).join("") == letters.join("")
 }
+
+fn quantity(text: Str) -> Text { shown(terms(text, :quantity)) }
+
+test "units are said in full, and agree with their number" {
+  expect quantity("415g") == "four hundred fifteen grams"
+  expect quantity("1 L") == "one liter"
+  expect quantity("1 lb 4 oz") == "one pound four ounces"
+  expect quantity("16.9 fl. oz.") == "sixteen point nine fluid ounces"
+  expect quantity("250µg ℮") == "two hundred fifty micrograms"
+  expect quantity("12\"") == "twelve inches"
+  expect quantity("80 tea bags") == "eighty tea bags"
+}
+
+test "every decimal place is said" {
+  expect quantity("1.05kg") == "one point zero five kilograms"
+  expect quantity("1.000 l") == "one point zero zero zero liters"
+  expect quantity(".5 l") == "zero point five liters"
+  expect quantity("1,250.5 g") == "one thousand two hundred fifty point five grams"
+}
+
+test "fractions, multipacks and ranges" {
+  expect quantity("1/2 lb") == "one half pound"
+  expect quantity(each("1 1/2 lb", "1-1/2 lb", "1½lb")) == "one and one half pounds"
+  expect quantity("5/16 oz") == "five slash sixteen ounces"
+  expect quantity(each("4x330ml", "4 × 330 ml", "4*330ml"))
+    == "four times three hundred thirty milliliters"
+  expect quantity("4x.5l") == "four times zero point five liters"
+  expect quantity("200-250g") == "two hundred to two hundred fifty grams"
+}
+
+test "numbers in prose keep their value, and a lone letter isn't taken for a unit" {
+  expect said("2% milk, <10mg/kg") == "two percent milk, less than ten milligrams slash kg"
+  expect said("3M size 2 L") == "three m size two l"
+  expect said("No.5 B12 7-Up") == "no, five b twelve, seven up"
+  expect said("Now...5% or (.5%)") == "now, five percent or, zero point five percent"
+  expect said("Keep at -18°") == "keep at minus eighteen degrees"
+  expect said("0,5 or 1/2/27") == "zero comma five or one slash two slash twenty seven"
+}
+
+test "two numbers in a row don't merge into one" {
+  expect said("20 5mg tablets") == "twenty, five milligrams tablets"
+  expect said("Twenty 5mg") == "twenty, five milligrams"
+  expect said("twenty five") == "twenty five"
+}
+
+test "a quantity with two possible values is ambiguous" {
+  expect is_ambiguous(each("1,5 l", "0,330 l", "1 500 g", "1'500 g", "1.000,5 g", ",5 l", "ca.5 l"))
+}
+
+test "a quantity with several numbers needn't be ambiguous" {
+  expect not is_ambiguous(each("", "1,500 g", "1 1/2 lb", "1 lb 4 oz", "6 x 25g", "4x.5l"))
+}
+
+// Reads spoken words back into digits, knowing nothing of how they were made.
+fn heard_amount(words: [Text]) -> Text {
+  small = (
+    "zero one two three four five six seven eight nine ten eleven twelve thirteen fourteen "
+      + "fifteen sixteen seventeen eighteen nineteen"
+  ).split(' ').map(word => "{word}")
+  tens = "twenty thirty forty fifty sixty seventy eighty ninety".split(' ').map(word => "{word}")
+  var total = 0, group = 0, places = ""
+  for word in words {
+    if small.find(word) is some(n) {
+      if places.is_empty() { group += n } else { places.add_int(n) }
+    } else if tens.find(word) is some(n) {
+      group += 20 + 10 * n
+    } else {
+      match word {
+        "point" => places = "."
+        "hundred" => group *= 100
+        "thousand" => total += replace(edit group, 0) * 1000
+        "million" => total += replace(edit group, 0) * 1_000_000
+        "billion" => total += replace(edit group, 0) * 1_000_000_000
+        else => places.add(" {word}")
+      }
+    }
+  }
+
+  "{total + group}{places}"
+}
+
+type Digit = Int where 0 <= it <= 9
+
+test "a listener writes down the amount that was listed" (
+  whole: u32,
+  places: List<Digit>,
+  has_commas: Bool,
+) {
+  decimals = if places.is_empty() { "" } else { "." + places.map(digit => "{digit}").join("") }
+  written = if has_commas { Int(whole).with_commas() } else { "{whole}" }
+  expect heard_amount(words_of(terms("{written}{decimals}%", :quantity)))
+    == "{whole}{decimals} percent"
+}
+
+test "any text can be worded" (text: Text, context: Context) {
+  expect terms(text, context).all(term => term.words.size > 0 and not term.words.has(""))
+}

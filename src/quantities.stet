@@ -1,0 +1,179 @@
+// Says amounts such as 1,250.5 g and 1 1/2 lb. Nothing is rounded, and no unit is converted.
+import ./numbers
+import ./tokens { Token }
+
+// In the quantity column, 2 l is surely two liters. In prose, such as "Size 2 L" or "3M", a single
+// letter may mean anything, so there it's left as a letter.
+pub type Context = quantity | prose
+
+// Some words, and the position of the first token that they don't cover.
+pub data Reading { words: List<Text>, end: Int }
+
+table Unit    | spellings: Str | singular: Str | plural: Str {
+  microgram   | "mcg ug µg μg" | "microgram"   | "micrograms"
+  milligram   | "mg"           | "milligram"   | "milligrams"
+  gram        | "g gr gm"      | "gram"        | "grams"
+  kilogram    | "kg kgs"       | "kilogram"    | "kilograms"
+  milliliter  | "ml"           | "milliliter"  | "milliliters"
+  centiliter  | "cl"           | "centiliter"  | "centiliters"
+  liter       | "l ltr"        | "liter"       | "liters"
+  ounce       | "oz"           | "ounce"       | "ounces"
+  fluid_ounce | "floz"         | "fluid ounce" | "fluid ounces"
+  pound       | "lb lbs"       | "pound"       | "pounds"
+  pint        | "pt"           | "pint"        | "pints"
+  quart       | "qt"           | "quart"       | "quarts"
+  gallon      | "gal"          | "gallon"      | "gallons"
+  millimeter  | "mm"           | "millimeter"  | "millimeters"
+  centimeter  | "cm"           | "centimeter"  | "centimeters"
+  meter       | "m"            | "meter"       | "meters"
+  inch        | "\" ”"         | "inch"        | "inches"
+  foot        | "ft ' ’"       | "foot"        | "feet"
+  piece       | "pc pcs"       | "piece"       | "pieces"
+  pack        | "pk"           | "pack"        | "pack"
+  count       | "ct"           | "count"       | "count"
+  percent     | "%"            | "percent"     | "percent"
+}
+
+const units: Map<Text, Unit> = Map.of_pairs(
+  Unit.all.flat_map(unit => tokens.words(unit.spellings).map(spelling => (spelling, unit)))
+)
+
+table fraction_name(written: Str) -> Str? {
+  "1/2" or "½" => "one half"
+  "1/3" or "⅓" => "one third"
+  "2/3" or "⅔" => "two thirds"
+  "1/4" or "¼" => "one quarter"
+  "3/4" or "¾" => "three quarters"
+  "1/8" or "⅛" => "one eighth"
+  "3/8" or "⅜" => "three eighths"
+  "5/8" or "⅝" => "five eighths"
+  "7/8" or "⅞" => "seven eighths"
+  else         => none
+}
+
+fn has(all: [Token], at: Int, token: Token) -> Bool {
+  all.get(at) is some(found) and found == token
+}
+
+fn digits_at(all: [Token], at: Int) -> Str? {
+  if all.get(at) is some(:digits(digits)) { digits } else { none }
+}
+
+fn digits_after(all: [Token], at: Int, mark: Char) -> Str? {
+  if has(all, at, :mark(mark)) { digits_at(all, at + 1) } else { none }
+}
+
+fn past_separator(all: [Token], at: Int) -> Int {
+  if all.get(at) is some(:space | :mark('-')) { at + 1 } else { at }
+}
+
+fn fraction_at(all: [Token], at: Int) -> Reading? {
+  if all.get(at) is some(:mark(mark)) {
+    return Reading { words: tokens.words(try fraction_name("{mark}")), end: at + 1 }
+  }
+
+  written = "{try digits_at(all, at)}/{try digits_after(all, at + 1, '/')}"
+
+  // These are no fractions: 1/2/2027, 5/1/2 and 1/2.5.
+  if has(all, at - 1, :mark('/')) { return none }
+  if ['/', '.', ','].any(mark => digits_after(all, at + 3, mark) is not none) { return none }
+  Reading { words: tokens.words(try fraction_name(written)), end: at + 3 }
+}
+
+// The point in .5 starts a number, but the one in No.5 doesn't.
+fn is_leading_point(all: [Token], at: Int) -> Bool {
+  digits_after(all, at, '.') is not none and match all.get(at - 1) {
+    none | some(:space) => true
+    some(:mark(mark)) => "([<>≤≥~=+-–−×*/$£€\n".contains("{mark}")
+    some(:word(word)) => word == "x"
+    some(:digits(_)) => false
+  }
+}
+
+// Whether there's a point or a comma that may or may not be a decimal one, as in ca.5 and ,5.
+pub fn has_stray_point(all: [Token]) -> Bool {
+  any at in 0..all.size {
+    all[at] is :mark('.' | ',')
+      and digits_at(all, at + 1) is not none
+      and digits_at(all, at - 1) is none
+      and not is_leading_point(all, at)
+  }
+}
+
+// Reads 1500 or 1,500.
+fn whole_at(all: [Token], at: Int) -> Reading? {
+  if is_leading_point(all, at) { return Reading { words: ["zero"], end: at } }
+
+  var digits = "{try digits_at(all, at)}", end = at + 1
+  if digits.size <= 3 and not digits.starts_with("0") {
+    while digits_after(all, end, ',') is some(group) and group.size == 3 {
+      digits.add(group)
+      end += 2
+    }
+  }
+
+  Reading { words: numbers.say_whole(digits), end }
+}
+
+fn number_at(all: [Token], at: Int) -> Reading? {
+  Reading { words: whole, end: whole_end } = try whole_at(all, at)
+  if fraction_at(all, past_separator(all, whole_end)) is some(fraction) {
+    return Reading { words: whole + ["and"] + fraction.words, end: fraction.end }
+  }
+
+  // A comma that doesn't mark thousands is said aloud, since its meaning isn't known.
+  var words = whole, end = whole_end
+  while (digits_after(all, end, '.') else digits_after(all, end, ',')) is some(digits) {
+    words.push(if has(all, end, :mark('.')) { "point" } else { "comma" })
+    words.append(numbers.say_digits(digits))
+    end += 2
+  }
+
+  Reading { words, end }
+}
+
+fn unit_at(all: [Token], at: Int, context: Context) -> (Unit, Int)? {
+  if has(all, at, :word("fl")) {
+    next = past_separator(all, if has(all, at + 1, :mark('.')) { at + 2 } else { at + 1 })
+    return if has(all, next, :word("oz")) { (:fluid_ounce, next + 1) } else { none }
+  }
+
+  spelling = match try all.get(at) {
+    :word(word) => "{word}"
+    :mark(mark) if digits_at(all, at + 1) is none => "{mark}"
+    else => return none
+  }
+
+  if context is :prose and spelling.char_count() == 1 and spelling != "%" { return none }
+  (try units.get(spelling), at + 1)
+}
+
+// Reads the number that starts at a token, and its unit if it has one.
+pub fn amount_at(all: [Token], at: Int, context: Context) -> Reading? {
+  fraction = fraction_at(all, at)
+  is_fraction = fraction is not none
+  number = try (fraction else number_at(all, at))
+  (unit, end) = unit_at(all, past_separator(all, number.end), context) else return number
+  name = if is_fraction or number.words == ["one"] { unit.singular } else { unit.plural }
+  Reading { words: number.words + tokens.words(name), end }
+}
+
+// Names a sign by the numbers around it, as in 4 x 330, 6-12 and -18.
+pub fn sign_at(all: [Token], at: Int, follows_number: Bool, context: Context) -> Str? {
+  match all[at] {
+    :word("x") | :mark('*') => {
+      is_between = follows_number and digits_at(all, past_separator(all, at + 1)) is not none
+      if is_between or (context is :quantity and all[at] is :word(_)) { "times" } else { none }
+    }
+    :mark('-' | '–') if amount_at(all, at + 1, context) is not none => {
+      if all.get(at - 1) is none | some(:space | :mark('(')) {
+        "minus"
+      } else if follows_number {
+        "to"
+      } else {
+        none
+      }
+    }
+    else => none
+  }
+}
