@@ -1,0 +1,65 @@
+// The product list.
+import ./sheet { Mistake }
+import ./wording { Term }
+
+// The longest barcode in use has 14 digits.
+pub type Barcode = Int where 0 <= it < 100_000_000_000_000
+
+// What the list says of a product, as it was written.
+pub data Description { brand: Text, name: Text, quantity: Text, warning: Text }
+
+// The same, as it's spoken.
+pub data Wording { brand: List<Term>, name: List<Term>, quantity: List<Term>, warning: List<Term> }
+
+pub data Product { barcode: Barcode, line: Int, description: Description, wording: Wording }
+
+pub fn Description.wording(self) -> Wording {
+  Wording {
+    brand: wording.terms(@brand),
+    name: wording.terms(@name),
+    quantity: wording.terms(@quantity, :quantity),
+    warning: wording.terms(@warning),
+  }
+}
+
+fn parse_barcode(digits: Str) -> Barcode? { Barcode.of(try digits.parse_digits(10)) }
+
+fn fault(description: Description, spoken: Wording) -> Text? {
+  if spoken.name.is_empty() { return "the name has no words" }
+  if spoken.warning.is_empty() and not description.warning.is_empty() {
+    return "the warning has no words, so write it out or leave it empty"
+  }
+
+  if wording.is_ambiguous(description.quantity) {
+    return "the quantity could be read in two ways, so write it like 1500 g, 0.5 l or 6 x 330 ml"
+  }
+
+  none
+}
+
+// Returns the products in order of barcode.
+pub fn parse(text: Str) -> List<Product> {
+  var products = List<Product>(), lines = Map<Barcode, Int>()
+  sheet.each_row(text, ["barcode", "brand", "name", "quantity", "warning"], (line, cells) => {
+    barcode = parse_barcode(cells[0])
+      else fail Mistake { line, message: "a barcode has 1 to 14 digits" }
+    if lines.get(barcode) is some(first) {
+      fail Mistake { line, message: "this barcode is also on line {first}" }
+    }
+
+    description = Description {
+      brand: cells[1],
+      name: cells[2],
+      quantity: cells[3],
+      warning: cells[4],
+    }
+
+    spoken = description.wording()
+    if fault(description, spoken) is some(message) { fail Mistake { line, message } }
+    lines[barcode] = line
+    products.push(Product { barcode, line, description, wording: spoken })
+  })
+
+  products.sort_by_int(product => product.barcode)
+  products
+}
