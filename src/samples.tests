@@ -1,0 +1,15 @@
+// Inputs that several modules' tests share.
+import ./inventory { Inventory }
+
+// The letters are clips 1 to 26, and the phrases, which commas separate, start at 100.
+pub fn clip_sheet(phrases: Str) -> Text {
+  var sheet = "number,text\n"
+  for at, letter in "abcdefghijklmnopqrstuvwxyz".char_list() { sheet.add("{at + 1},{letter}\n") }
+  for at, phrase in phrases.split(',').list() {
+    if not phrase.is_blank() { sheet.add("{at + 100},{phrase}\n") }
+  }
+
+  sheet
+}
+
+pub fn recorded(phrases: Str) -> Inventory { inventory.parse(clip_sheet(phrases)) }
