@@ -1,4 +1,4 @@
-fn listed(rows: Str) -> List<Product> { parse("barcode,brand,name,quantity,warning\n{rows}") }
+import ./samples { listed }
 
 test "products come in order of barcode, with their words" {
   all = listed("20,Acme,Soup,1 l,\"Milk, egg\"\n10,,Tea,,\n")

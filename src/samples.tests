@@ -1,5 +1,6 @@
 // Inputs that several modules' tests share.
 import ./inventory { Inventory }
+import ./products { Product }
 
 // The letters are clips 1 to 26, and the phrases, which commas separate, start at 100.
 pub fn clip_sheet(phrases: Str) -> Text {
@@ -13,3 +14,7 @@ pub fn clip_sheet(phrases: Str) -> Text {
 }
 
 pub fn recorded(phrases: Str) -> Inventory { inventory.parse(clip_sheet(phrases)) }
+
+pub fn listed(rows: Str) -> List<Product> {
+  products.parse("barcode,brand,name,quantity,warning\n{rows}")
+}

@@ -1,0 +1,33 @@
+// Composes the announcements for a whole product list.
+import ./inventory { Inventory, Unspellable }
+import ./products { Product }
+import ./script { Script }
+import ./sheet { Mistake }
+import ./voice { Speech }
+
+pub data Announcement { script: Script, speech: Speech }
+
+// One mistake for each character that needs a recording, at the first product that shows it.
+pub data MissingClips { mistakes: List<Mistake> }
+
+// Returns an announcement for each product, in the same order.
+pub fn compose(all: [Product], clips: Inventory) -> List<Announcement> {
+  var announcements = List<Announcement>(), missing = Map<Char, Mistake>()
+  for product in all {
+    sentences = script.plain(product.wording)
+    speech = voice.speak(clips, sentences) catch Unspellable { character } {
+      message =
+        "there's no clip to spell \"{character}\" (U+{Int(character).hex(4).upper_ascii()}) with"
+      _ = missing.get_or_insert(character, Mistake { line: product.line, message })
+      continue
+    }
+
+    announcements.push(Announcement { script: sentences, speech })
+  }
+
+  if not missing.is_empty() {
+    fail MissingClips { mistakes: missing.values().sorted_by(each => each.line) }
+  }
+
+  announcements
+}

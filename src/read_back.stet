@@ -1,0 +1,41 @@
+// The last check before a file is saved. It works from the old reader's transcripts, and so doesn't
+// rely on the code that chose the clips or packed them.
+import ./announce { Announcement }
+import ./inventory
+import ./legacy { Transcript }
+import ./products { Product }
+import ./wording { Term }
+
+// Drops spaces, pauses and accents, so that a word is the same whether it's played or spelled.
+fn letters(text: Str) -> Text {
+  var kept = ""
+  for c in text.chars {
+    if c is 'a'..='z' {
+      kept.push_char(c)
+    } else if c is not ' ' | ',' | '.' {
+      kept.add(inventory.plain_letters(c))
+    }
+  }
+
+  kept
+}
+
+fn letters_of(terms: [Term]) -> Text { letters(wording.words_of(terms).join("")) }
+
+fn is_true_to(product: Product, announcement: Announcement, transcript: Transcript) -> Bool {
+  heard = letters(transcript.text)
+  transcript.barcode == product.barcode
+    and heard == announcement.script.map(letters_of).join("")
+    and heard.contains(letters_of(product.wording.warning))
+    and heard.contains(letters_of(product.wording.quantity))
+}
+
+// Whether each product is heard just as it was composed, with its whole warning and quantity.
+pub fn is_faithful(
+  all: [Product],
+  announcements: [Announcement],
+  transcripts: [Transcript],
+) -> Bool {
+  transcripts.size == all.size
+    and every at in 0..all.size { is_true_to(all[at], announcements[at], transcripts[at]) }
+}
