@@ -22,6 +22,8 @@ pub fn Description.wording(self) -> Wording {
   }
 }
 
+pub fn show_barcode(barcode: u64) -> Text { "{barcode}".pad_start(13, '0') }
+
 fn parse_barcode(digits: Str) -> Barcode? { Barcode.of(try digits.parse_digits(10)) }
 
 fn fault(description: Description, spoken: Wording) -> Text? {
