@@ -26,6 +26,7 @@ Options is cli.Cli { command as "COMMAND" }
 Write is cli.Cli { out as "--out FOLDER" }
 
 const product_file_name = "products.tsp"
+const same_sound_name = "same-sound.txt"
 
 // The ways that a run can fail, with the lines to tell the user.
 type Failure = bad_input(List<Text>) | not_saved(Text)
@@ -39,10 +40,22 @@ fn read_sheet<T: Owned>(path: Path, parse: fn(Str) -> T fails Mistake) -> T {
   parse(text) catch mistake { fail bad_lines(path, [mistake]) }
 }
 
+fn save_reports(folder: Path, made: Outputs) {
+  io.save("{folder}/{same_sound_name}", made.same_sound)
+}
+
+fn save_product_file(folder: Path, made: Outputs) {
+  io.save("{folder}/{product_file_name}", made.file)
+}
+
 fn save(folder: Path, made: Outputs) {
+  // However the run ends, there's never a new product file that hasn't been reported on.
+  claim before save_product_file(_, _) { save_reports returned _ }
+
   io.make_folders(folder)
   _lock = io.lock("{folder}/")
-  io.save("{folder}/{product_file_name}", made.file)
+  save_reports(folder, made)
+  save_product_file(folder, made)
 }
 
 fn write(list_path: Path, clips_path: Path, folder: Path) -> u8 {
@@ -57,7 +70,11 @@ fn write(list_path: Path, clips_path: Path, folder: Path) -> u8 {
   }
 
   save(folder, made) catch e { fail Failure.not_saved("{e.unquoted()}") }
-  0
+  if made.clash_count == 0 { return 0 }
+  complain(
+    "{made.clash_count} products sound the same as a different one: see {folder}/{same_sound_name}"
+  )
+  1
 }
 
 fn print_transcripts(path: Path, clips_path: Path) -> u8 {

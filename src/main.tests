@@ -48,6 +48,27 @@ test "bad input is named, and leaves the last file in place" with scenarios {
   })
 }
 
+test "products that differ but sound the same are reported, until that's mended" with scenarios {
+  with_tool(() => {
+    write_file("list", "{header}1,,Pâté,,\n2,,Pate,,\n3,,Soup,,\n4,,Soup,,\n5,Pa,Te,,\n")
+    result = run_command("write list clips --out o")
+    expect result.exit_code == 1
+    expect result.stderr
+      == "phrasefile: 3 products sound the same as a different one: see o/same-sound.txt\n"
+    expect read_file("o/same-sound.txt") == """
+      These all say: p a t e
+        line 2: 0000000000001 | Pâté | |
+        line 3: 0000000000002 | Pate | |
+        line 6: 0000000000005 Pa | Te | |
+
+      """
+    expect run_command("read o/products.tsp clips").stdout.lines().size == 5
+
+    expect run_command("write soup clips --out o").exit_code == 0
+    expect read_file("o/same-sound.txt") == ""
+  })
+}
+
 test "a folder that can't be made is exit code 3" with scenarios {
   with_tool(() => {
     expect run_command("write soup clips --out tea").exit_code == 3

@@ -1,12 +1,14 @@
 // Makes everything that `write` saves.
 import ./announce
+import ./clashes
 import ./inventory { Inventory }
 import ./legacy { Legacy }
 import ./phrase_file { Entry }
 import ./products { Product }
 import ./read_back
+import ./reports
 
-pub data Outputs { file: List<u8> }
+pub data Outputs { file: List<u8>, same_sound: Text, clash_count: Int }
 
 pub fn make(all: [Product], clips: Inventory) -> Outputs {
   announcements = announce.compose(all, clips)
@@ -20,5 +22,13 @@ pub fn make(all: [Product], clips: Inventory) -> Outputs {
     panic("the old reader doesn't hear what was composed")
   }
 
-  Outputs { file }
+  groups = clashes.find(
+    transcripts.map(transcript => clashes.sound_of(transcript.text)),
+    all.map(product => product.description),
+  ).values()
+  Outputs {
+    file,
+    same_sound: reports.same_sound(all, transcripts, groups),
+    clash_count: groups.sum(group => group.size),
+  }
 }
