@@ -1,0 +1,101 @@
+// Cuts a product's name into the pieces that can be moved without changing what they mean.
+import ./inventory { Inventory }
+import ./numbers
+import ./voice
+import ./wording { Term }
+
+// Words that make no sense without the one after them.
+const leaning_forward: Set<Text> = Set.of([
+  "a", "added", "anti", "extra", "for", "from", "half", "high", "in", "less", "low", "lower",
+  "minus", "no", "non", "reduced", "semi", "the", "very", "with", "zero",
+])
+
+// Words that join the ones on both sides.
+const conjunctions: Set<Text> =
+  Set.of(["and", "n", "nor", "of", "or", "plus", "slash", "than", "times", "to"])
+
+pub fn is_filler(word: Str) -> Bool {
+  conjunctions.has(word) or word is "a" | "for" | "in" | "the" | "with"
+}
+
+fn starts(term: Term) -> Str { term.words[0] }
+fn ends(term: Term) -> Str { term.words[term.words.size - 1] }
+
+// As in "size 4" and "vitamin C".
+fn is_label(term: Term) -> Bool {
+  if term.is_number { numbers.is_number_word(ends(term)) } else { starts(term).char_count() == 1 }
+}
+
+fn are_bound(first: Term, second: Term) -> Bool {
+  if conjunctions.has(ends(first)) or conjunctions.has(starts(second)) { return true }
+  if leaning_forward.has(ends(first)) { return true }
+  match second.gap {
+    :joined => true
+    :pause => false
+    :space => first.is_number
+      or is_label(second)
+      or wording.runs_together(first, second)
+      or (ends(first) == "free" and starts(second) == "range")
+  }
+}
+
+// There's no telling where "no nuts, milk or egg" ends, so it's taken to run to the end of the
+// name.
+fn denies_what_follows(name: [Term], at: Int) -> Bool {
+  match name[at..].first_items(3).map(term => "{starts(term)}") {
+    ["no", "added", "sugar" | "salt"] =>
+      name.get(at + 3) is some(next) and (next.gap is :pause or conjunctions.has(starts(next)))
+    ["no" | "not" | "never" | "without" | "may", ..] | ["free", "from" | "of", ..] => true
+    else => false
+  }
+}
+
+// Returns the first term that a "free" may be about. It may cover several words, as in "tree nut
+// free", and reaches back over commas if it ends a list, as in "wheat, milk and egg free".
+fn start_of_freedom(name: [Term], free: Int) -> Int {
+  start = name[..free].find_last_where(term => term.gap is :pause) else 0
+  if name[start..free].any(term => conjunctions.has(starts(term))) { 0 } else { start }
+}
+
+// For each term, whether it has to stay with the one before it.
+fn bonds(name: [Term], clips: Inventory) -> List<Bool> {
+  var held = List.filled_by(name.size, at => at > 0 and are_bound(name[at - 1], name[at]))
+  for at, term in name {
+    if denies_what_follows(name, at) {
+      for later in at + 1..name.size { held[later] = true }
+    }
+
+    if starts(term) == "free" {
+      for earlier in start_of_freedom(name, at) + 1..=at { held[earlier] = true }
+    }
+  }
+
+  // A recorded phrase is one idea, and its words may have no clips of their own.
+  is_inside_phrase = voice.clauses(name)
+    .flat_map(clause => voice.choose_phrases(clips, clause))
+    .flat_map(phrase => List.filled_by(phrase.words.size, at => at > 0))
+  var word_count = 0
+  for at, term in name {
+    if is_inside_phrase[word_count] { held[at] = true }
+    word_count += term.words.size
+  }
+
+  held
+}
+
+pub fn cut(name: [Term], clips: Inventory) -> List<List<Term>> {
+  claim result.flat_map(piece => piece) == name
+
+  held = bonds(name, clips)
+  var all = List<List<Term>>(), start = 0
+  for end in 1..name.size {
+    invariant 0 <= start < end and all.flat_map(piece => piece) == name[..start]
+
+    if held[end] { continue }
+    all.push(name[start..end])
+    start = end
+  }
+
+  if start < name.size { all.push(name[start..]) }
+  all
+}

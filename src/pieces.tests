@@ -1,0 +1,34 @@
+import ./samples { recorded }
+
+fn shown(name: Str, phrases: Str = "") -> Text {
+  cut(wording.terms(name), recorded(phrases))
+    .map(piece => wording.words_of(piece).join(" "))
+    .join("|")
+}
+
+test "plain words can move one by one, but a recorded phrase stays whole" {
+  expect shown("Vanilla ice cream") == "vanilla|ice|cream"
+  expect shown("Vanilla ice cream", "ice cream") == "vanilla|ice cream"
+}
+
+test "small words, hyphens and numbers stay with their neighbors" {
+  expect shown("Semi skimmed long-life milk") == "semi skimmed|long life|milk"
+  expect shown("Salt & vinegar nuts in cream of tomato")
+    == "salt and vinegar|nuts|in cream of tomato"
+  expect shown("Dark 70% cocoa bar") == "dark|seventy percent cocoa|bar"
+  expect shown("Chewy vitamin C, size 4") == "chewy|vitamin c|size four"
+}
+
+test "a denial keeps all that it may be about" {
+  expect shown("Fruit cake, no tree nuts, milk or egg") == "fruit|cake|no tree nuts milk or egg"
+  expect shown("Fruit cake without nuts, milk") == "fruit|cake|without nuts milk"
+  expect shown("Cake (free from nuts, milk)") == "cake free from nuts milk"
+  expect shown("Tree nut free oat bar") == "tree nut free|oat|bar"
+  expect shown("Wheat, milk and egg free oat bar") == "wheat milk and egg free|oat|bar"
+  expect shown("Oat bar (tree nut free)") == "oat|bar|tree nut free"
+}
+
+test "no added sugar is complete, unless a list goes on from it" {
+  expect shown("No added sugar lime drink") == "no added sugar|lime|drink"
+  expect shown("No added sugar, salt or fat") == "no added sugar salt or fat"
+}
