@@ -1,5 +1,6 @@
 // Composes the announcements for a whole product list.
 import ./inventory { Inventory, Unspellable }
+import ./ordering
 import ./products { Product }
 import ./script { Script }
 import ./sheet { Mistake }
@@ -13,12 +14,11 @@ pub data MissingClips { mistakes: List<Mistake> }
 // Returns an announcement for each product, in the same order.
 pub fn compose(all: [Product], clips: Inventory) -> List<Announcement> {
   var announcements = List<Announcement>(), missing = Map<Char, Mistake>()
-  for product in all {
-    sentences = script.plain(product.wording)
+  for at, sentences in ordering.scripts(all, clips) {
     speech = voice.speak(clips, sentences) catch Unspellable { character } {
       message =
         "there's no clip to spell \"{character}\" (U+{Int(character).hex(4).upper_ascii()}) with"
-      _ = missing.get_or_insert(character, Mistake { line: product.line, message })
+      _ = missing.get_or_insert(character, Mistake { line: all[at].line, message })
       continue
     }
 

@@ -4,6 +4,7 @@ import ./announce { Announcement }
 import ./inventory
 import ./legacy { Transcript }
 import ./products { Product }
+import ./script
 import ./wording { Term }
 
 // Drops spaces, pauses and accents, so that a word is the same whether it's played or spelled.
@@ -26,6 +27,8 @@ fn is_true_to(product: Product, announcement: Announcement, transcript: Transcri
   heard = letters(transcript.text)
   transcript.barcode == product.barcode
     and heard == announcement.script.map(letters_of).join("")
+    and heard.bytes.sorted()
+      == script.plain(product.wording).map(letters_of).join("").bytes.sorted()
     and heard.contains(letters_of(product.wording.warning))
     and heard.contains(letters_of(product.wording.quantity))
 }

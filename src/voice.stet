@@ -104,15 +104,3 @@ pub fn speak(clips: Inventory, sentences: [List<Term>]) -> Speech {
 
   speech
 }
-
-// What's heard, leaving out the pauses and the joins between clips, which are easily missed.
-pub fn Speech.sound(self, clips: Inventory) -> Text {
-  var sound = ""
-  for code in @codes {
-    if code == pause_code { continue }
-    sound.add(clips.text_of(code) else panic("a speech only plays its inventory's clips"))
-    sound.push(' ')
-  }
-
-  sound
-}

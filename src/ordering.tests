@@ -1,0 +1,97 @@
+import ./samples { listed, recorded }
+import ./voice
+
+// Each row is a brand, a name, a quantity and a warning.
+fn ordered(rows: [Text]) -> List<Script> {
+  scripts(listed(List.filled_by(rows.size, at => "{at},{rows[at]}\n").join("")), recorded(""))
+}
+
+fn said(rows: [Text]) -> List<Text> {
+  ordered(rows).map(sentences => {
+    sentences
+      .filter(sentence => not sentence.is_empty())
+      .map(sentence => voice.clauses(sentence).map(clause => clause.join(" ")).join(", "))
+      .join(". ")
+  })
+}
+
+test "the flavor leads, and the size too if there are several" {
+  expect said(["Acme,Soup tomato,1 l,", "Acme,Soup tomato,2 l,", "Acme,Soup leek,3 l,Milk"]) == [
+    "tomato. one liter. acme. soup",
+    "tomato. two liters. acme. soup",
+    "leek. acme. soup. three liters. allergy warning, milk",
+  ]
+}
+
+test "different brands already start with what differs" {
+  expect said(["Acme,Leek soup,,", "Best,Leek soup,,"]) == ["acme. leek soup", "best. leek soup"]
+}
+
+test "a warning leads, whole, if nothing else differs" {
+  expect said(["Acme,Pie,,Contains milk. No nuts", "Acme,Pie,,"])
+    == ["allergy warning, contains milk, no nuts. acme. pie", "acme. pie"]
+}
+
+test "there's a pause where a word was taken out" {
+  expect said([",Fresh whole milk,,", ",Fresh goat milk,,"])
+    == ["whole. fresh, milk", "goat. fresh, milk"]
+}
+
+test "words that are first already are left as they are" {
+  expect said([",Leek soup,,", ",Pea soup,,"]) == ["leek soup", "pea soup"]
+}
+
+test "names with the same words keep their own punctuation" {
+  expect said(["Acme,\"No, nuts pie\",1,", "Acme,No nuts pie,2,"])
+    == ["one. acme. no, nuts pie", "two. acme. no nuts pie"]
+}
+
+test "words aren't moved if that makes two products alike" {
+  expect said([",Milk chocolate drink,,", ",Chocolate milk drink,,", ",Chocolate drink,,"])
+    == ["milk chocolate drink", "chocolate milk drink", "chocolate drink"]
+}
+
+table Sample | text: Str {
+  red        | "red"
+  hot        | "hot"
+  tea        | "tea"
+  pie        | "pie"
+  denial     | "no"
+  free       | "free"
+  two        | "2"
+}
+
+data Row {
+  is_branded: Bool,
+  first: Sample,
+  rest: List<Sample>,
+  is_large: Bool,
+  warning: List<Sample>,
+}
+
+fn spaced(samples: [Sample]) -> Text { samples.map(sample => sample.text).join(" ") }
+
+fn Row.text(self) -> Text {
+  brand = if @is_branded { "red" } else { "" }
+  "{brand},{spaced([@first] + @rest)},{if @is_large { 2 } else { 1 }},{spaced(@warning)}"
+}
+
+test "reordering loses no word, parts no denial and makes no two products alike" (rows: List<Row>) {
+  moved = ordered(rows.map(row => row.text())).map(each => script.words_of(each))
+  alone = rows.map(row => script.words_of(ordered([row.text()])[0]))
+  for a, row in rows {
+    expect moved[a].sorted() == alone[a].sorted()
+    name = words_of(wording.terms(spaced([row.first] + row.rest)))
+    heard = moved[a].join(" ")
+    if name.find("no") is some(at) { expect heard.contains(name[at..].join(" ")) }
+
+    // Two numbers in a row get a pause between them, and "free" doesn't reach back past one.
+    if name.find("free") is some(at) and not name.has("two") {
+      expect heard.contains(name[..=at].join(" "))
+    }
+
+    for b in 0..a {
+      if alone[a] != alone[b] { expect moved[a] != moved[b] }
+    }
+  }
+}
