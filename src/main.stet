@@ -27,6 +27,7 @@ Write is cli.Cli { out as "--out FOLDER" }
 
 const product_file_name = "products.tsp"
 const same_sound_name = "same-sound.txt"
+const to_record_name = "to-record.csv"
 
 // The ways that a run can fail, with the lines to tell the user.
 type Failure = bad_input(List<Text>) | not_saved(Text)
@@ -42,6 +43,7 @@ fn read_sheet<T: Owned>(path: Path, parse: fn(Str) -> T fails Mistake) -> T {
 
 fn save_reports(folder: Path, made: Outputs) {
   io.save("{folder}/{same_sound_name}", made.same_sound)
+  io.save("{folder}/{to_record_name}", made.to_record)
 }
 
 fn save_product_file(folder: Path, made: Outputs) {

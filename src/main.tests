@@ -69,6 +69,13 @@ test "products that differ but sound the same are reported, until that's mended"
   })
 }
 
+test "the words that were spelled are saved" with scenarios {
+  with_tool(() => {
+    expect run_command("write tea clips --out o").exit_code == 0
+    expect read_file("o/to-record.csv") == "\u{feff}word,products,warnings,letters\ntea,1,0,3\n"
+  })
+}
+
 test "a folder that can't be made is exit code 3" with scenarios {
   with_tool(() => {
     expect run_command("write soup clips --out tea").exit_code == 3

@@ -7,8 +7,9 @@ import ./phrase_file { Entry }
 import ./products { Product }
 import ./read_back
 import ./reports
+import ./worth_recording
 
-pub data Outputs { file: List<u8>, same_sound: Text, clash_count: Int }
+pub data Outputs { file: List<u8>, same_sound: Text, to_record: Text, clash_count: Int }
 
 pub fn make(all: [Product], clips: Inventory) -> Outputs {
   announcements = announce.compose(all, clips)
@@ -29,6 +30,7 @@ pub fn make(all: [Product], clips: Inventory) -> Outputs {
   Outputs {
     file,
     same_sound: reports.same_sound(all, transcripts, groups),
+    to_record: worth_recording.sheet(worth_recording.rank(all, announcements)),
     clash_count: groups.sum(group => group.size),
   }
 }
