@@ -1,4 +1,6 @@
 // Finds products that differ, yet sound the same.
+import ./legacy { Transcript }
+import ./products { Product }
 
 // Leaves a transcript's pauses out, since they're easily missed.
 pub fn sound_of(transcript: Str) -> Text { transcript.replace(",", "").replace(".", "") }
@@ -54,4 +56,11 @@ pub fn find<T: Equal>(sounds: [Text], meanings: [T]) -> Map<Text, List<Int>> {
   }
 
   groups
+}
+
+// Returns the groups of products whose transcripts don't tell them apart. Any difference in how
+// they're listed counts, even one of case or punctuation.
+pub fn among(all: [Product], transcripts: [Transcript]) -> List<List<Int>> {
+  find(transcripts.map(each => sound_of(each.text)), all.map(product => product.description))
+    .values()
 }

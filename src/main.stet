@@ -28,6 +28,7 @@ Write is cli.Cli { out as "--out FOLDER" }
 const product_file_name = "products.tsp"
 const same_sound_name = "same-sound.txt"
 const to_record_name = "to-record.csv"
+const comparison_name = "comparison.txt"
 
 // The ways that a run can fail, with the lines to tell the user.
 type Failure = bad_input(List<Text>) | not_saved(Text)
@@ -44,6 +45,7 @@ fn read_sheet<T: Owned>(path: Path, parse: fn(Str) -> T fails Mistake) -> T {
 fn save_reports(folder: Path, made: Outputs) {
   io.save("{folder}/{same_sound_name}", made.same_sound)
   io.save("{folder}/{to_record_name}", made.to_record)
+  io.save("{folder}/{comparison_name}", made.comparison)
 }
 
 fn save_product_file(folder: Path, made: Outputs) {
@@ -60,6 +62,14 @@ fn save(folder: Path, made: Outputs) {
   save_product_file(folder, made)
 }
 
+fn refuse_to_overwrite(input: Path, folder: Path) {
+  for name in [product_file_name, same_sound_name, to_record_name, comparison_name] {
+    if io.is_same_file(input, "{folder}/{name}") {
+      fail Failure.bad_input(["{input}: saving {name} would overwrite this file"])
+    }
+  }
+}
+
 fn write(list_path: Path, clips_path: Path, folder: Path) -> u8 {
   all = read_sheet(list_path, products.parse)
   clips = read_sheet(clips_path, inventory.parse)
@@ -71,7 +81,15 @@ fn write(list_path: Path, clips_path: Path, folder: Path) -> u8 {
     }
   }
 
-  save(folder, made) catch e { fail Failure.not_saved("{e.unquoted()}") }
+  {
+    refuse_to_overwrite(list_path, folder)
+    refuse_to_overwrite(clips_path, folder)
+    save(folder, made)
+  } catch io.Error(e) {
+    fail Failure.not_saved("{e.unquoted()}")
+  }
+
+  Console.print(made.summary)
   if made.clash_count == 0 { return 0 }
   complain(
     "{made.clash_count} products sound the same as a different one: see {folder}/{same_sound_name}"

@@ -76,6 +76,60 @@ test "the words that were spelled are saved" with scenarios {
   })
 }
 
+test "the old and new transcripts are compared" with scenarios {
+  with_tool(() => {
+    write_file(
+      "list",
+      "{header}1,,Milk,1.5 l,\n2,,Milk,15 l,\n3,,Soup,,Contains egg\n4,,Tomato,,\n",
+    )
+    expect run_command("write list clips --out o") == CommandResult {
+      stdout: """
+        Products: 4, of which 3 changed
+        Warnings not said word for word: old 1, new 0
+        Products that sound like a different one: old 2, new 0
+        Words worth recording: 2
+
+        """,
+    }
+
+    expect read_file("o/comparison.txt") == """
+      0000000000001 | Milk | 1.5 l |
+        old: milk one five l
+        new: one point five liters. milk
+        The old one sounds the same as a different product.
+      0000000000002 | Milk | 15 l |
+        old: milk one five l
+        new: f i f t e e n, liters. milk
+        The old one sounds the same as a different product.
+      0000000000003 | Soup | | Contains egg
+        old: soup contains
+        new: soup. allergy warning, contains, e g g
+        The old one doesn't say the warning word for word.
+      0000000000004 | Tomato | |
+        old: tomato
+        new: tomato
+
+      """
+  })
+}
+
+test "an input is never overwritten" with scenarios {
+  with_tool(() => {
+    write_file("to-record.csv", header)
+    expect run_command("write to-record.csv clips --out .")
+      == refused("to-record.csv: saving to-record.csv would overwrite this file")
+    expect read_file("to-record.csv") == header
+  })
+}
+
+test "an empty list makes an empty file" with scenarios {
+  with_tool(() => {
+    write_file("list", header)
+    expect run_command("write list clips --out o").exit_code == 0
+    expect run_command("read o/products.tsp clips") == CommandResult {}
+  })
+}
+
 test "a folder that can't be made is exit code 3" with scenarios {
   with_tool(() => {
     expect run_command("write soup clips --out tea").exit_code == 3

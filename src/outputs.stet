@@ -2,14 +2,31 @@
 import ./announce
 import ./clashes
 import ./inventory { Inventory }
-import ./legacy { Legacy }
+import ./legacy { Legacy, Transcript }
 import ./phrase_file { Entry }
-import ./products { Product }
+import ./products { Description, Product }
 import ./read_back
 import ./reports
 import ./worth_recording
 
-pub data Outputs { file: List<u8>, same_sound: Text, to_record: Text, clash_count: Int }
+pub data Outputs {
+  file: List<u8>,
+  same_sound: Text,
+  to_record: Text,
+  comparison: Text,
+  summary: Text,
+  clash_count: Int,
+}
+
+// What the scanner would say if the old writer made the file.
+fn old_transcripts(all: [Product], clips: Inventory) -> List<Transcript> {
+  listed = all.map(product => {
+    Description { brand, name, quantity, warning } = product.description
+    legacy.Product { barcode: u64(product.barcode), brand, name, quantity, warning }
+  })
+
+  Legacy.read_file(Legacy.write_file(listed, clips.clips), clips.clips)
+}
 
 pub fn make(all: [Product], clips: Inventory) -> Outputs {
   announcements = announce.compose(all, clips)
@@ -23,14 +40,21 @@ pub fn make(all: [Product], clips: Inventory) -> Outputs {
     panic("the old reader doesn't hear what was composed")
   }
 
-  groups = clashes.find(
-    transcripts.map(transcript => clashes.sound_of(transcript.text)),
-    all.map(product => product.description),
-  ).values()
+  groups = clashes.among(all, transcripts)
+  clash_count = groups.sum(group => group.size)
+  words = worth_recording.rank(all, announcements)
+  comparison = reports.compare(all, old_transcripts(all, clips), transcripts)
   Outputs {
     file,
     same_sound: reports.same_sound(all, transcripts, groups),
-    to_record: worth_recording.sheet(worth_recording.rank(all, announcements)),
-    clash_count: groups.sum(group => group.size),
+    to_record: worth_recording.sheet(words),
+    comparison: comparison.text,
+    summary: """
+      Products: {all.size}, of which {comparison.changed} changed
+      Warnings not said word for word: old {comparison.warnings_missed}, new 0
+      Products that sound like a different one: old {comparison.alike}, new {clash_count}
+      Words worth recording: {words.size}
+      """,
+    clash_count,
   }
 }

@@ -1,6 +1,8 @@
 // The reports that are saved beside the product file.
+import ./clashes
 import ./legacy { Transcript }
 import ./products { Product }
+import ./wording
 
 // One line that shows a product as it's listed.
 fn heading(product: Product) -> Text {
@@ -18,4 +20,35 @@ pub fn same_sound(all: [Product], transcripts: [Transcript], groups: [List<Int>]
   }
 
   report
+}
+
+// The old writer puts the warning last.
+fn says_warning(product: Product, before: Transcript) -> Bool {
+  warning = wording.words_of(product.wording.warning)
+  warning.is_empty() or " {before.text}".ends_with(" {warning.join(" ")}")
+}
+
+pub data Comparison { text: Text, changed: Int, warnings_missed: Int, alike: Int }
+
+// Sets each product's old transcript above its new one, and notes what was wrong with the old.
+pub fn compare(all: [Product], before: [Transcript], after: [Transcript]) -> Comparison {
+  alike = Set.of(clashes.among(all, before).flat_map(group => group))
+  var comparison = Comparison { text: "", changed: 0, warnings_missed: 0, alike: alike.size }
+  for at, product in all {
+    comparison.text.add("{heading(product)}\n  old: {before[at].text}\n  new: {after[at].text}\n")
+    if clashes.sound_of(before[at].text) != clashes.sound_of(after[at].text) {
+      comparison.changed += 1
+    }
+
+    if not says_warning(product, before[at]) {
+      comparison.warnings_missed += 1
+      comparison.text.add("  The old one doesn't say the warning word for word.\n")
+    }
+
+    if alike.has(at) {
+      comparison.text.add("  The old one sounds the same as a different product.\n")
+    }
+  }
+
+  comparison
 }
