@@ -10,7 +10,7 @@ fn said(rows: [Text]) -> List<Text> {
   ordered(rows).map(sentences => {
     sentences
       .filter(sentence => not sentence.is_empty())
-      .map(sentence => voice.clauses(sentence).map(clause => clause.join(" ")).join(", "))
+      .map(sentence => voice.clauses(sentence).map(clause => clause.words.join(" ")).join(", "))
       .join(". ")
   })
 }

@@ -31,7 +31,7 @@ fn are_bound(first: Term, second: Term) -> Bool {
   if leaning_forward.has(ends(first)) { return true }
   match second.gap {
     :joined => true
-    :pause => false
+    :pause | :stop => false
     :space => first.is_number
       or is_label(second)
       or wording.runs_together(first, second)
@@ -44,7 +44,7 @@ fn are_bound(first: Term, second: Term) -> Bool {
 fn denies_what_follows(name: [Term], at: Int) -> Bool {
   match name[at..].first_items(3).map(term => "{starts(term)}") {
     ["no", "added", "sugar" | "salt"] =>
-      name.get(at + 3) is some(next) and (next.gap is :pause or conjunctions.has(starts(next)))
+      name.get(at + 3) is some(next) and (next.gap.is_heard() or conjunctions.has(starts(next)))
     ["no" | "not" | "never" | "without" | "may", ..] | ["free", "from" | "of", ..] => true
     else => false
   }
@@ -53,7 +53,7 @@ fn denies_what_follows(name: [Term], at: Int) -> Bool {
 // Returns the first term that a "free" may be about. It may cover several words, as in "tree nut
 // free", and reaches back over commas if it ends a list, as in "wheat, milk and egg free".
 fn start_of_freedom(name: [Term], free: Int) -> Int {
-  start = name[..free].find_last_where(term => term.gap is :pause) else 0
+  start = name[..free].find_last_where(term => term.gap.is_heard()) else 0
   if name[start..free].any(term => conjunctions.has(starts(term))) { 0 } else { start }
 }
 
@@ -72,7 +72,7 @@ fn bonds(name: [Term], clips: Inventory) -> List<Bool> {
 
   // A recorded phrase is one idea, and its words may have no clips of their own.
   is_inside_phrase = voice.clauses(name)
-    .flat_map(clause => voice.choose_phrases(clips, clause))
+    .flat_map(clause => voice.choose_phrases(clips, clause.words))
     .flat_map(phrase => List.filled_by(phrase.words.size, at => at > 0))
   var word_count = 0
   for at, term in name {

@@ -11,7 +11,7 @@ fn after_pause(terms: [Term]) -> List<Term> {
   claim said(result) == said(terms)
 
   if terms.is_empty() { return [] }
-  [Term { ..terms[0], gap: :pause }] + terms[1..]
+  [Term { ..terms[0], gap: terms[0].gap.at_least(:pause) }] + terms[1..]
 }
 
 // A warning may be no more than "Milk, egg", so it's introduced.

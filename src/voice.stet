@@ -1,6 +1,6 @@
 // Chooses the recordings that say some words.
 import ./inventory { ClipNumber, Inventory }
-import ./wording { Term }
+import ./wording { Gap, Term }
 
 // A run of words and the clip that says it, or else one word that has to be spelled.
 pub data Phrase { words: List<Text>, clip: ClipNumber? }
@@ -41,12 +41,14 @@ pub fn choose_phrases(clips: Inventory, words: [Text]) -> List<Phrase> {
   phrases
 }
 
+pub data Clause { words: List<Text>, gap: Gap }
+
 // Splits terms into the runs of words between their pauses. No clip reaches across a pause.
-pub fn clauses(terms: [Term]) -> List<List<Text>> {
-  var all = List<List<Text>>()
+pub fn clauses(terms: [Term]) -> List<Clause> {
+  var all = List<Clause>()
   for term in terms {
-    if all.is_empty() or term.gap is :pause { all.push([]) }
-    all[all.size - 1].extend(term.words)
+    if all.is_empty() or term.gap.is_heard() { all.push(Clause { words: [], gap: term.gap }) }
+    all[all.size - 1].words.extend(term.words)
   }
 
   all
@@ -91,8 +93,8 @@ pub fn speak(clips: Inventory, sentences: [List<Term>]) -> Speech {
   for sentence in sentences {
     speech.pause(:long)
     for clause in clauses(sentence) {
-      speech.pause(:short)
-      for phrase in choose_phrases(clips, clause) {
+      speech.pause(if clause.gap is :stop { :long } else { :short })
+      for phrase in choose_phrases(clips, clause.words) {
         if phrase.clip is some(clip) {
           speech.play(clip)
         } else {

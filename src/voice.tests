@@ -25,6 +25,10 @@ test "a clip doesn't reach across a pause, and sentences have a long one between
   expect played("no, nuts, no nuts", ["", "No, nuts", "", "no nuts"]) == "no|_|nuts|_|_|no nuts"
 }
 
+test "the end of a sentence in a warning doesn't sound like a comma" {
+  expect played("milk, egg, nut, free", ["Milk, egg. Nut free"]) == "milk|_|egg|_|_|nut|free"
+}
+
 table Sample | text: Str {
   ab         | "ab"
   cde        | "cde"

@@ -3,8 +3,15 @@ import ./numbers
 import ./quantities { Context }
 import ./tokens { Token }
 
-// What comes before a term. `joined` is a hyphen or nothing at all.
-pub type Gap = joined | space | pause
+// What comes before a term, from least to most. `joined` is a hyphen or nothing at all, and `stop`
+// is the end of a sentence.
+pub type Gap = joined | space | pause | stop
+
+pub fn Gap.is_heard(self) -> Bool { self is :pause | :stop }
+
+pub fn Gap.at_least(self, other: Gap) -> Gap {
+  if Int(self) < Int(other) { other } else { self }
+}
 
 // A written word, or a number along with its unit.
 pub data Term { words: List<Text>, gap: Gap = :space, is_number: Bool = false }
@@ -33,7 +40,8 @@ table symbol_name(mark: Char) -> Str? {
   else              => none
 }
 
-fn is_pause(mark: Char) -> Bool { ",.;:!?()[]\{}|•…–—\n".char_list().has(mark) }
+fn is_stop(mark: Char) -> Bool { ".;!?|•\n".char_list().has(mark) }
+fn is_pause(mark: Char) -> Bool { is_stop(mark) or ",:()[]\{}…–—".char_list().has(mark) }
 fn is_silent(mark: Char) -> Bool { "'\"`´‘’“”«»_®™©℮".char_list().has(mark) }
 
 // Returns the term that starts at a token, and the position after it. Punctuation has no term.
@@ -67,9 +75,10 @@ pub fn runs_together(first: Term, second: Term) -> Bool {
 
 fn widened(gap: Gap, token: Token) -> Gap {
   match token {
-    :mark(mark) if is_pause(mark) => :pause
-    :mark('-') => if gap is :joined { :joined } else { :pause }
-    else => if gap is :pause { :pause } else { :space }
+    :mark(mark) if is_stop(mark) => :stop
+    :mark('-') if gap is :joined => :joined
+    :mark(mark) if is_pause(mark) or mark == '-' => gap.at_least(:pause)
+    else => gap.at_least(:space)
   }
 }
 
@@ -82,7 +91,7 @@ pub fn terms(text: Str, context: Context = :prose) -> List<Term> {
       if (follows_number or term.is_number)
           and found.last() is some(last)
           and runs_together(last, term) {
-        gap = :pause
+        gap = gap.at_least(:pause)
       }
 
       found.push(Term { ..term, gap })

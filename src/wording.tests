@@ -2,7 +2,11 @@ fn shown(all: [Term]) -> Text {
   var text = ""
   for term in all {
     if not text.is_empty() {
-      text.add(if term.gap is :pause { ", " } else { " " })
+      text.add(match term.gap {
+        :stop => ". "
+        :pause => ", "
+        else => " "
+      })
     }
 
     text.add(term.words.join(" "))
@@ -14,8 +18,8 @@ fn shown(all: [Term]) -> Text {
 fn said(text: Str) -> Text { shown(terms(text)) }
 
 test "punctuation is a pause, and quotes and trademarks are silent" {
-  expect said("Contains: MILK (cow's). Nut-free") == "contains, milk, cows, nut free"
-  expect said("“Acme”® soup - hot\nand thick") == "acme soup, hot, and thick"
+  expect said("Contains: MILK (cow's). Nut-free") == "contains, milk, cows. nut free"
+  expect said("“Acme”® soup - hot\nand thick") == "acme soup, hot. and thick"
   expect said(" - ") == ""
 }
 
@@ -74,8 +78,8 @@ test "fractions, multipacks and ranges" {
 test "numbers in prose keep their value, and a lone letter isn't taken for a unit" {
   expect said("2% milk, <10mg/kg") == "two percent milk, less than ten milligrams slash kg"
   expect said("3M size 2 L") == "three m size two l"
-  expect said("No.5 B12 7-Up") == "no, five b twelve, seven up"
-  expect said("Now...5% or (.5%)") == "now, five percent or, zero point five percent"
+  expect said("No.5 B12 7-Up") == "no. five b twelve, seven up"
+  expect said("Now...5% or (.5%)") == "now. five percent or, zero point five percent"
   expect said("Keep at -18°") == "keep at minus eighteen degrees"
   expect said("0,5 or 1/2/27") == "zero comma five or one slash two slash twenty seven"
 }
