@@ -132,6 +132,13 @@ fn number_at(all: [Token], at: Int) -> Reading? {
   Reading { words, end }
 }
 
+// The mark in 12" pizza is a unit, but the last one in "Route 66" closes a quotation.
+fn is_inch_mark(all: [Token], at: Int) -> Bool {
+  all[at] is :mark('"' | '”') and all[at - 1] is not :space and every before in 0..at {
+    all[before] is not :mark('"' | '“') or digits_at(all, before - 1) is not none
+  }
+}
+
 fn unit_at(all: [Token], at: Int, context: Context) -> (Unit, Int)? {
   if has(all, at, :word("fl")) {
     next = past_separator(all, if has(all, at + 1, :mark('.')) { at + 2 } else { at + 1 })
@@ -144,7 +151,8 @@ fn unit_at(all: [Token], at: Int, context: Context) -> (Unit, Int)? {
     else => return none
   }
 
-  if context is :prose and spelling.char_count() == 1 and spelling != "%" { return none }
+  is_sure = spelling.char_count() > 1 or spelling == "%" or is_inch_mark(all, at)
+  if context is :prose and not is_sure { return none }
   (try units.get(spelling), at + 1)
 }
 
@@ -162,8 +170,14 @@ pub fn amount_at(all: [Token], at: Int, context: Context) -> Reading? {
 pub fn sign_at(all: [Token], at: Int, follows_number: Bool, context: Context) -> Str? {
   match all[at] {
     :word("x") | :mark('*') => {
-      is_between = follows_number and digits_at(all, past_separator(all, at + 1)) is not none
-      if is_between or (context is :quantity and all[at] is :word(_)) { "times" } else { none }
+      precedes_number = amount_at(all, past_separator(all, at + 1), context) is not none
+      is_product = if context is :quantity and all[at] is :word(_) {
+        follows_number or precedes_number
+      } else {
+        follows_number and precedes_number
+      }
+
+      if is_product { "times" } else { none }
     }
     :mark('-' | '–') if amount_at(all, at + 1, context) is not none => {
       if all.get(at - 1) is none | some(:space | :mark('(')) {

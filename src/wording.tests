@@ -84,6 +84,13 @@ test "numbers in prose keep their value, and a lone letter isn't taken for a uni
   expect said("0,5 or 1/2/27") == "zero comma five or one slash two slash twenty seven"
 }
 
+test "an inch mark isn't taken for a quotation mark, nor a size for a multipack" {
+  expect said("12\" or 14\" pizza") == "twelve inches or fourteen inches pizza"
+  expect said("\"Route 66\" pizza") == "route sixty six pizza"
+  expect quantity("X large") == "x large"
+  expect quantity("x4") == "times four"
+}
+
 test "two numbers in a row don't merge into one" {
   expect said("20 5mg tablets") == "twenty, five milligrams tablets"
   expect said("Twenty 5mg") == "twenty, five milligrams"
