@@ -5,6 +5,11 @@
   writer's faults, are made up here (legacy/phrasefile.h). A real scanner's format would have to
   replace them.
 - SPEC.md doesn't name a language. Numbers and units are spoken in American English.
+  So `1,500` is fifteen hundred, and a list with decimal commas has to be converted first.
+- Should products that sound the same stop the file from being written? It's written, they're
+  reported, and the exit code is 1.
+- Words that are spelled differently but sound alike, such as "flour" and "flower", count as
+  different, since the inventory doesn't say how a clip is pronounced.
 
 ## Rules that must always hold
 1. I hear every word of a product's allergy warning, in the order that it was written.
@@ -13,3 +18,39 @@
 4. If two products with different descriptions sound the same, whoever made the file is told.
 5. Moving words forward never loses a word, and never parts "no" or "free" from what it's about.
 6. My scanner is never given a file that its old reader can't read, or half of a file.
+
+## Other rules
+**Input**
+- An unknown column, or a row with too many cells, is refused, since it might hold a warning.
+- A barcode has 1 to 14 digits, and leading zeros don't count. Its check digit isn't tested. A
+  repeated one is refused.
+- A name needs a word, and so does a warning that isn't empty.
+- A quantity that could be read in two ways, such as `1,5 l` or `1 500 g`, is refused. In a name or
+  a warning it's read out as written: "one comma five".
+- A clip's text can't have digits. If two clips have the same words, the first is used.
+- A character that can't be spelled stops the run, and is named. An accented Latin letter falls back
+  on its plain one. Quotes, apostrophes and trademark signs are silent.
+
+**Speech**
+- The usual order is brand, name, quantity, and then "allergy warning" and the warning.
+- Nothing is shortened, rounded or converted. Decimal places are said as written, zeros included.
+- A number with a leading zero, or more than twelve digits, is said digit by digit.
+- A unit of one letter (g, l, m) is said in full only in the quantity column.
+- Phrases are chosen to spell the fewest letters, and then to play the fewest clips. None reaches
+  across punctuation.
+
+**Similar products**
+- Two products are similar if they have the same brand, and share at least half of the words of the
+  shorter name. Words such as "and" don't count.
+- The pieces of the name that rule out the most similar products are moved ahead of the brand, until
+  no piece rules out any more. The quantity follows them if another product has the same name, and
+  the whole warning if another has the same quantity too and a different warning.
+- A recorded phrase moves whole. "No", "not", "without", "may" and "free from" keep the rest of the
+  name with them (apart from "no added sugar" and "no added salt"), and "free" keeps the clause or
+  the list before it.
+- Words aren't moved if that would give two products the same words in the same order.
+- Products sound the same if their transcripts match once pauses are left out. Any difference in the
+  four columns, even of case, counts as a different description.
+
+**Saving**
+- The reports are saved first, so after a crash they may be newer than the product file.
