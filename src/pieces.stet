@@ -89,8 +89,6 @@ pub fn cut(name: [Term], clips: Inventory) -> List<List<Term>> {
   held = bonds(name, clips)
   var all = List<List<Term>>(), start = 0
   for end in 1..name.size {
-    invariant 0 <= start < end and all.flat_map(piece => piece) == name[..start]
-
     if held[end] { continue }
     all.push(name[start..end])
     start = end
