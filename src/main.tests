@@ -30,6 +30,57 @@ test "what's written can be read back" with scenarios {
   })
 }
 
+// Writes a list to the folder o, and returns the summary and then what the file says.
+fn write_and_read(rows: [Text], phrases: Str) -> Text {
+  write_file("list", header + rows.join("\n"))
+  write_file("clips", clip_sheet(phrases))
+  written = run_command("write list clips --out o")
+  heard = run_command("read o/products.tsp clips")
+  expect (written.exit_code, heard.exit_code) == (0, 0)
+  written.stdout + heard.stdout
+}
+
+test "a list that ends in free is said whole" with scenarios {
+  with_tool(() => {
+    expect write_and_read(
+      [`1,Acme,"Gluten, Dairy, Soy Free Cookies",,`, `2,Acme,"Nut, Dairy, Soy Free Cookies",,`],
+      "acme, gluten, dairy, soy, nut, free, cookies",
+    ) == """
+      Products: 2, of which 2 changed
+      Warnings not said word for word: old 0, new 0
+      Products that sound like a different one: old 0, new 0
+      Words worth recording: 0
+      0000000000001 gluten, dairy, soy free. acme. cookies
+      0000000000002 nut, dairy, soy free. acme. cookies
+
+      """
+  })
+}
+
+test "free keeps the start of the name, across commas and brackets" with scenarios {
+  with_tool(() => {
+    expect write_and_read(
+      [
+        `1,Acme,"Cookies, Nut, Dairy Free",2 oz,`,
+        `2,Acme,"Cookies, Dairy Free",2 oz,`,
+        "3,Brook,Oat Bar (Nut Free),2 oz,",
+        "4,Brook,Oat Bar (Soy Free),2 oz,",
+      ],
+      "acme, brook, dairy, soy, nut, free, cookies, oat, bar, two, ounces",
+    ) == """
+      Products: 4, of which 4 changed
+      Warnings not said word for word: old 0, new 0
+      Products that sound like a different one: old 0, new 0
+      Words worth recording: 0
+      0000000000001 cookies, nut, dairy free. acme. two ounces
+      0000000000002 acme. cookies, dairy free. two ounces
+      0000000000003 oat bar, nut free. brook. two ounces
+      0000000000004 oat bar, soy free. brook. two ounces
+
+      """
+  })
+}
+
 fn refused(message: Str) -> CommandResult {
   CommandResult { exit_code: 2, stderr: "phrasefile: {message}\n" }
 }
