@@ -84,14 +84,55 @@ test "reordering loses no word, parts no denial and makes no two products alike"
     name = words_of(wording.terms(spaced([row.first] + row.rest)))
     heard = moved[a].join(" ")
     if name.find("no") is some(at) { expect heard.contains(name[at..].join(" ")) }
-
-    // Two numbers in a row get a pause between them, and "free" doesn't reach back past one.
-    if name.find("free") is some(at) and not name.has("two") {
-      expect heard.contains(name[..=at].join(" "))
-    }
+    if name.find("free") is some(at) { expect heard.contains(name[..=at].join(" ")) }
 
     for b in 0..a {
       if alone[a] != alone[b] { expect moved[a] != moved[b] }
+    }
+  }
+}
+
+table LabelWord | written: Str | spoken: Str {
+  nut           | "Nut"        | "nut"
+  soy           | "Soy"        | "soy"
+  bar           | "Bar"        | "bar"
+  free          | "Free"       | "free"
+  conjunction   | "and"        | "and"
+  two           | "2"          | "two"
+}
+
+table Separator | text: Str {
+  blank         | " "
+  comma         | ", "
+  period        | ". "
+  dash          | " - "
+  opening       | " ("
+  closing       | ") "
+  line          | " \n"
+}
+
+// A name as a label might have it, with any punctuation between its words.
+data Label { parts: List<(LabelWord, Separator)> }
+
+// The last word gives every name something in common with the others.
+fn Label.row(self) -> Text {
+  "Acme,\"{@parts.map(((word, after)) => "{word.written}{after.text}").join("")}Cookies\",,"
+}
+
+fn Label.words(self) -> List<Text> { @parts.map(((word, _)) => "{word.spoken}") + ["cookies"] }
+
+// The sentences that are heard for each label, if they're all on one list.
+fn announced(labels: [Label]) -> List<List<List<Text>>> {
+  ordered(labels.map(label => label.row())).map(sentences => sentences.map(words_of))
+}
+
+test "a name is heard unbroken through each free, whatever else is listed" (labels: List<Label>) {
+  for index, sentences in announced(labels) {
+    name = labels[index].words()
+    for at, word in name {
+      if word == "free" {
+        expect sentences.any(sentence => sentence.starts_with(name[..=at]))
+      }
     }
   }
 }

@@ -83,8 +83,13 @@ fn bonds(name: [Term], clips: Inventory) -> List<Bool> {
   held
 }
 
+spec fn says(piece: [Term], word: Str) -> Bool { any term in piece { term.words.has(word) } }
+
 pub fn cut(name: [Term], clips: Inventory) -> List<List<Term>> {
   claim result.flat_map(piece => piece) == name
+
+  // There's no cut anywhere before a "free".
+  claim every at, piece in result { if says(piece, "free") { at == 0 } }
 
   held = bonds(name, clips)
   var all = List<List<Term>>(), start = 0
