@@ -18,6 +18,8 @@
 4. If two products with different descriptions sound the same, whoever made the file is told.
 5. Moving words forward never loses a word, and never parts "no" or "free" from what it's about.
 6. My scanner is never given a file that its old reader can't read, or half of a file.
+7. I never hear "free" parted from any word that comes before it in the name, whatever else is on
+   the list.
 
 ## Other rules
 **Input**
@@ -46,8 +48,7 @@
   no piece rules out any more. The quantity follows them if another product has the same name, and
   the whole warning if another has the same quantity too and a different warning.
 - A recorded phrase moves whole. "No", "not", "without", "may" and "free from" keep the rest of the
-  name with them (apart from "no added sugar" and "no added salt"), and "free" keeps the clause or
-  the list before it.
+  name with them (apart from "no added sugar" and "no added salt").
 - Words aren't moved if that would give two products the same words in the same order.
 - Products sound the same if their transcripts match once pauses are left out. Any difference in the
   four columns, even of case, counts as a different description.

@@ -37,6 +37,12 @@ bad input (nothing is saved), and 3 if saving failed.
 100,000 products, a quarter of them of one brand, take about 5 seconds. The time grows with the
 square of the number of similar names in a brand: 20,000 that are all similar take about 15.
 
+## Wording and its limits
+
+- Everything from the start of a name through its last "free" stays together, in the written order,
+  whatever punctuation is in it, since a name doesn't show where a list such as `Nut, Dairy, Soy
+  Free` starts. So less can be moved: `Oat Bar (Nut Free)` moves whole or not at all.
+
 ## What's proved, checked and tested
 
 **Proved**
@@ -46,6 +52,9 @@ square of the number of similar names in a brand: 20,000 that are all similar ta
   spelled only if looking it up finds no clip. The spelling itself is checked as below.
 - Both orders of an announcement, listed and rearranged, hold the whole quantity and every word of
   the warning. Turning the written warning into words is only tested.
+- The pieces that a name is cut into for moving make up the whole name, in order, and there's no cut
+  anywhere before a "free". Turning the written name into words, and keeping each piece whole from
+  there to the announcement, are only tested.
 - Given each product's sound and description, the search for clashes lists every two that sound the
   same and differ. Taking the sounds from the transcripts, and printing the report, are only tested.
 - The product file is only saved after the step that saves the reports has succeeded.
@@ -55,5 +64,6 @@ transcript has to match what was composed letter for letter (accents aside), wit
 reordering, and with the warning and the quantity unbroken. If not, the program stops with a panic.
 
 **Only tested:** the C code, which runs in a sandbox; reading the CSV files; which words are moved
-forward, and that "no" and "free" keep their words; that the phrases are the fewest; the other
-reports; and that a crash or a second run at the same time never leaves half a product file.
+forward, and that "no", "free from" and the like keep the words after them; that the phrases are the
+fewest; the other reports; and that a crash or a second run at the same time never leaves half a
+product file.

@@ -50,24 +50,23 @@ fn denies_what_follows(name: [Term], at: Int) -> Bool {
   }
 }
 
-// Returns the first term that a "free" may be about. It may cover several words, as in "tree nut
-// free", and reaches back over commas if it ends a list, as in "wheat, milk and egg free".
-fn start_of_freedom(name: [Term], free: Int) -> Int {
-  start = name[..free].find_last_where(term => term.gap.is_heard()) else 0
-  if name[start..free].any(term => conjunctions.has(starts(term))) { 0 } else { start }
-}
-
 // For each term, whether it has to stay with the one before it.
 fn bonds(name: [Term], clips: Inventory) -> List<Bool> {
+  claim every at in 1..name.size {
+    if says(name[at..], "free") { result[at] }
+  }
+
   var held = List.filled_by(name.size, at => at > 0 and are_bound(name[at - 1], name[at]))
-  for at, term in name {
+  for at in 0..name.size {
     if denies_what_follows(name, at) {
       for later in at + 1..name.size { held[later] = true }
     }
+  }
 
-    if starts(term) == "free" {
-      for earlier in start_of_freedom(name, at) + 1..=at { held[earlier] = true }
-    }
+  // There's no telling where the list in "cookies, nut, dairy free" starts, so it's taken to run
+  // from the start of the name.
+  if name.find_last_where(term => term.words.has("free")) is some(free) {
+    for earlier in 1..=free { held[earlier] = true }
   }
 
   // A recorded phrase is one idea, and its words may have no clips of their own.
@@ -83,17 +82,26 @@ fn bonds(name: [Term], clips: Inventory) -> List<Bool> {
   held
 }
 
-spec fn says(piece: [Term], word: Str) -> Bool { any term in piece { term.words.has(word) } }
+spec fn says(piece: [Term], word: Str) -> Bool {
+  any term in piece { term.words.has(word) }
+}
 
 pub fn cut(name: [Term], clips: Inventory) -> List<List<Term>> {
   claim result.flat_map(piece => piece) == name
 
   // There's no cut anywhere before a "free".
-  claim every at, piece in result { if says(piece, "free") { at == 0 } }
+  claim every at, piece in result {
+    if says(piece, "free") { at == 0 }
+  }
 
   held = bonds(name, clips)
   var all = List<List<Term>>(), start = 0
   for end in 1..name.size {
+    invariant all.is_empty() or not says(name[start..], "free")
+    invariant every at, piece in all {
+      if says(piece, "free") { at == 0 }
+    }
+
     if held[end] { continue }
     all.push(name[start..end])
     start = end

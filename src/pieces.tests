@@ -25,7 +25,13 @@ test "a denial keeps all that it may be about" {
   expect shown("Cake (free from nuts, milk)") == "cake free from nuts milk"
   expect shown("Tree nut free oat bar") == "tree nut free|oat|bar"
   expect shown("Wheat, milk and egg free oat bar") == "wheat milk and egg free|oat|bar"
-  expect shown("Oat bar (tree nut free)") == "oat|bar|tree nut free"
+}
+
+test "a name stays together from its start through its last free" {
+  expect shown("Oat bar (tree nut free)") == "oat bar tree nut free"
+  expect shown("Nut-free. Oat bar; soy, egg FREE snack box")
+    == "nut free oat bar soy egg free|snack|box"
+  expect shown("Free range brown eggs") == "free range|brown|eggs"
 }
 
 test "no added sugar is complete, unless a list goes on from it" {
