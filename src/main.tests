@@ -81,6 +81,49 @@ test "free keeps the start of the name, across commas and brackets" with scenari
   })
 }
 
+test "w/o, w/out and w/ are moved as words, and reported as written" with scenarios {
+  with_tool(() => {
+    expect write_and_read(
+      [
+        "1,Acme,Cookies w/o nuts,,",
+        "2,Acme,Cookies W/OUT milk,,",
+        "3,Acme,Cookies w/ nuts,,",
+        "4,Brook,Bar w/oats,,",
+      ],
+      "acme, brook, cookies, nuts, milk, with, without, slash, bar, oats",
+    ) == """
+      Products: 4, of which 4 changed
+      Warnings not said word for word: old 0, new 0
+      Products that sound like a different one: old 0, new 0
+      Words worth recording: 0
+      0000000000001 without nuts. acme. cookies
+      0000000000002 without milk. acme. cookies
+      0000000000003 with nuts. acme. cookies
+      0000000000004 brook. bar w slash oats
+
+      """
+    expect read_file("o/comparison.txt") is some(report)
+      and report.contains("Acme | Cookies w/o nuts | |\n  old: acme cookies w o nuts\n")
+  })
+}
+
+test "w/o in a warning is spelled and listed as without" with scenarios {
+  with_tool(() => {
+    expect write_and_read(
+      ["1,Acme,Cookies,,Made w/o milk"],
+      "acme, cookies, allergy, warning, made, milk, slash",
+    ) == """
+      Products: 1, of which 1 changed
+      Warnings not said word for word: old 1, new 0
+      Products that sound like a different one: old 0, new 0
+      Words worth recording: 1
+      0000000000001 acme. cookies. allergy warning, made, w i t h o u t, milk
+
+      """
+    expect read_file("o/to-record.csv") == "\u{feff}word,products,warnings,letters\nwithout,1,1,7\n"
+  })
+}
+
 fn refused(message: Str) -> CommandResult {
   CommandResult { exit_code: 2, stderr: "phrasefile: {message}\n" }
 }
