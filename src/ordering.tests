@@ -97,6 +97,10 @@ table LabelWord | written: Str | spoken: Str {
   soy           | "Soy"        | "soy"
   bar           | "Bar"        | "bar"
   free          | "Free"       | "free"
+  without       | "without"    | "without"
+  w_o           | "w/o"        | "without"
+  w_out         | "W/OUT"      | "without"
+  w             | "w/ "        | "with"
   conjunction   | "and"        | "and"
   two           | "2"          | "two"
 }
@@ -132,6 +136,17 @@ test "a name is heard unbroken through each free, whatever else is listed" (labe
     for at, word in name {
       if word == "free" {
         expect sentences.any(sentence => sentence.starts_with(name[..=at]))
+      }
+    }
+  }
+}
+
+test "a name is heard unbroken from each without, in full or in short" (labels: List<Label>) {
+  for index, sentences in announced(labels) {
+    name = labels[index].words()
+    for at, word in name {
+      if word == "without" {
+        expect sentences.any(sentence => sentence.ends_with(name[at..]))
       }
     }
   }

@@ -1,3 +1,5 @@
+import sim
+
 fn shown(all: [Term]) -> Text {
   var text = ""
   for term in all {
@@ -44,6 +46,47 @@ test "no letter is lost, whatever the punctuation" (fragments: List<Fragment>) {
   text = fragments.map(fragment => fragment.text).join("")
   letters = fragments.filter(each => each is :letters | :accented).map(each => each.text)
   expect words_of(terms(text)).join("") == letters.join("")
+}
+
+table ShortForm | written: Str | in_full: Str {
+  w_o           | "w/o"        | "without"
+  w_o_upper     | "W/O"        | "without"
+  w_out         | "w/out"      | "without"
+  w_out_mixed   | "W/Out"      | "without"
+  w             | "w/ "        | "with "
+  w_upper       | "W/\u{a0}"   | "with "
+}
+
+// Anything but a letter, a digit or a slash may stand next to a short form.
+const boundaries = " \n-–,.;:()[]'’\"“%&*+_®".char_list()
+
+test "a short form is worded as if it were written out, whatever is around it" (
+  before: Text,
+  form: ShortForm,
+  after: Text,
+  context: Context,
+) {
+  start = "{before}{sim.one_of(boundaries)}"
+  end = "{sim.one_of(boundaries)}{after}"
+  for (left, right) in [("", ""), (start[..], ""), ("", end[..]), (start[..], end[..])] {
+    expect terms("{left}{form.written}{right}", context)
+      == terms("{left}{form.in_full}{right}", context)
+  }
+}
+
+test "a letter, a digit or a slash next to a short form keeps it as it's written" {
+  neighbor = each("a", "É", "q\u{301}", "5", "/", "\u{2044}")
+  form = each(ShortForm.all)
+  expect not said("{neighbor}{form.written}").contains("with")
+  if form.in_full == "without" {
+    expect said("{form.written}{neighbor}").starts_with("w slash o")
+  }
+}
+
+test "other uses of w and a slash are read out" {
+  expect said("w/oats, 5% w/w, w/ou") == "w slash oats, five percent w slash w, w slash ou"
+  expect said("w/2 dips w/(nuts) w/") == "w slash two dips w slash, nuts, w slash"
+  expect said("w/\nnuts") == "w slash. nuts"
 }
 
 fn quantity(text: Str) -> Text { shown(terms(text, :quantity)) }
