@@ -20,6 +20,8 @@
 6. My scanner is never given a file that its old reader can't read, or half of a file.
 7. I never hear "free" parted from any word that comes before it in the name, whatever else is on
    the list.
+8. I never hear "without" parted from the words that follow it in the name, whether it was written
+   in full or in short.
 
 ## Other rules
 **Input**
@@ -38,6 +40,8 @@
 - Nothing is shortened, rounded or converted. Decimal places are said as written, zeros included.
 - A number with a leading zero, or more than twelve digits, is said digit by digit.
 - A unit of one letter (g, l, m) is said in full only in the quantity column.
+- `w/o`, `w/out` and `w/ ` are written out in a clip's text too. A tab or a no-break space after `w/`
+  counts as a space, but a line break doesn't, and nor do spaces at the end of a cell.
 - Phrases are chosen to spell the fewest letters, and then to play the fewest clips. None reaches
   across punctuation.
 

@@ -42,6 +42,11 @@ square of the number of similar names in a brand: 20,000 that are all similar ta
 - Everything from the start of a name through its last "free" stays together, in the written order,
   whatever punctuation is in it, since a name doesn't show where a list such as `Nut, Dairy, Soy
   Free` starts. So less can be moved: `Oat Bar (Nut Free)` moves whole or not at all.
+- "Without" stays with all the words that follow it in the name.
+- In any column and either case, `w/o` and `w/out` are the word "without", and `w/` before a space
+  is "with". That doesn't apply if a letter, a digit or a slash comes directly before the `w`, or
+  directly after `w/o` or `w/out`, so `w/oats` and `5% w/w` are said with "slash". The reports show
+  each description as it was written.
 
 ## What's proved, checked and tested
 

@@ -7,6 +7,10 @@ test "a clip is found by its words, however they were written" {
   expect clips.clip_for(["may"]) is none
 }
 
+test "a clip listed with a short form says the word in full" {
+  expect recorded("W/o nuts").clip_for(["without", "nuts"]) == 100
+}
+
 test "every recording that starts some words is found" {
   clips = recorded("ice, ice cream, ice cream sauce mix")
   expect clips.phrase_sizes(["ice", "cream", "sauce"]) == [1, 2]

@@ -9,10 +9,46 @@ pub type Token =
 
 fn is_accent(c: Char) -> Bool { unicode.category(c).label.starts_with("M") }
 
+// Whether a neighbor makes a short form part of something longer, as in w/oats and b/w/o.
+fn extends_short_form(c: Char) -> Bool {
+  unicode.is_letter(c) or is_accent(c) or unicode.is_digit(c) or c is '/' | '\u{2044}'
+}
+
+// Returns the word that the short form at a position stands for, and the position after it.
+fn short_form_at(chars: [Char], at: Int) -> (Str, Int)? {
+  (word, end) = match chars[at..] {
+    ['w', '/', 'o', 'u', 't', ..] => ("without", at + 5)
+    ['w', '/', 'o', ..] => ("without", at + 3)
+    // The CR of a CR LF belongs to the line break.
+    ['w', '/', next, ..] if is_space(next) and next != '\r' => ("with", at + 2)
+    else => return none
+  }
+
+  if [at - 1, end].any(side => chars.get(side) is some(c) and extends_short_form(c)) { return none }
+  (word, end)
+}
+
+// This comes before any splitting, so that nothing later can tell a short form from its word.
+fn write_out_short_forms(chars: [Char]) -> List<Char> {
+  var in_full = List<Char>(), at = 0
+  while at < chars.size {
+    if short_form_at(chars, at) is some((word, end)) {
+      in_full.append(word.char_list())
+      at = end
+    } else {
+      in_full.push(chars[at])
+      at += 1
+    }
+  }
+
+  in_full
+}
+
 pub fn split(text: Str) -> List<Token> {
-  chars = unicode.lower_simple(unicode.nfc(text))
+  visible = unicode.lower_simple(unicode.nfc(text))
     .char_list()
     .filter(c => not unicode.is_default_ignorable(c))
+  chars = write_out_short_forms(visible)
   var tokens = List<Token>()
   for at, c in chars {
     if edit tokens.last() is some(last) {

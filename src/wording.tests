@@ -86,7 +86,7 @@ test "a letter, a digit or a slash next to a short form keeps it as it's written
 test "other uses of w and a slash are read out" {
   expect said("w/oats, 5% w/w, w/ou") == "w slash oats, five percent w slash w, w slash ou"
   expect said("w/2 dips w/(nuts) w/") == "w slash two dips w slash, nuts, w slash"
-  expect said("w/\nnuts") == "w slash. nuts"
+  expect said(each("w/\nnuts", "w/\r\nnuts")) == "w slash. nuts"
 }
 
 fn quantity(text: Str) -> Text { shown(terms(text, :quantity)) }
