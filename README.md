@@ -58,8 +58,8 @@ square of the number of similar names in a brand: 20,000 that are all similar ta
 - Both orders of an announcement, listed and rearranged, hold the whole quantity and every word of
   the warning. Turning the written warning into words is only tested.
 - The pieces that a name is cut into for moving make up the whole name, in order, and there's no cut
-  anywhere before a "free". Turning the written name into words, and keeping each piece whole from
-  there to the announcement, are only tested.
+  anywhere before a "free" or after a "without". Turning the written name into words, `w/o`
+  included, and keeping each piece whole from there to the announcement, are only tested.
 - Given each product's sound and description, the search for clashes lists every two that sound the
   same and differ. Taking the sounds from the transcripts, and printing the report, are only tested.
 - The product file is only saved after the step that saves the reports has succeeded.

@@ -42,6 +42,8 @@ fn are_bound(first: Term, second: Term) -> Bool {
 // There's no telling where "no nuts, milk or egg" ends, so it's taken to run to the end of the
 // name.
 fn denies_what_follows(name: [Term], at: Int) -> Bool {
+  claim if name.get(at) is some(term) and term.words == ["without"] { result }
+
   match name[at..].first_items(3).map(term => "{starts(term)}") {
     ["no", "added", "sugar" | "salt"] =>
       name.get(at + 3) is some(next) and (next.gap.is_heard() or conjunctions.has(starts(next)))
@@ -53,11 +55,17 @@ fn denies_what_follows(name: [Term], at: Int) -> Bool {
 // For each term, whether it has to stay with the one before it.
 fn bonds(name: [Term], clips: Inventory) -> List<Bool> {
   claim every at in 1..name.size {
-    if says(name[at..], "free") { result[at] }
+    if says(name[at..], "free") or has_without(name[..at]) { result[at] }
   }
 
   var held = List.filled_by(name.size, at => at > 0 and are_bound(name[at - 1], name[at]))
   for at in 0..name.size {
+    invariant every denial in 0..at {
+      if name[denial].words == ["without"] {
+        every later in denial + 1..name.size { held[later] }
+      }
+    }
+
     if denies_what_follows(name, at) {
       for later in at + 1..name.size { held[later] = true }
     }
@@ -86,6 +94,10 @@ spec fn says(piece: [Term], word: Str) -> Bool {
   any term in piece { term.words.has(word) }
 }
 
+spec fn has_without(piece: [Term]) -> Bool {
+  any term in piece { term.words == ["without"] }
+}
+
 pub fn cut(name: [Term], clips: Inventory) -> List<List<Term>> {
   claim result.flat_map(piece => piece) == name
 
@@ -94,10 +106,16 @@ pub fn cut(name: [Term], clips: Inventory) -> List<List<Term>> {
     if says(piece, "free") { at == 0 }
   }
 
+  // Nor is there one anywhere after a "without".
+  claim every at, piece in result {
+    if has_without(piece) { at == result.size - 1 }
+  }
+
   held = bonds(name, clips)
   var all = List<List<Term>>(), start = 0
   for end in 1..name.size {
     invariant all.is_empty() or not says(name[start..], "free")
+    invariant every piece in all { not has_without(piece) }
     invariant every at, piece in all {
       if says(piece, "free") { at == 0 }
     }
