@@ -1,15 +1,8 @@
 # Notes
 
 ## Open questions
-- SPEC.md gives no file format, and there was no older program to copy. The format, and the old
-  writer's faults, are made up here (legacy/phrasefile.h). A real scanner's format would have to
-  replace them.
-- SPEC.md doesn't name a language. Numbers and units are spoken in American English.
-  So `1,500` is fifteen hundred, and a list with decimal commas has to be converted first.
-- Should products that sound the same stop the file from being written? It's written, they're
-  reported, and the exit code is 1.
-- Words that are spelled differently but sound alike, such as "flour" and "flower", count as
-  different, since the inventory doesn't say how a clip is pronounced.
+- Should an apostrophe after `w/o` keep it as written, as a letter does? It doesn't, so `w/O'Brien`
+  is read as `without'Brien`, which is one word.
 
 ## Rules that must always hold
 1. I hear every word of a product's allergy warning, in the order that it was written.
@@ -36,6 +29,8 @@
   on its plain one. Quotes, apostrophes and trademark signs are silent.
 
 **Speech**
+- Speech is American English. So `1,500` is fifteen hundred, and a list with decimal commas has to be
+  converted first.
 - The usual order is brand, name, quantity, and then "allergy warning" and the warning.
 - Nothing is shortened, rounded or converted. Decimal places are said as written, zeros included.
 - A number with a leading zero, or more than twelve digits, is said digit by digit.
@@ -56,6 +51,10 @@
 - Words aren't moved if that would give two products the same words in the same order.
 - Products sound the same if their transcripts match once pauses are left out. Any difference in the
   four columns, even of case, counts as a different description.
+- Words that are spelled differently count as different sounds, since the inventory doesn't say how
+  a clip is pronounced.
+- Products that sound the same are reported with exit code 1, and the file is still written.
 
 **Saving**
+- The product file has the format in legacy/phrasefile.h.
 - The reports are saved first, so after a crash they may be newer than the product file.

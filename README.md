@@ -47,6 +47,9 @@ square of the number of similar names in a brand: 20,000 that are all similar ta
   is "with". That doesn't apply if a letter, a digit or a slash comes directly before the `w`, or
   directly after `w/o` or `w/out`, so `w/oats` and `5% w/w` are said with "slash". The reports show
   each description as it was written.
+- Speech is American English.
+- Words that are spelled differently count as different sounds, so products that differ only by
+  "flour" and "flower" aren't reported as sounding the same.
 
 ## What's proved, checked and tested
 
