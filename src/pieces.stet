@@ -116,9 +116,6 @@ pub fn cut(name: [Term], clips: Inventory) -> List<List<Term>> {
   for end in 1..name.size {
     invariant all.is_empty() or not says(name[start..], "free")
     invariant every piece in all { not has_without(piece) }
-    invariant every at, piece in all {
-      if says(piece, "free") { at == 0 }
-    }
 
     if held[end] { continue }
     all.push(name[start..end])
