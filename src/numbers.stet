@@ -53,6 +53,45 @@ spec fn tally(words: [Word]) -> Tally {
   }
 }
 
+// Whether English lets a word come next, after words that add up as given.
+spec fn may_follow(before: Tally, word: Word) -> Bool {
+  match word {
+    :zero => false
+    :hundred => 1 <= before.group <= 9
+    // Each scale needs a count, and is smaller than those before it.
+    :thousand => before.group > 0 and before.finished % 1_000_000 == 0
+    :million => before.group > 0 and before.finished % 1_000_000_000 == 0
+    :billion => before.group > 0 and before.finished == 0
+    // The others start a group or follow "hundred". One to nine may also follow twenty to ninety.
+    else => before.group % 100 == 0
+      or (word.value <= 9 and before.group % 100 >= 20 and before.group % 10 == 0)
+  }
+}
+
+// True of "twenty five", but not of "five twenty" or "ten fifteen", which add up to the same.
+spec fn is_grammatical(words: [Word]) -> Bool {
+  last = words.last() else return true
+  before = words[..words.size - 1]
+  is_grammatical(before) and may_follow(tally(before), last)
+}
+
+spec fn is_english_for(words: [Word], n: Int) -> Bool {
+  if n == 0 { return words == [:zero] }
+  is_grammatical(words) and tally(words).finished + tally(words).group == n
+}
+
+// The grammar isn't so loose that words need only add up.
+pub proof fn a_sum_is_not_enough() {
+  claim not is_english_for([:five, :twenty], 25)
+  claim not is_english_for([:ten, :five], 15)
+  claim not is_english_for([:twenty, :eleven], 31)
+  claim not is_english_for([:twenty, :zero], 20)
+  claim not is_english_for([:fifteen, :hundred], 1500)
+  claim not is_english_for([:one, :million, :thousand], 1_000_000)
+  claim not is_english_for([:one, :thousand, :one, :thousand], 2000)
+  claim not is_english_for([:one, :thousand, :one, :million], 1_001_000)
+}
+
 fn below_twenty(n: Int) -> Word {
   require 0 <= n < 20
   claim result.value == n
@@ -71,6 +110,7 @@ fn add_group(edit words: List<Word>, n: Int) {
   require 0 <= n < 1000
   claim tally(words).finished == tally(old words).finished
   claim if tally(old words).group == 0 { tally(words).group == n }
+  claim if tally(old words).group == 0 and is_grammatical(old words) { is_grammatical(words) }
 
   if n >= 100 {
     words.push(below_twenty(n / 100))
@@ -92,6 +132,12 @@ fn add_scaled(edit words: List<Word>, n: Int, scale: Word) {
     tally(words).group == 0 and tally(words).finished == tally(old words).finished + n * scale.value
   }
 
+  claim if tally(old words).group == 0
+      and is_grammatical(old words)
+      and may_follow(Tally { ..tally(old words), group: 1 }, scale) {
+    is_grammatical(words)
+  }
+
   if n == 0 { return }
   add_group(edit words, n)
   words.push(scale)
@@ -101,6 +147,7 @@ fn cardinal(n: Whole) -> List<Word> {
   // Someone who adds up the words gets the number that was written.
   claim tally(result).finished + tally(result).group == n
   claim result.size > 0
+  claim is_english_for(result, n)
 
   if n == 0 { return [:zero] }
   var words = List<Word>()
@@ -119,16 +166,40 @@ fn each_digit(digits: [u8]) -> List<Word> {
   digits.map(digit => below_twenty(Int(digit - '0')))
 }
 
+// The number words that a listener recognizes.
+spec fn recognized(said: [Text]) -> [Word] { said.filter_map(text => Word.from_name(text)) }
+
+spec fn names_each(words: [Word], digits: [u8]) -> Bool {
+  words.size == digits.size and every i in 0..digits.size { words[i].value == digits[i] - '0' }
+}
+
+fn names(words: [Word]) -> List<Text> {
+  claim result.size == words.size and recognized(result) == words
+
+  words.map(word => "{word.name}")
+}
+
 // Names each digit in turn, as after a decimal point.
-pub fn say_digits(digits: Str) -> List<Text> { each_digit(digits.bytes).map(word => "{word.name}") }
+pub fn say_digits(digits: Str) -> List<Text> {
+  claim result.size == digits.size and names_each(recognized(result), digits.bytes)
+
+  names(each_digit(digits.bytes))
+}
 
 // Says a run of digits as one number. A code such as 007, or a number of more than twelve digits,
 // is said digit by digit.
 pub fn say_whole(digits: Str) -> List<Text> {
+  claim recognized(result).size == result.size
+  claim if digits.get(0) != '0' and digits.parse_digits(10) is some(n) and n < 1_000_000_000_000 {
+    is_english_for(recognized(result), n)
+  } else {
+    names_each(recognized(result), digits.bytes)
+  }
+
   if not digits.starts_with("0")
       and digits.parse_digits(10) is some(n)
       and Whole.of(n) is some(whole) {
-    return cardinal(whole).map(word => "{word.name}")
+    return names(cardinal(whole))
   }
 
   say_digits(digits)
