@@ -1,4 +1,5 @@
 // Cuts a product's name into the pieces that can be moved without changing what they mean.
+import ./denials
 import ./inventory { Inventory }
 import ./numbers
 import ./voice
@@ -27,6 +28,8 @@ fn is_label(term: Term) -> Bool {
 }
 
 fn are_bound(first: Term, second: Term) -> Bool {
+  claim if first.words == ["no"] or first.words == ["added"] { result }
+
   if conjunctions.has(ends(first)) or conjunctions.has(starts(second)) { return true }
   if leaning_forward.has(ends(first)) { return true }
   match second.gap {
@@ -43,6 +46,7 @@ fn are_bound(first: Term, second: Term) -> Bool {
 // name.
 fn denies_what_follows(name: [Term], at: Int) -> Bool {
   claim if name.get(at) is some(term) and term.words == ["without"] { result }
+  claim if denials.denies_the_rest(name, at) { result }
 
   match name[at..].first_items(3).map(term => "{starts(term)}") {
     ["no", "added", "sugar" | "salt"] =>
@@ -58,12 +62,20 @@ fn bonds(name: [Term], clips: Inventory) -> List<Bool> {
     if says(name[at..], "free") or has_without(name[..at]) { result[at] }
   }
 
+  claim every at in 1..name.size {
+    if denials.is_tied(name, at) { result[at] }
+  }
+
   var held = List.filled_by(name.size, at => at > 0 and are_bound(name[at - 1], name[at]))
   for at in 0..name.size {
     invariant every denial in 0..at {
-      if name[denial].words == ["without"] {
+      if denials.denies_the_rest(name, denial) {
         every later in denial + 1..name.size { held[later] }
       }
+    }
+
+    invariant every later in 1..name.size {
+      if name[later - 1].words == ["no"] or name[later - 1].words == ["added"] { held[later] }
     }
 
     if denies_what_follows(name, at) {
@@ -77,12 +89,28 @@ fn bonds(name: [Term], clips: Inventory) -> List<Bool> {
     for earlier in 1..=free { held[earlier] = true }
   }
 
+  prove every at in 1..name.size {
+    if any later in 0..name.size { later >= at and name[later].words.has("free") } { held[at] }
+  }
+
+  prove every at in 1..name.size {
+    if any earlier in 0..at { denials.denies_the_rest(name, earlier) } { held[at] }
+  }
+
+  prove every at in 1..name.size {
+    if name[at - 1].words == ["no"] or name[at - 1].words == ["added"] { held[at] }
+  }
+
   // A recorded phrase is one idea, and its words may have no clips of their own.
   is_inside_phrase = voice.clauses(name)
     .flat_map(clause => voice.choose_phrases(clips, clause.words))
     .flat_map(phrase => List.filled_by(phrase.words.size, at => at > 0))
   var word_count = 0
   for at, term in name {
+    invariant every tied in 1..name.size {
+      if denials.is_tied(name, tied) { held[tied] }
+    }
+
     if is_inside_phrase[word_count] { held[at] = true }
     word_count += term.words.size
   }
@@ -100,6 +128,7 @@ spec fn has_without(piece: [Term]) -> Bool {
 
 pub fn cut(name: [Term], clips: Inventory) -> List<List<Term>> {
   claim result.flat_map(piece => piece) == name
+  claim denials.are_kept(name, result)
 
   // There's no cut anywhere before a "free".
   claim every at, piece in result {
@@ -116,12 +145,50 @@ pub fn cut(name: [Term], clips: Inventory) -> List<List<Term>> {
   for end in 1..name.size {
     invariant all.is_empty() or not says(name[start..], "free")
     invariant every piece in all { not has_without(piece) }
+    invariant keeps_runs_before(name, all, start)
 
     if held[end] { continue }
+    proof next_piece_keeps_its_runs(name, all, start, end)
     all.push(name[start..end])
     start = end
   }
 
-  if start < name.size { all.push(name[start..]) }
+  if start < name.size {
+    proof next_piece_keeps_its_runs(name, all, start, name.size)
+    all.push(name[start..])
+  }
+
   all
+}
+
+// Whether the pieces have each run of tied terms that starts before a position.
+spec fn keeps_runs_before(name: [Term], all: [List<Term>], limit: Int) -> Bool {
+  every start in 0..limit {
+    every end in 0..=name.size {
+      if denials.is_tied_run(name, start, end) { denials.has_unbroken(all, name[start..end]) }
+    }
+  }
+}
+
+// A run that starts in a piece ends in it too, since the piece ends where nothing is tied.
+proof fn next_piece_keeps_its_runs(name: [Term], all: [List<Term>], from: Int, to: Int) {
+  require 0 <= from < to <= name.size, to == name.size or not denials.is_tied(name, to)
+  require keeps_runs_before(name, all, from)
+  claim keeps_runs_before(name, all + [name[from..to]], to)
+
+  prove every start in 0..to {
+    every end in 0..=name.size {
+      if denials.is_tied_run(name, start, end) {
+        denials.has_unbroken(all + [name[from..to]], name[start..end])
+      }
+    }
+  } by {
+    if start >= from {
+      prove end <= to
+      prove denials.says_at(name[from..to], name[start..end], start - from)
+      prove denials.says_unbroken(name[from..to], name[start..end])
+    } else {
+      prove denials.has_unbroken(all, name[start..end])
+    }
+  }
 }

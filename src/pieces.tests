@@ -38,3 +38,13 @@ test "no added sugar is complete, unless a list goes on from it" {
   expect shown("No added sugar lime drink") == "no added sugar|lime|drink"
   expect shown("No added sugar, salt or fat") == "no added sugar salt or fat"
 }
+
+test "each word that denies or doubts keeps the rest of the name" {
+  word = each("no", "not", "never", "without", "may")
+  expect shown("Fruit cake, {word} nuts. Milk (egg)") == "fruit|cake|{word} nuts milk egg"
+}
+
+test "free from and free of keep the whole name" {
+  word = each("from", "of")
+  expect shown("Fruit cake, free {word} nuts. Milk (egg)") == "fruit cake free {word} nuts milk egg"
+}

@@ -1,0 +1,73 @@
+// Which words of a name have to be heard together (rules 5, 7 and 8 in NOTES.md). Only claims use
+// this. It shares nothing with the code that cuts names, so that one slip can't change both.
+import ./wording { Term }
+
+spec fn is_word(name: [Term], at: Int, word: Str) -> Bool {
+  name.get(at) is some(term) and term.words.first() is some(first) and first == word
+}
+
+spec fn starts_no_added(name: [Term], at: Int) -> Bool {
+  is_word(name, at, "no")
+    and is_word(name, at + 1, "added")
+    and name.get(at + 2) is some(term)
+    and term.words.first() is some("sugar" | "salt")
+}
+
+spec fn continues_list(name: [Term], at: Int) -> Bool {
+  (name.get(at) is some(term) and term.gap is :pause | :stop)
+    or is_word(name, at, "and")
+    or is_word(name, at, "or")
+    or is_word(name, at, "nor")
+    or is_word(name, at, "slash")
+}
+
+// Whether a word may be about all that follows it in the name.
+pub spec fn denies_the_rest(name: [Term], at: Int) -> Bool {
+  opaque
+
+  if starts_no_added(name, at) { return continues_list(name, at + 3) }
+  is_word(name, at, "no")
+    or is_word(name, at, "not")
+    or is_word(name, at, "never")
+    or is_word(name, at, "without")
+    or is_word(name, at, "may")
+    or (is_word(name, at, "free")
+      and (is_word(name, at + 1, "from") or is_word(name, at + 1, "of")))
+}
+
+// Whether a term has to be heard directly after the one before it.
+pub spec fn is_tied(name: [Term], at: Int) -> Bool {
+  (any later in 0..name.size { later >= at and name[later].words.has("free") })
+    or (any earlier in 0..at { denies_the_rest(name, earlier) })
+    or (starts_no_added(name, at - 1) and name[at - 1].words == ["no"])
+    or (starts_no_added(name, at - 2) and name[at - 1].words == ["added"])
+}
+
+pub spec fn is_tied_run(name: [Term], start: Int, end: Int) -> Bool {
+  0 <= start < end <= name.size and every at in start + 1..end { is_tied(name, at) }
+}
+
+// Whether a run's words are said from a position on, with the same pauses between them.
+pub spec fn says_at(sentence: [Term], run: [Term], start: Int) -> Bool {
+  0 <= start <= sentence.size - run.size and every at in 0..run.size {
+    sentence[start + at].words == run[at].words
+      and (at == 0 or sentence[start + at].gap == run[at].gap)
+  }
+}
+
+pub spec fn says_unbroken(sentence: [Term], run: [Term]) -> Bool {
+  any start in 0..=sentence.size { says_at(sentence, run, start) }
+}
+
+pub spec fn has_unbroken(parts: [List<Term>], run: [Term]) -> Bool {
+  any part in parts { says_unbroken(part, run) }
+}
+
+// Whether each run of tied terms in a name is unbroken within one of some pieces or sentences.
+pub spec fn are_kept(name: [Term], parts: [List<Term>]) -> Bool {
+  every start in 0..name.size {
+    every end in 0..=name.size {
+      if is_tied_run(name, start, end) { has_unbroken(parts, name[start..end]) }
+    }
+  }
+}
