@@ -1,4 +1,5 @@
 // Puts a product's words in the order in which they're announced.
+import ./denials
 import ./products { Wording }
 import ./wording { Term }
 
@@ -7,8 +8,34 @@ pub type Script = List<List<Term>>
 
 spec fn said(terms: [Term]) -> [Text] { terms.flat_map(term => term.words) }
 
+spec fn introduced(warning: [Term]) -> [Text] {
+  if warning.is_empty() { [] } else { ["allergy", "warning"] + said(warning) }
+}
+
+spec fn gives_warning(sentence: [Term], warning: [Term]) -> Bool {
+  said(sentence) == introduced(warning)
+    and denials.says_at(sentence, warning, sentence.size - warning.size)
+}
+
+// All that's asked of the order of an announcement (rules 1, 2, 5, 7 and 8 in NOTES.md).
+pub spec fn is_safe(sentences: Script, product: Wording) -> Bool {
+  has_every_word(sentences, product)
+    and sentences.has(product.quantity)
+    and (any sentence in sentences { gives_warning(sentence, product.warning) })
+    and denials.are_kept(product.name, sentences)
+}
+
+// Each word is said as often as it's listed, and no other word is.
+spec fn has_every_word(sentences: Script, product: Wording) -> Bool {
+  is_permutation(
+    sentences.flat_map(sentence => said(sentence)),
+    said(product.brand) + said(product.name) + said(product.quantity) + introduced(product.warning),
+  )
+}
+
 fn after_pause(terms: [Term]) -> List<Term> {
   claim said(result) == said(terms)
+  claim result.size == terms.size and denials.says_at(result, terms, 0)
 
   if terms.is_empty() { return [] }
   [Term { ..terms[0], gap: terms[0].gap.at_least(:pause) }] + terms[1..]
@@ -17,6 +44,7 @@ fn after_pause(terms: [Term]) -> List<Term> {
 // A warning may be no more than "Milk, egg", so it's introduced.
 pub fn warning_sentence(warning: [Term]) -> List<Term> {
   claim if warning.size > 0 { said(result) == ["allergy", "warning"] + said(warning) }
+  claim gives_warning(result, warning)
 
   if warning.is_empty() { return [] }
   [Term { words: ["allergy", "warning"] }] + after_pause(warning)
@@ -25,8 +53,16 @@ pub fn warning_sentence(warning: [Term]) -> List<Term> {
 // The order of the list: brand, name, quantity and warning.
 pub fn plain(product: Wording) -> Script {
   claim result.has(product.quantity) and result.has(warning_sentence(product.warning))
+  claim is_safe(result, product)
 
-  [product.brand, product.name, product.quantity, warning_sentence(product.warning)]
+  sentences: Script = [
+    product.brand,
+    product.name,
+    product.quantity,
+    warning_sentence(product.warning),
+  ]
+  proof denials.whole_name_keeps_them(product.name, sentences)
+  sentences
 }
 
 // A piece of a name, and whether it's said before the brand.
@@ -35,21 +71,42 @@ pub data Piece { terms: List<Term>, leads: Bool }
 // What tells a product from those like it.
 pub data Lead { name: List<Piece>, quantity: Bool, warning: Bool }
 
+// Whether the pieces make up a name, and can be moved without breaking a denial in it.
+pub spec fn is_safe_cut(pieces: [Piece], name: [Term]) -> Bool {
+  pieces.flat_map(piece => piece.terms) == name
+    and denials.are_kept(name, pieces.map(piece => piece.terms))
+}
+
 // Joins the pieces that lead, or those that don't. There's a pause wherever a piece is left out, so
 // that words which weren't neighbors aren't heard as if they were.
 fn gather(name: [Piece], leads: Bool) -> List<Term> {
   claim said(result)
     == name.filter(piece => piece.leads == leads).flat_map(piece => said(piece.terms))
+  claim every piece in name {
+    if piece.leads == leads { denials.says_unbroken(result, piece.terms) }
+  }
 
   var terms = List<Term>()
   for at, piece in name {
     invariant said(terms)
       == name[..at].filter(each => each.leads == leads).flat_map(each => said(each.terms))
+    invariant every done in 0..at {
+      if name[done].leads == leads { denials.says_unbroken(terms, name[done].terms) }
+    }
 
     if piece.leads != leads { continue }
+    spec before = terms
     terms.append(
       if at > 0 and name[at - 1].leads != leads { after_pause(piece.terms) } else { piece.terms }
     )
+
+    prove denials.says_at(terms, piece.terms, before.size)
+    prove every done in 0..at {
+      if name[done].leads == leads { denials.says_unbroken(terms, name[done].terms) }
+    } by {
+      prove denials.says_at(terms, before, 0)
+      denials.unbroken_within(terms, before, name[done].terms)
+    }
   }
 
   terms
@@ -59,13 +116,36 @@ fn gather(name: [Piece], leads: Bool) -> List<Term> {
 pub fn reordered(product: Wording, lead: Lead) -> Script {
   // The quantity and the warning are only ever moved whole.
   claim result.has(product.quantity) and result.has(warning_sentence(product.warning))
+  claim if is_safe_cut(lead.name, product.name) { is_safe(result, product) }
 
   var front: Script = [gather(lead.name, true)]
   var back: Script = [product.brand, gather(lead.name, false)]
+  spec leading = front[0]
+  spec trailing = back[1]
   if lead.quantity { front.push(product.quantity) } else { back.push(product.quantity) }
   warning = warning_sentence(product.warning)
   if lead.warning { front.push(warning) } else { back.push(warning) }
-  front + back
+  sentences = front + back
+  prove if is_safe_cut(lead.name, product.name) { has_every_word(sentences, product) } by {
+    sorting_pieces_keeps_words(lead.name)
+    prove is_permutation(said(leading) + said(trailing), said(product.name))
+  }
+
+  prove if is_safe_cut(lead.name, product.name) { denials.are_kept(product.name, sentences) } by {
+    prove sentences.has(leading) and sentences.has(trailing)
+    prove every piece in lead.name { denials.has_unbroken(sentences, piece.terms) }
+    denials.whole_pieces_keep_them(product.name, lead.name.map(piece => piece.terms), sentences)
+  }
+
+  sentences
 }
 
 pub fn words_of(sentences: Script) -> List<Text> { sentences.flat_map(wording.words_of) }
+
+proof fn sorting_pieces_keeps_words(name: [Piece]) {
+  claim is_permutation(
+    name.filter(piece => piece.leads == true).flat_map(piece => said(piece.terms))
+      + name.filter(piece => piece.leads == false).flat_map(piece => said(piece.terms)),
+    said(name.flat_map(piece => piece.terms)),
+  )
+}
