@@ -13,8 +13,20 @@ pub data MissingClips { mistakes: List<Mistake> }
 
 // Returns an announcement for each product, in the same order.
 pub fn compose(all: [Product], clips: Inventory) -> List<Announcement> {
+  // Whatever else is on the list, no word is lost, and no denial, quantity or warning is broken up.
+  claim if succeeds {
+    result.size == all.size
+      and every at, product in all { script.is_safe(result[at].script, product.wording) }
+  }
+
   var announcements = List<Announcement>(), missing = Map<Char, Mistake>()
   for at, sentences in ordering.scripts(all, clips) {
+    invariant if missing.is_empty() {
+      announcements.size == at and every done in 0..at {
+        script.is_safe(announcements[done].script, all[done].wording)
+      }
+    }
+
     speech = voice.speak(clips, sentences) catch Unspellable { character } {
       message =
         "there's no clip to spell \"{character}\" (U+{Int(character).hex(4).upper_ascii()}) with"

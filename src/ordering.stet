@@ -13,22 +13,70 @@ fn grouped<K: Key + Owned + Copy>(
   positions: [Int],
   part: fn(Wording) -> K,
 ) -> List<List<Int>> {
+  claim every at in positions {
+    any group in result { group.has(at) }
+  }
+
+  claim every group in result {
+    every at in group {
+      0 <= at < all.size
+        and 0 <= group[0] < all.size
+        and part(all[at].wording) == part(all[group[0]].wording)
+    }
+  }
+
   var groups = Map<K, List<Int>>()
-  for at in positions { groups.get_or_insert(part(all[at].wording), []).push(at) }
+  for done, at in positions {
+    invariant every earlier in positions[..done] {
+      0 <= earlier < all.size
+        and groups.get(part(all[earlier].wording)) is some(group)
+        and group.has(earlier)
+    }
+
+    invariant every key, group in groups {
+      every member in group { 0 <= member < all.size and part(all[member].wording) == key }
+    }
+
+    groups.get_or_insert(part(all[at].wording), []).push(at)
+  }
+
   groups.values()
 }
 
+// Whether a product has been given the pieces of its own name.
+spec fn is_marked(all: [Product], leads: [Lead], at: Int) -> Bool {
+  0 <= at < min(all.size, leads.size) and script.is_safe_cut(leads[at].name, all[at].wording.name)
+}
+
 fn mark_names(all: [Product], brand: [Int], clips: Inventory, edit leads: [Lead]) {
+  claim every at in 0..all.size {
+    if brand.has(at) or is_marked(all, old leads, at) { is_marked(all, leads, at) }
+  }
+
   groups = grouped(all, brand, product => product.name)
   names = groups.map(group => pieces.cut(all[group[0]].wording.name, clips))
   for index, chosen in similar.leading_pieces(names) {
+    invariant every at in 0..all.size {
+      if is_marked(all, old leads, at) { is_marked(all, leads, at) }
+    }
+
+    invariant every done in 0..index {
+      every at in groups[done] { is_marked(all, leads, at) }
+    }
+
     name = List.filled_by(chosen.size, at => Piece { terms: names[index][at], leads: chosen[at] })
+    prove name.map(piece => piece.terms) == names[index]
+    proof flat_map_same(name, piece => piece.terms, names[index], piece => piece)
+    prove script.is_safe_cut(name, all[groups[index][0]].wording.name)
+    prove every at in groups[index] { script.is_safe_cut(name, all[at].wording.name) }
     for at in groups[index] { leads[at].name = name }
   }
 }
 
 // Twins have the same brand and name, so only a quantity or else a warning can tell them apart.
 fn mark_twins(all: [Product], brand: [Int], edit leads: [Lead]) {
+  claim every at, lead in leads { lead.name == (old leads)[at].name }
+
   for twins in grouped(all, brand, product => words_of(product.name)) {
     sizes = grouped(all, twins, product => words_of(product.quantity))
     for size in sizes {
@@ -43,14 +91,23 @@ fn mark_twins(all: [Product], brand: [Int], edit leads: [Lead]) {
 
 // If the leading words were first already, more pauses wouldn't help.
 fn script_for(product: Wording, lead: Lead) -> Script {
+  claim if script.is_safe_cut(lead.name, product.name) { script.is_safe(result, product) }
+
   listed = script.plain(product)
   moved = script.reordered(product, lead)
   if script.words_of(moved) == script.words_of(listed) { listed } else { moved }
 }
 
+spec fn are_safe(all: [Product], scripts: [Script]) -> Bool {
+  scripts.size == all.size
+    and every at, product in all { script.is_safe(scripts[at], product.wording) }
+}
+
 // Moving words can make two products alike, as it can "milk chocolate drink" and "chocolate milk
 // drink". Those go back to the order of the list.
 fn undo_new_clashes(all: [Product], edit scripts: List<Script>) {
+  claim if are_safe(all, old scripts) { are_safe(all, scripts) }
+
   listed = all.map(product => script.words_of(script.plain(product.wording)).join(" "))
   var sounds = scripts.map(each => script.words_of(each).join(" "))
   loop {
@@ -66,16 +123,21 @@ fn undo_new_clashes(all: [Product], edit scripts: List<Script>) {
 
 // Returns a script for each product, in the same order.
 pub fn scripts(all: [Product], clips: Inventory) -> List<Script> {
+  claim are_safe(all, result)
+
   var leads = List.filled(all.size, Lead { name: [], quantity: false, warning: false })
-  for brand in grouped(
-    all,
-    List.filled_by(all.size, at => at),
-    product => words_of(product.brand),
-  ) {
+  positions = List.filled_by(all.size, at => at)
+  brands = grouped(all, positions, product => words_of(product.brand))
+  for index, brand in brands {
+    invariant every done in 0..index {
+      every at in brands[done] { is_marked(all, leads, at) }
+    }
+
     mark_names(all, brand, clips, edit leads)
     mark_twins(all, brand, edit leads)
   }
 
+  prove every at in 0..all.size { is_marked(all, leads, at) } by { prove positions[at] == at }
   var found = List.filled_by(all.size, at => script_for(all[at].wording, leads[at]))
   undo_new_clashes(all, edit found)
   found

@@ -101,6 +101,9 @@ table LabelWord | written: Str | spoken: Str {
   w_o           | "w/o"        | "without"
   w_out         | "W/OUT"      | "without"
   w             | "w/ "        | "with"
+  no            | "No"         | "no"
+  negation      | "NOT"        | "not"
+  from          | "from"       | "from"
   conjunction   | "and"        | "and"
   two           | "2"          | "two"
 }
@@ -150,4 +153,22 @@ test "a name is heard unbroken from each without, in full or in short" (labels: 
       }
     }
   }
+}
+
+test "a name is heard unbroken from each no, not and free from" (labels: List<Label>) {
+  for index, sentences in announced(labels) {
+    name = labels[index].words()
+    for at in 0..name.size {
+      if name[at..] is ["no" | "not", ..] | ["free", "from", ..] {
+        expect sentences.any(sentence => sentence.ends_with(name[at..]))
+      }
+    }
+  }
+}
+
+test "no added sugar moves as one, and takes along a list that goes on from it" {
+  expect said(["Acme,Jam no added sugar plum,,", "Acme,Jam plum,,"])
+    == ["no added sugar. acme. jam, plum", "acme. jam plum"]
+  expect said([`Acme,"Jam no added sugar, salt",,`, `Acme,"Jam no added sugar, fat",,`])
+    == ["no added sugar, salt. acme. jam", "no added sugar, fat. acme. jam"]
 }

@@ -19,6 +19,8 @@ spec fn gives_warning(sentence: [Term], warning: [Term]) -> Bool {
 
 // All that's asked of the order of an announcement (rules 1, 2, 5, 7 and 8 in NOTES.md).
 pub spec fn is_safe(sentences: Script, product: Wording) -> Bool {
+  opaque
+
   has_every_word(sentences, product)
     and sentences.has(product.quantity)
     and (any sentence in sentences { gives_warning(sentence, product.warning) })
@@ -73,6 +75,8 @@ pub data Lead { name: List<Piece>, quantity: Bool, warning: Bool }
 
 // Whether the pieces make up a name, and can be moved without breaking a denial in it.
 pub spec fn is_safe_cut(pieces: [Piece], name: [Term]) -> Bool {
+  opaque
+
   pieces.flat_map(piece => piece.terms) == name
     and denials.are_kept(name, pieces.map(piece => piece.terms))
 }

@@ -11,6 +11,8 @@ type Name {
 }
 
 fn numbered(name: [List<Term>], edit numbers: Map<List<Text>, Int>) -> Name {
+  claim result.pieces.size == name.size
+
   var result = Name { pieces: [], terms: [], telling: [] }
   for piece in name {
     var ids = List<Int>()
@@ -37,6 +39,8 @@ fn rules_out(piece: [Int], rival: Name) -> Bool { piece.any(term => not rival.te
 
 // Takes the piece that rules out the most rivals, and so on until no piece rules out any more.
 fn choose(name: Name, all: [Name], take rivals: List<Int>) -> List<Bool> {
+  claim result.size == name.pieces.size
+
   var leads = List.filled(name.pieces.size, false)
   loop {
     left = name.pieces.map(piece => rivals.filter(rival => not rules_out(piece, all[rival])))
@@ -56,6 +60,9 @@ fn choose(name: Name, all: [Name], take rivals: List<Int>) -> List<Bool> {
 
 // For each piece of each name, whether it should be said first. The names are one brand's.
 pub fn leading_pieces(names: [List<List<Term>>]) -> List<List<Bool>> {
+  claim result.size == names.size
+  claim every at, name in names { result[at].size == name.size }
+
   var numbers = Map<List<Text>, Int>(), all = List<Name>()
   for name in names { all.push(numbered(name, edit numbers)) }
 
