@@ -11,12 +11,25 @@ fn heading(product: Product) -> Text {
   "{products.show_barcode(u64(product.barcode))} {cells.words().list().join(" ").trim()}"
 }
 
+// A product's line in the report of those that sound the same.
+pub fn entry(product: Product) -> Text {
+  claim result.starts_with("  line {product.line}: {"{product.barcode}".pad_start(13, '0')} ")
+
+  "  line {product.line}: {heading(product)}\n"
+}
+
 // Lists each group of products that sound the same, and is empty if there are none.
 pub fn same_sound(all: [Product], transcripts: [Transcript], groups: [List<Int>]) -> Text {
+  claim every group in groups {
+    every at in group { 0 <= at < all.size and result.contains(entry(all[at])) }
+  }
+
+  claim result.is_empty() == groups.is_empty()
+
   var report = ""
   for group in groups {
     report.add("These all say: {transcripts[group[0]].text}\n")
-    for at in group { report.add("  line {all[at].line}: {heading(all[at])}\n") }
+    for at in group { report.add(entry(all[at])) }
   }
 
   report
