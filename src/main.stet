@@ -42,19 +42,26 @@ fn read_sheet<T: Owned>(path: Path, parse: fn(Str) -> T fails Mistake) -> T {
   parse(text) catch mistake { fail bad_lines(path, [mistake]) }
 }
 
+fn same_sound_path(folder: Path) -> Path { "{folder}/{same_sound_name}" }
+fn product_file_path(folder: Path) -> Path { "{folder}/{product_file_name}" }
+
+spec fn has_saved(file: Path, contents: [u8]) -> Bool {
+  any io.save(path, saved, _) returned _ { path == file and saved == contents }
+}
+
 fn save_reports(folder: Path, made: Outputs) {
-  io.save("{folder}/{same_sound_name}", made.same_sound)
+  io.save(same_sound_path(folder), made.same_sound)
   io.save("{folder}/{to_record_name}", made.to_record)
   io.save("{folder}/{comparison_name}", made.comparison)
 }
 
-fn save_product_file(folder: Path, made: Outputs) {
-  io.save("{folder}/{product_file_name}", made.file)
-}
+fn save_product_file(folder: Path, made: Outputs) { io.save(product_file_path(folder), made.file) }
 
 fn save(folder: Path, made: Outputs) {
   // However the run ends, there's never a new product file that hasn't been reported on.
   claim before save_product_file(_, _) { save_reports returned _ }
+  claim before save_product_file(_, _) { has_saved(same_sound_path(folder), made.same_sound) }
+  claim if succeeds { has_saved(product_file_path(folder), made.file) }
 
   io.make_folders(folder)
   _lock = io.lock("{folder}/")
@@ -71,6 +78,16 @@ fn refuse_to_overwrite(input: Path, folder: Path) {
 }
 
 fn write(list_path: Path, clips_path: Path, folder: Path) -> u8 {
+  // What's saved was made from the list that was read, and the exit code says if it has a clash.
+  claim if succeeds {
+    any outputs.make(all, _) returned made {
+      read_sheet<List<products.Product>>(list_path, _) returned all
+        and save(folder, made) returned _
+        and result == if made.clash_count > 0 { 1 } else { 0 }
+        and (result == 0 or complain called)
+    }
+  }
+
   all = read_sheet(list_path, products.parse)
   clips = read_sheet(clips_path, inventory.parse)
   made = outputs.make(all, clips) catch e {
@@ -121,6 +138,11 @@ fn run(command: Command) -> u8 {
 fn complain(message: Str) { Log.line("phrasefile: {system.unquoted_line(message)}") }
 
 fn main() -> u8 {
+  // The exit code of `write` gets out, and there's no other way to save a file.
+  claim every write(_, _, _) returned code { result == code }
+  claim if write failed _ { result >= 2 }
+  claim never uses files except [files.read, save]
+
   options = cli.read<Options>("phrasefile") catch e { return cli.report(e) }
   run(options.command) catch failure {
     match failure {

@@ -163,6 +163,44 @@ test "products that differ but sound the same are reported, until that's mended"
   })
 }
 
+// Names with the same sound have the same number.
+table Lookalike | cells: Str       | sound: Int {
+  plain         | ",Tomato soup"   | 1
+  capitals      | ",TOMATO SOUP"   | 1
+  branded       | "Tomato,Soup"    | 1
+  bracketed     | ",Tomato (soup)" | 1
+  reversed      | ",Soup tomato"   | 2
+  accented      | ",Pâté"          | 3
+  parted        | ",Pa te"         | 3
+}
+
+type Lookalikes = List<Lookalike> where it.size <= 5
+
+test "the exit code and the report tell of just the products that clash" (rows: Lookalikes)
+    with scenarios {
+  with_tool(() => {
+    // The barcodes fall, so that the file's order isn't the list's.
+    lines = List.filled_by(rows.size, at => "{9 - at},{rows[at].cells},,\n")
+    write_file("list", header + lines.join(""))
+    result = run_command("write list clips --out o")
+    report = read_file("o/same-sound.txt") else panic("the report is always saved")
+    clashing = rows.map(row => rows.any(other => other != row and other.sound == row.sound))
+    expect result.exit_code == if clashing.has(true) { 1 } else { 0 }
+    for at, is_clashing in clashing {
+      expect report.contains("line {at + 2}: 000000000000{9 - at} ") == is_clashing
+    }
+  })
+}
+
+test "if the clashes can't be reported, the last product file stays" with scenarios {
+  with_tool(() => {
+    write_file("o/products.tsp", "the last one")
+    write_file("o/same-sound.txt/in-the-way", "")
+    expect run_command("write soup clips --out o").exit_code == 3
+    expect read_file("o/products.tsp") == "the last one"
+  })
+}
+
 test "the words that were spelled are saved" with scenarios {
   with_tool(() => {
     expect run_command("write tea clips --out o").exit_code == 0

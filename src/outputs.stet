@@ -28,7 +28,22 @@ fn old_transcripts(all: [Product], clips: Inventory) -> List<Transcript> {
   Legacy.read_file(Legacy.write_file(listed, clips.clips), clips.clips)
 }
 
+// Whether each product that sounds like a different one is reported, with no false alarm.
+spec fn Outputs.tells_of_clashes(self, all: [Product], heard: [Transcript]) -> Bool {
+  (@clash_count > 0) == (any at in 0..all.size { clashes.has_clash(all, heard, at) })
+    and @same_sound.is_empty() == (@clash_count == 0)
+    and every at, product in all {
+      if clashes.has_clash(all, heard, at) { @same_sound.contains(reports.entry(product)) }
+    }
+}
+
 pub fn make(all: [Product], clips: Inventory) -> Outputs {
+  claim if succeeds {
+    any Legacy.read_file(file, texts) returned heard {
+      file == result.file and texts == clips.clips and result.tells_of_clashes(all, heard)
+    }
+  }
+
   announcements = announce.compose(all, clips)
   file = phrase_file.encode(List.filled_by(all.size, at => Entry {
     barcode: u64(all[at].barcode),
