@@ -1,4 +1,5 @@
 import sim
+import ./proofreading
 
 fn shown(all: [Term]) -> Text {
   var text = ""
@@ -191,4 +192,11 @@ test "a listener writes down the amount that was listed" (
 
 test "any text can be worded" (text: Text, context: Context) {
   expect terms(text, context).all(term => term.words.size > 0 and not term.words.has(""))
+}
+
+test "the proofreader agrees on what each character is called, or that it's silent" {
+  for code in 0x20..=0x3000 {
+    text = "{Char.of(u32(code)) else panic("these are all characters")}"
+    expect proofreading.is_said_in_full(text, terms(text), :prose)
+  }
 }

@@ -1,0 +1,118 @@
+// Whether the words for `said` would pass as those for `written`.
+fn passes(written: Str, said: Str, context: Context = :prose) -> Bool {
+  is_said_in_full(written, wording.terms(said, context), context)
+}
+
+test "a word that's lost, added, moved, cut short or split is caught" {
+  expect passes("No peanuts, milk & egg <5%", "no peanuts milk and egg < 5%")
+  expect not passes(
+    "No peanuts, milk & egg",
+    each(
+      "",
+      "peanuts, milk & egg",
+      "No peanuts & egg",
+      "No peanuts, milk &",
+      "No peanuts, milk egg",
+      "No peanuts, no milk & egg",
+      "No peanuts, milk & egg free",
+      "No milk, peanuts & egg",
+      "No peanut, milk & egg",
+      "No nuts, milk & egg",
+      "No pea nuts, milk & egg",
+      "No peanutsmilk & egg",
+      "No peanuts, milk + egg",
+    ),
+  )
+}
+
+test "a symbol or a short form that's lost or misread is caught" {
+  (written, said) = each(
+    ("Contains 🥜", "Contains"),
+    ("<5", ">5"),
+    ("≤5", "5"),
+    ("w/o nuts", "with nuts"),
+    ("w/o nuts", "with o nuts"),
+    ("w/ nuts", "without nuts"),
+    ("w/oats", "without ats"),
+  )
+  expect not passes(written, said)
+}
+
+test "a digit, a point, a sign or a unit that's lost or changed is caught" {
+  (written, said) = each(
+    ("1.5", "15"),
+    ("1.5", "1 5"),
+    ("1.5", "1"),
+    ("1.05", "1.5"),
+    ("1.50", "1.5"),
+    ("15", "1.5"),
+    (".5", "5"),
+    (".5", "0 5"),
+    ("4x.5", "4x5"),
+    ("15", "1 5"),
+    ("150", "15"),
+    ("25", "52"),
+    ("007", "7"),
+    ("1,500", "1 500"),
+    ("1,500", "1.500"),
+    ("1,50", "150"),
+    ("1 1/2", "1/2"),
+    ("11/2", "1 1/2"),
+    ("1½", "1"),
+    ("½", "¼"),
+    ("3/4", "1/4"),
+    ("-18", "18"),
+    ("6-12", "6 12"),
+    ("4x5", "4 5"),
+    ("4 5", "4x5"),
+    ("5 kg", "5"),
+    ("5 kg", "5 g"),
+    ("5 mg", "5 m"),
+    ("5 ml", "5 cl"),
+    ("5 fl oz", "5 oz"),
+    ("5", "5 g"),
+    ("5\"", "5"),
+    ("5\"", "5'"),
+  )
+  expect passes(written, written, :quantity)
+  expect not passes(written, said, :quantity)
+}
+
+// Every kind of thing that wording treats in a way of its own.
+const fragments: List<Text> = (
+  "0 1 5 20 500 1/2 3/8 ½ ⅔ ⅕ nut to minus one half and s x w w/ w/o w/out É q\u{301} \u{301} 🥜 "
+    + "g kg fl oz . , - – − / \u{2044} ' ’ \" “ ” ( : * % < \u{ad}"
+).split(' ').map(each => "{each}") + [" ", "\u{a0}", "\n", "\r"]
+
+// A false alarm would stop a run. A quantity such as ca.5 is refused before it's proofread.
+fn expect_no_alarm(text: Str, context: Context) {
+  if context is :quantity and wording.is_ambiguous(text) { return }
+  expect (text, passes(text, text, context)) == (text, true)
+}
+
+test "the words for any three fragments pass" {
+  set_time_limit(120s)
+  for first in fragments {
+    for second in fragments {
+      for third in fragments {
+        text = "{first}{second}{third}"
+        for context in Context.all { expect_no_alarm(text, context) }
+      }
+    }
+  }
+}
+
+test "the words for any run of fragments pass" (picks: List<u8>, context: Context) {
+  text = picks.map(pick => fragments[Int(pick) % fragments.size]).join("")
+  expect_no_alarm(text, context)
+}
+
+test "the words for any text pass" (text: Text, context: Context) { expect_no_alarm(text, context) }
+
+test "no term can be left out unnoticed" (picks: List<u8>, context: Context) {
+  text = picks.map(pick => fragments[Int(pick) % fragments.size]).join(" ")
+  terms = wording.terms(text, context)
+  for at in 0..terms.size {
+    expect not is_said_in_full(text, terms[..at] + terms[at + 1..], context)
+  }
+}
