@@ -11,13 +11,15 @@ pub data Announcement { script: Script, speech: Speech }
 // One mistake for each character that needs a recording, at the first product that shows it.
 pub data MissingClips { mistakes: List<Mistake> }
 
+pub spec fn are_safe(all: [Product], announcements: [Announcement]) -> Bool {
+  announcements.size == all.size
+    and every at, product in all { script.is_safe(announcements[at].script, product.wording) }
+}
+
 // Returns an announcement for each product, in the same order.
 pub fn compose(all: [Product], clips: Inventory) -> List<Announcement> {
   // Whatever else is on the list, no word is lost, and no denial, quantity or warning is broken up.
-  claim if succeeds {
-    result.size == all.size
-      and every at, product in all { script.is_safe(result[at].script, product.wording) }
-  }
+  claim if succeeds { are_safe(all, result) }
 
   var announcements = List<Announcement>(), missing = Map<Char, Mistake>()
   for at, sentences in ordering.scripts(all, clips) {

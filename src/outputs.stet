@@ -38,6 +38,20 @@ spec fn Outputs.tells_of_clashes(self, all: [Product], heard: [Transcript]) -> B
 }
 
 pub fn make(all: [Product], clips: Inventory) -> Outputs {
+  // The old reader has read this very file, and what it heard passed the check against
+  // announcements that keep the rules.
+  claim if succeeds {
+    any announce.compose(_, _) returned announcements {
+      announce.are_safe(all, announcements)
+        and any Legacy.read_file(file, texts) returned heard {
+          file == result.file
+            and texts == clips.clips
+            and read_back.is_faithful(all, announcements, heard)
+        }
+    }
+  }
+
+  // The clashes are those in what it heard.
   claim if succeeds {
     any Legacy.read_file(file, texts) returned heard {
       file == result.file and texts == clips.clips and result.tells_of_clashes(all, heard)
@@ -52,16 +66,25 @@ pub fn make(all: [Product], clips: Inventory) -> Outputs {
 
   transcripts = Legacy.read_file(file, clips.clips)
   if not read_back.is_faithful(all, announcements, transcripts) {
-    panic("the old reader doesn't hear what was composed")
+    panic("the old reader doesn't hear what was listed")
   }
 
   groups = clashes.among(all, transcripts)
   clash_count = groups.sum(group => group.size)
+  same_sound = reports.same_sound(all, transcripts, groups)
+  prove (clash_count > 0) == (groups.size > 0) and clash_count >= 0
+  prove if groups.size > 0 { clashes.has_clash(all, transcripts, groups[0][0]) }
+  prove every at in 0..all.size {
+    if clashes.has_clash(all, transcripts, at) {
+      groups.size > 0 and same_sound.contains(reports.entry(all[at]))
+    }
+  }
+
   words = worth_recording.rank(all, announcements)
   comparison = reports.compare(all, old_transcripts(all, clips), transcripts)
   Outputs {
     file,
-    same_sound: reports.same_sound(all, transcripts, groups),
+    same_sound,
     to_record: worth_recording.sheet(words),
     comparison: comparison.text,
     summary: """

@@ -1,9 +1,10 @@
-// The last check before a file is saved. It works from the old reader's transcripts, and so doesn't
-// rely on the code that chose the clips or packed them.
+// The last check before a file is saved. It runs from each written warning and quantity to the old
+// reader's transcript, and so doesn't rely on the code that chose the words or the clips.
 import ./announce { Announcement }
 import ./inventory
 import ./legacy { Transcript }
 import ./products { Product }
+import ./proofreading
 import ./script
 import ./wording { Term }
 
@@ -33,12 +34,19 @@ fn is_true_to(product: Product, announcement: Announcement, transcript: Transcri
     and heard.contains(letters_of(product.wording.quantity))
 }
 
-// Whether each product is heard just as it was composed, with its whole warning and quantity.
+fn is_worded_in_full(product: Product) -> Bool {
+  written = product.description
+  proofreading.is_said_in_full(written.warning, product.wording.warning, :prose)
+    and proofreading.is_said_in_full(written.quantity, product.wording.quantity, :quantity)
+}
+
+// Whether each product is heard just as it was composed, with its warning and quantity as written.
 pub fn is_faithful(
   all: [Product],
   announcements: [Announcement],
   transcripts: [Transcript],
 ) -> Bool {
   transcripts.size == all.size
+    and all.all(is_worded_in_full)
     and every at in 0..all.size { is_true_to(all[at], announcements[at], transcripts[at]) }
 }
