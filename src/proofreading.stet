@@ -23,7 +23,7 @@ table unit_forms(word: Str) -> Str? {
   "millimeter" or "millimeters" => "mm"
   "centimeter" or "centimeters" => "cm"
   "meter" or "meters"           => "m"
-  "inch" or "inches"            => "\" ”"
+  "inch" or "inches"            => "\" ” '' ’’ '’ ’'"
   "foot" or "feet"              => "ft ' ’"
   "piece" or "pieces"           => "pcs pc"
   "pack"                        => "pk"
@@ -124,8 +124,9 @@ fn Written.may_go_unsaid(self, at: Int) -> Bool {
     // These have a meaning in .5, -18 and 6-12, but none in No.5 and B-12.
     '.' if @has_digit(at + 1) => follows_prose and @context is :prose
     '-' | '–' => follows_prose or not @has_dash_before_number(at)
-    // These are feet and inches.
-    '\'' | '’' | '"' | '”' if @context is :quantity => not @has_digit(at - 1) or @has_digit(at + 1)
+    // These are feet and inches, except in 80's.
+    '\'' | '’' | '"' | '”' if @context is :quantity =>
+      not @has_digit(at - 1) or @chars.get(at + 1) is some('0'..='9' | 's')
     else => c.is_space() or ".,;:!?|•()[]\{}…—'\"`´‘’“”«»_®™©℮".contains("{c}")
   }
 }

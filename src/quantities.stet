@@ -84,7 +84,7 @@ fn fraction_at(all: [Token], at: Int) -> Reading? {
 fn is_leading_point(all: [Token], at: Int) -> Bool {
   digits_after(all, at, '.') is not none and match all.get(at - 1) {
     none | some(:space) => true
-    some(:mark(mark)) => "([<>≤≥~=+-–−×*/$£€\n".contains("{mark}")
+    some(:mark(mark)) => ":([<>≤≥~=+-–−×*/$£€\n".contains("{mark}")
     some(:word(word)) => word == "x"
     some(:digits(_)) => false
   }
@@ -97,6 +97,15 @@ pub fn has_stray_point(all: [Token]) -> Bool {
       and digits_at(all, at + 1) is not none
       and digits_at(all, at - 1) is none
       and not is_leading_point(all, at)
+  }
+}
+
+// Whether there's a hyphen that may or may not mark a range, as in 1-5/16.
+pub fn has_doubtful_range(all: [Token]) -> Bool {
+  any at in 0..all.size {
+    all[at..] is [:digits(_), :mark('-'), :digits(_), :mark('/' | '\u{2044}'), :digits(_), ..]
+      and all.get(at - 1) is not some(:mark('/' | '\u{2044}' | '.'))
+      and fraction_at(all, at + 2) is none
   }
 }
 
@@ -143,6 +152,13 @@ fn unit_at(all: [Token], at: Int, context: Context) -> (Unit, Int)? {
   if has(all, at, :word("fl")) {
     next = past_separator(all, if has(all, at + 1, :mark('.')) { at + 2 } else { at + 1 })
     return if has(all, next, :word("oz")) { (:fluid_ounce, next + 1) } else { none }
+  }
+
+  // Neither 12'' nor 80's is in feet.
+  match all[at..] {
+    [:mark('\'' | '’'), :mark('\'' | '’'), ..] if context is :quantity => return (:inch, at + 2)
+    [:mark('\'' | '’'), :word("s"), ..] => return none
+    else => {}
   }
 
   spelling = match try all.get(at) {

@@ -111,7 +111,9 @@ pub fn words_of(all: [Term]) -> List<Text> { all.flat_map(term => term.words) }
 // Whether a quantity could be read as two different amounts, as 1,5 l and 1 500 g could.
 pub fn is_ambiguous(quantity: Str) -> Bool {
   all = terms(quantity, :quantity)
-  quantities.has_stray_point(tokens.split(quantity))
+  written = tokens.split(quantity)
+  quantities.has_stray_point(written)
+    or quantities.has_doubtful_range(written)
     or words_of(all).has("comma")
     or any at in 1..all.size { all[at].is_number and runs_together(all[at - 1], all[at]) }
 }

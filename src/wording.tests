@@ -135,6 +135,16 @@ test "an inch mark isn't taken for a quotation mark, nor a size for a multipack"
   expect quantity("x4") == "times four"
 }
 
+test "an apostrophe is feet, but not if it's doubled or makes a plural" {
+  expect quantity("5'x3'") == "five feet times three feet"
+  expect quantity(each("12''", "12’’")) == "twelve inches"
+  expect quantity(each("80's", "80’S")) == "eighty s"
+}
+
+test "a point between a colon and a digit is a decimal one" {
+  expect said("Alcohol:.5%") == "alcohol, zero point five percent"
+}
+
 test "two numbers in a row don't merge into one" {
   expect said("20 5mg tablets") == "twenty, five milligrams tablets"
   expect said("Twenty 5mg") == "twenty, five milligrams"
@@ -143,6 +153,13 @@ test "two numbers in a row don't merge into one" {
 
 test "a quantity with two possible values is ambiguous" {
   expect is_ambiguous(each("1,5 l", "0,330 l", "1 500 g", "1'500 g", "1.000,5 g", ",5 l", "ca.5 l"))
+}
+
+test "a hyphen before a fraction with no name may or may not be a range" {
+  expect is_ambiguous(each("1-5/16 oz", "1-1\u{2044}2 lb", "2 x 1-3/16\""))
+  expect not is_ambiguous(
+    each("1-1/2 lb", "1/16-3/16 oz", "16-20/lb", "1 and 5/16 oz", "1.5-2/100g")
+  )
 }
 
 test "a quantity with several numbers needn't be ambiguous" {
