@@ -28,6 +28,11 @@ test "an accent is spelled if it's recorded, and otherwise left off" {
   expect spelled("", "a🥜") fails Unspellable { character: '🥜' }
 }
 
+// The check on every run takes accents off in the same way, so it can't see a slip here.
+test "a letter that's more than an accent away from a plain one is spelled too" {
+  expect spelled("", "æœøłñ") == spelled("", "aeoeoln")
+}
+
 test "a bad clip is refused" {
   row = each("0,zero", "65536,big", "x,ex", "1,again", "2,", "2,?", "2,500 g", "2,½")
   expect parse("number,text\n1,one\n{row}\n") fails Mistake { line: 3, .. }

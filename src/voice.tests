@@ -62,3 +62,32 @@ test "no other choice of phrases spells less, or plays fewer clips" (
   letters = chosen.filter(phrase => phrase.clip is none).sum(phrase => phrase.words.join("").size)
   expect (letters, chosen.size) == least_cost(phrases, words)
 }
+
+// The letters of some words, with _ for each pause code that has to come between them.
+fn expected_sound(sentences: [List<Term>], spelled: [Text]) -> Text {
+  var sound = "", follows_spelling = false
+  for sentence in sentences {
+    for at, term in sentence {
+      is_spelled = spelled.has(term.words[0])
+      if at == 0 or term.gap is :stop {
+        sound.add("__")
+      } else if term.gap is :pause or is_spelled or follows_spelling {
+        sound.add("_")
+      }
+
+      sound.add(term.words[0])
+      follows_spelling = is_spelled
+    }
+  }
+
+  sound.trim_prefix("__")
+}
+
+// The check on every run ignores pauses, yet they're what shows which words a denial is about.
+test "no pause is lost or added" (drawn: List<List<(Sample, Gap)>>) {
+  sentences =
+    drawn.map(sentence => sentence.map(((sample, gap)) => Term { words: [sample.text], gap }))
+  clips = recorded("ab, cde, ab cde, cde ab ab")
+  heard = speak(clips, sentences).codes.map(code => "{clips.text_of(code) else "_"}").join("")
+  expect heard.replace(" ", "") == expected_sound(sentences, ["fghi"])
+}
