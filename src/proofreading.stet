@@ -134,6 +134,11 @@ fn Written.may_go_unsaid(self, at: Int) -> Bool {
 fn Written.past(self, start: Int, form: Str) -> Int? {
   var at = start
   for c in form.chars {
+    // An apostrophe inside a word is silent, as in lb's.
+    if @chars.get(at) is some('\'' | '’') and @has_letter(at - 1) and @has_letter(at + 1) {
+      at += 1
+    }
+
     if @chars.get(at) != c { return none }
     at += 1
   }
@@ -160,7 +165,7 @@ fn Written.past_word(self, start: Int, word: Str) -> Int? {
   while rest.bytes.decode_char(0) is some((letter, size)) {
     match @chars[at..] {
       ['w', '/', 'o', ..] if rest.starts_with("without") => {
-        at = try @past_any(at, "w/out w/o")
+        at += if @chars[at + 3..] is ['u', 't', ..] { 5 } else { 3 }
         rest = rest.trim_prefix("without")
       }
       ['w', '/', next, ..] if next.is_space() and rest == "with" => return at + 2

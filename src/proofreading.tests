@@ -90,6 +90,13 @@ fn expect_no_alarm(text: Str, context: Context) {
   expect (text, passes(text, text, context)) == (text, true)
 }
 
+test "an apostrophe inside a unit or a short form is no cause for alarm" {
+  expect_no_alarm(
+    each("2 lb's", "2kg’s", "½fl'oz", "5 g''r", "w/o'ut", "l'w/ o"),
+    each(Context.all),
+  )
+}
+
 test "the words for any three fragments pass" {
   set_time_limit(120s)
   for first in fragments {
