@@ -32,11 +32,8 @@ proof fn removing_is_filtering(text: [u8], mark: u8) {
   decreases text.size
   claim text.replace([mark], []) == text.filter(byte => byte != mark)
 
-  prove every at in 0..text.size { appears_at(text, [mark], at) == (text[at] == mark) }
-
   if text.find_bytes([mark]) is some(at) {
     removing_is_filtering(text[at + 1..], mark)
-    prove text == text[..at] + [mark] + text[at + 1..]
     prove text[..at].filter(byte => byte != mark) == text[..at]
   }
 }

@@ -72,7 +72,7 @@ pub spec fn are_kept(name: [Term], parts: [List<Term>]) -> Bool {
   }
 }
 
-pub proof fn unbroken_within(sentence: [Term], piece: [Term], run: [Term]) {
+proof fn unbroken_within(sentence: [Term], piece: [Term], run: [Term]) {
   require says_unbroken(sentence, piece), says_unbroken(piece, run)
   claim says_unbroken(sentence, run)
 
@@ -83,23 +83,7 @@ pub proof fn unbroken_within(sentence: [Term], piece: [Term], run: [Term]) {
       }
     }
   } by {
-    prove every at in 0..run.size {
-      sentence[outer + (inner + at)].words == piece[inner + at].words
-    }
-
     prove says_at(sentence, run, outer + inner)
-  }
-}
-
-pub proof fn whole_name_keeps_them(name: [Term], sentences: [List<Term>]) {
-  require any sentence in sentences { sentence == name }
-  claim are_kept(name, sentences)
-
-  prove every start in 0..name.size {
-    every end in start..=name.size { has_unbroken(sentences, name[start..end]) }
-  } by {
-    prove says_at(name, name[start..end], start)
-    prove says_unbroken(name, name[start..end])
   }
 }
 
@@ -112,9 +96,7 @@ pub proof fn whole_pieces_keep_them(name: [Term], pieces: [List<Term>], sentence
       if is_tied_run(name, start, end) { has_unbroken(sentences, name[start..end]) }
     }
   } by {
-    prove has_unbroken(pieces, name[start..end])
     if pieces.first_where(each => says_unbroken(each, name[start..end])) is some(piece) {
-      prove has_unbroken(sentences, piece)
       if sentences.first_where(each => says_unbroken(each, piece)) is some(sentence) {
         unbroken_within(sentence, piece, name[start..end])
       }

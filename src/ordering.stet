@@ -65,10 +65,8 @@ fn mark_names(all: [Product], brand: [Int], clips: Inventory, edit leads: [Lead]
     }
 
     name = List.filled_by(chosen.size, at => Piece { terms: names[index][at], leads: chosen[at] })
-    prove name.map(piece => piece.terms) == names[index]
     proof flat_map_same(name, piece => piece.terms, names[index], piece => piece)
     prove script.is_safe_cut(name, all[groups[index][0]].wording.name)
-    prove every at in groups[index] { script.is_safe_cut(name, all[at].wording.name) }
     for at in groups[index] { leads[at].name = name }
   }
 }
@@ -137,7 +135,6 @@ pub fn scripts(all: [Product], clips: Inventory) -> List<Script> {
     mark_twins(all, brand, edit leads)
   }
 
-  prove every at in 0..all.size { is_marked(all, leads, at) } by { prove positions[at] == at }
   var found = List.filled_by(all.size, at => script_for(all[at].wording, leads[at]))
   undo_new_clashes(all, edit found)
   found

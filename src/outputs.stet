@@ -73,7 +73,6 @@ pub fn make(all: [Product], clips: Inventory) -> Outputs {
   clash_count = groups.sum(group => group.size)
   same_sound = reports.same_sound(all, transcripts, groups)
   prove (clash_count > 0) == (groups.size > 0) and clash_count >= 0
-  prove if groups.size > 0 { clashes.has_clash(all, transcripts, groups[0][0]) }
   prove every at in 0..all.size {
     if clashes.has_clash(all, transcripts, at) {
       groups.size > 0 and same_sound.contains(reports.entry(all[at]))

@@ -89,28 +89,12 @@ fn bonds(name: [Term], clips: Inventory) -> List<Bool> {
     for earlier in 1..=free { held[earlier] = true }
   }
 
-  prove every at in 1..name.size {
-    if any later in 0..name.size { later >= at and name[later].words.has("free") } { held[at] }
-  }
-
-  prove every at in 1..name.size {
-    if any earlier in 0..at { denials.denies_the_rest(name, earlier) } { held[at] }
-  }
-
-  prove every at in 1..name.size {
-    if name[at - 1].words == ["no"] or name[at - 1].words == ["added"] { held[at] }
-  }
-
   // A recorded phrase is one idea, and its words may have no clips of their own.
   is_inside_phrase = voice.clauses(name)
     .flat_map(clause => voice.choose_phrases(clips, clause.words))
     .flat_map(phrase => List.filled_by(phrase.words.size, at => at > 0))
   var word_count = 0
   for at, term in name {
-    invariant every tied in 1..name.size {
-      if denials.is_tied(name, tied) { held[tied] }
-    }
-
     if is_inside_phrase[word_count] { held[at] = true }
     word_count += term.words.size
   }
@@ -184,11 +168,7 @@ proof fn next_piece_keeps_its_runs(name: [Term], all: [List<Term>], from: Int, t
     }
   } by {
     if start >= from {
-      prove end <= to
       prove denials.says_at(name[from..to], name[start..end], start - from)
-      prove denials.says_unbroken(name[from..to], name[start..end])
-    } else {
-      prove denials.has_unbroken(all, name[start..end])
     }
   }
 }

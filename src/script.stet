@@ -57,14 +57,7 @@ pub fn plain(product: Wording) -> Script {
   claim result.has(product.quantity) and result.has(warning_sentence(product.warning))
   claim is_safe(result, product)
 
-  sentences: Script = [
-    product.brand,
-    product.name,
-    product.quantity,
-    warning_sentence(product.warning),
-  ]
-  proof denials.whole_name_keeps_them(product.name, sentences)
-  sentences
+  [product.brand, product.name, product.quantity, warning_sentence(product.warning)]
 }
 
 // A piece of a name, and whether it's said before the brand.
@@ -92,12 +85,6 @@ fn gather(name: [Piece], leads: Bool) -> List<Term> {
 
   var terms = List<Term>()
   for at, piece in name {
-    invariant said(terms)
-      == name[..at].filter(each => each.leads == leads).flat_map(each => said(each.terms))
-    invariant every done in 0..at {
-      if name[done].leads == leads { denials.says_unbroken(terms, name[done].terms) }
-    }
-
     if piece.leads != leads { continue }
     spec before = terms
     terms.append(
@@ -105,12 +92,6 @@ fn gather(name: [Piece], leads: Bool) -> List<Term> {
     )
 
     prove denials.says_at(terms, piece.terms, before.size)
-    prove every done in 0..at {
-      if name[done].leads == leads { denials.says_unbroken(terms, name[done].terms) }
-    } by {
-      prove denials.says_at(terms, before, 0)
-      denials.unbroken_within(terms, before, name[done].terms)
-    }
   }
 
   terms
