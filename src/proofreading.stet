@@ -1,4 +1,4 @@
-// Checks the words for a warning or a quantity against its written text, as a proofreader would:
+// Checks the words for a cell of the product list against its written text, as a proofreader would:
 // each has to be written next, and only punctuation may be passed over. It calls nothing that works
 // the words out, and has its own tables, so that one slip can't change both.
 import unicode

@@ -1,4 +1,4 @@
-// The last check before a file is saved. It runs from each written warning and quantity to the old
+// The last check before a file is saved. It runs from each written description to the old
 // reader's transcript, and so doesn't rely on the code that chose the words or the clips.
 import ./announce { Announcement }
 import ./inventory
@@ -36,11 +36,13 @@ fn is_true_to(product: Product, announcement: Announcement, transcript: Transcri
 
 fn is_worded_in_full(product: Product) -> Bool {
   written = product.description
-  proofreading.is_said_in_full(written.warning, product.wording.warning, :prose)
+  proofreading.is_said_in_full(written.brand, product.wording.brand, :prose)
+    and proofreading.is_said_in_full(written.name, product.wording.name, :prose)
+    and proofreading.is_said_in_full(written.warning, product.wording.warning, :prose)
     and proofreading.is_said_in_full(written.quantity, product.wording.quantity, :quantity)
 }
 
-// Whether each product is heard just as it was composed, with its warning and quantity as written.
+// Whether each product is heard just as it was composed, with all that was written of it.
 pub fn is_faithful(
   all: [Product],
   announcements: [Announcement],

@@ -16,23 +16,19 @@ test "a lost word, a wrong amount or a wrong barcode is caught" {
   expect not accepts(2, "pâté. two grams. allergy warning, no nuts")
 }
 
-// Acts as if a slip in the wording had turned one quantity and warning into another.
+// Acts as if a slip in the wording had turned one description into another.
 fn accepts_wording(written: Str, worded: Str) -> Bool {
-  all = [
-    Product { ..listed("1,,Tea,{written}\n")[0], wording: listed("1,,Tea,{worded}\n")[0].wording },
-  ]
+  all = [Product { ..listed("1,{written}\n")[0], wording: listed("1,{worded}\n")[0].wording }]
   announcements = announce.compose(all, recorded(""))
   text = script.words_of(announcements[0].script).join(" ")
   is_faithful(all, announcements, [Transcript { barcode: 1, text }])
 }
 
 test "a word or a digit that's lost before anything is composed is caught" {
-  written = "1.05 l,No tree nuts"
+  written = "Acme Ltd,No 5 tea,1.05 l,Not tree nuts"
   expect accepts_wording(written, written)
-  expect not accepts_wording(
-    written,
-    each("1.05 l,Tree nuts", "1.05 l,", "1.5 l,No tree nuts", ",No tree nuts"),
-  )
+  lost = each("Ltd", "No ", "0", "1.05 l", "Not", "Not tree nuts")
+  expect not accepts_wording(written, written.replace(lost, ""))
 }
 
 test "a transcript with the right letters in the wrong order, or none at all, is caught" {
