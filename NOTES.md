@@ -3,6 +3,8 @@
 ## Open questions
 - Should an apostrophe after `w/o` keep it as written, as a letter does? It doesn't, so `w/O'Brien`
   is read as `without'Brien`, which is one word.
+- Should the quantity `1-5/16 oz` be said as a mixed number? It's refused, since `10-12/100g` has the
+  same shape and is a range. `1 and 5/16 oz` and `10 to 12/100g` are accepted.
 
 ## Rules that must always hold
 1. I hear every word of a product's allergy warning, in the order that it was written.
@@ -22,8 +24,8 @@
 - A barcode has 1 to 14 digits, and leading zeros don't count. Its check digit isn't tested. A
   repeated one is refused.
 - A name needs a word, and so does a warning that isn't empty.
-- A quantity that could be read in two ways, such as `1,5 l` or `1 500 g`, is refused. In a name or
-  a warning it's read out as written: "one comma five".
+- A quantity that could be read in two ways, such as `1,5 l`, `1 500 g` or `1-5/16 oz`, is refused.
+  In a name or a warning it's read out as written: "one comma five", "one to five slash sixteen".
 - A clip's text can't have digits. If two clips have the same words, the first is used.
 - A character that can't be spelled stops the run, and is named. An accented Latin letter falls back
   on its plain one. Quotes, apostrophes and trademark signs are silent.
@@ -35,6 +37,9 @@
 - Nothing is shortened, rounded or converted. Decimal places are said as written, zeros included.
 - A number with a leading zero, or more than twelve digits, is said digit by digit.
 - A unit of one letter (g, l, m) is said in full only in the quantity column.
+- In the quantity column, `5'` is feet and `12''` is inches, but `80's` is "eighty s".
+- A point before a digit is a decimal one after a space, a colon, an opening bracket or a sign, as in
+  `Alcohol:.5%`, but not in `No.5`.
 - `w/o`, `w/out` and `w/ ` are written out in a clip's text too. A tab or a no-break space after `w/`
   counts as a space, but a line break doesn't, and nor do spaces at the end of a cell.
 - Phrases are chosen to spell the fewest letters, and then to play the fewest clips. None reaches

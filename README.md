@@ -54,24 +54,41 @@ square of the number of similar names in a brand: 20,000 that are all similar ta
 ## What's proved, checked and tested
 
 **Proved**
-- The words for a whole number below a trillion add up to that number, and digits that are said one
-  by one each keep their value. Finding numbers, fractions and units in the text is only tested.
-- The phrases chosen for a run of words cover each word once, in order, and a phrase is left to be
-  spelled only if looking it up finds no clip. The spelling itself is checked as below.
-- Both orders of an announcement, listed and rearranged, hold the whole quantity and every word of
-  the warning. Turning the written warning into words is only tested.
-- The pieces that a name is cut into for moving make up the whole name, in order, and there's no cut
-  anywhere before a "free" or after a "without". Turning the written name into words, `w/o`
-  included, and keeping each piece whole from there to the announcement, are only tested.
-- Given each product's sound and description, the search for clashes lists every two that sound the
-  same and differ. Taking the sounds from the transcripts, and printing the report, are only tested.
-- The product file is only saved after the step that saves the reports has succeeded.
+- **Numbers.** Digits with no leading zero, below a trillion, become that number's English words in
+  their proper order, so 25 is never "five twenty". Other digits are each named in turn. The table of
+  what each number word is worth is only tested. Finding the numbers in a text is checked as below.
+- **The order of an announcement.** Whatever else is on the list, the sentences composed for a
+  product have each of its words as often as it's listed, and add only "allergy warning". The
+  quantity and the warning are each whole and in order.
+- **Denials.** In those sentences, these stay together and in order: a name from its start through
+  any "free"; a name to its end from any "no", "not", "never", "without", "may", "free from" or "free
+  of"; and "no added sugar" or "no added salt", which keep the rest of the name only if a list goes
+  on from them. src/denials.stet has the exact rule.
+- **Phrases.** Those chosen for a run of words cover each word once, in order, and a phrase is left
+  to be spelled only if looking it up finds no clip.
+- **Products that sound the same.** If two descriptions differ, and the old reader's transcripts of
+  the new file match apart from pauses, same-sound.txt gives the line and the barcode of each, and
+  `write` doesn't exit with 0. If no two do, the report is empty and a run that doesn't fail exits
+  with 0. The proof takes the old reader's word for what the file says.
+- **Saving.** The product file is only saved after that report has been, and it's the very file that
+  passed the check below.
 
-**Checked on every run,** before anything is saved: the old C reader reads the new file, and each
-transcript has to match what was composed letter for letter (accents aside), with nothing lost by
-reordering, and with the warning and the quantity unbroken. If not, the program stops with a panic.
+The proofs of order and denials start from a product's words and end at its sentences. The steps on
+either side, from written text to words and from sentences to the file, are covered by this check.
 
-**Only tested:** the C code, which runs in a sandbox; reading the CSV files; which words are moved
-forward, and that "no", "free from" and the like keep the words after them; that the phrases are the
-fewest; the other reports; and that a crash or a second run at the same time never leaves half a
+**Checked on every run,** before anything is saved. If either part fails, the program stops with a
+panic.
+- A proofreader with its own tables (src/proofreading.stet) follows the words through each written
+  brand, name, quantity and warning. Every written word, digit and symbol has to be said, in order,
+  with nothing added, and numbers and units have to read back as they were written. Only punctuation
+  may go unsaid. It can't always tell punctuation from meaning, so these are only tested: a dash
+  before a number when it directly follows a letter or most other marks, and, outside the quantity,
+  such a point or an inch mark. Whether `m` or `x` is a letter or "meters" or "times" is only tested.
+- The old C reader reads the new file, and each transcript has to match the sentences letter for
+  letter. Accents, spaces and pauses aren't compared.
+
+**Only tested:** the C code, which runs in a sandbox; reading the command line and the CSV files;
+which quantities are refused as ambiguous; which words are moved forward; the pauses that are played;
+that the phrases are the fewest; the layout of same-sound.txt, and the other reports; that the check
+above raises no false alarm; and that a crash or a second run at the same time never leaves half a
 product file.
