@@ -128,6 +128,60 @@ fn refused(message: Str) -> CommandResult {
   CommandResult { exit_code: 2, stderr: "phrasefile: {message}\n" }
 }
 
+test "a count, a dash and a size are heard as a multipack" with scenarios {
+  with_tool(() => {
+    expect write_and_read(
+      [
+        "1,Acme,Water,24-16.9 FL OZ,",
+        "2,Brook,Cola,12-12 oz cans,",
+        "3,Cole,Tea,6–.5 l,",
+        "4,Dale,Rice,99-1 lb,",
+      ],
+      "acme, brook, cole, dale, water, cola, tea, rice, twenty, four, sixteen, point, nine, fluid, "
+        + "ounces, twelve, cans, six, zero, five, liters, ninety, one, pound, times, to",
+    ) == """
+      Products: 4, of which 4 changed
+      Warnings not said word for word: old 0, new 0
+      Products that sound like a different one: old 0, new 0
+      Words worth recording: 0
+      0000000000001 acme. water. twenty four times sixteen point nine fluid ounces
+      0000000000002 brook. cola. twelve times twelve ounces cans
+      0000000000003 cole. tea. six times zero point five liters
+      0000000000004 dale. rice. ninety nine times one pound
+
+      """
+  })
+}
+
+test "a quantity that may be a multipack or a range is refused" with scenarios {
+  with_tool(() => {
+    quantity = each("6-12 FL OZ CANS", "6-12 FL OZ", "4-6 oz Cups", "900-1.1 kg")
+    write_file("list", "{header}1,Acme,Cola,{quantity},\n")
+    expect run_command("write list clips --out o") == refused(
+      "list:2: the quantity could be read in two ways, so write it like 1500 g, 0.5 l or 6 x 330 ml"
+    )
+    expect read_file("o/products.tsp") is none
+  })
+}
+
+test "a multipack with a dash is reported as sounding like one with an x" with scenarios {
+  with_tool(() => {
+    write_file("list", "{header}1,Acme,Cola,12-12 oz,\n2,Acme,Cola,12 x 12 oz,\n")
+    write_file("clips", clip_sheet("acme, cola, twelve, ounces, times, to"))
+    expect run_command("write list clips --out o") == CommandResult {
+      exit_code: 1,
+      stdout: """
+        Products: 2, of which 2 changed
+        Warnings not said word for word: old 0, new 0
+        Products that sound like a different one: old 0, new 2
+        Words worth recording: 0
+
+        """,
+      stderr: "phrasefile: 2 products sound the same as a different one: see o/same-sound.txt\n",
+    }
+  })
+}
+
 test "bad input is named, and leaves the last file in place" with scenarios {
   with_tool(() => {
     expect run_command("write tea clips --out o").exit_code == 0
