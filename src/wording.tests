@@ -207,6 +207,72 @@ test "a listener writes down the amount that was listed" (
     == "{whole}{decimals} percent"
 }
 
+const weights = "mcg,µg,mg,g,gr,KG,oz,ozs,lb,lbs,grams,gramme,kilos,Ounce,pounds".split(',').list()
+
+const volumes = ("ml,cl,L,ltr,floz,FL OZ,fl. oz.,pt,qts,gal,liter,litres,fluid oz,fl ounces,Fluid Ounce,gallons").split(
+  ','
+).list()
+
+// Two numbers, a dash and a unit, and the cell around them.
+data PairSample {
+  before: Text,
+  first: Int,
+  dash: Text,
+  whole: Int,
+  decimals: Text,
+  unit: Text,
+  after: Text,
+  has_commas: Bool,
+}
+
+fn any_pair() -> PairSample {
+  wholes = [0, 1, 2, 9, 10, 24, 99, 100, 999, 1000, 1024, Sim.below(120), Sim.below(2_000_000)]
+  first = sim.one_of(wholes)
+  PairSample {
+    before: sim.one_of(["", "net wt ", "(", "2x", "case/", "cans, ", "1.5 kg / "]),
+    first,
+    dash: sim.one_of(["-", "–"]),
+    whole: sim.one_of([first, sim.one_of(wholes), sim.one_of(wholes)]),
+    decimals: sim.one_of(["", "", ".0", ".00", ".01", ".5", ".9", ".00000000000000000000001"]),
+    unit: sim.one_of(weights + volumes),
+    after: sim.one_of(["", "", " each", " bag", " cans", ") glass JARS"]),
+    has_commas: sim.one_of([false, true]),
+  }
+}
+
+fn PairSample.text(self) -> Text {
+  wholes = [@first, @whole].map(n => if @has_commas { n.with_commas() } else { "{n}" })
+  "{@before}{wholes.join(@dash)}{@decimals} {@unit}{@after}"
+}
+
+fn PairSample.rises(self) -> Bool {
+  @whole > @first or (@whole == @first and @decimals is not "" | ".0" | ".00")
+}
+
+test "a pair that's heard has both its numbers, and is a range only if they rise" (_round: u8) {
+  pair = any_pair()
+  if is_ambiguous(pair.text()) { return }
+  start = terms(pair.before, :quantity).size
+  heard = terms(pair.text(), :quantity)[start..].map(term => term.words)
+  expect heard_amount(heard[0]) == "{pair.first}"
+  expect heard[1] == ["times"] or (heard[1] == ["to"] and pair.rises())
+  expect heard_amount(heard[2]).cut(' ').0 == "{pair.whole}{pair.decimals}"
+}
+
+test "a pair is a multipack, refused or a range, by the first rule that fits" (_round: u8) {
+  pair = any_pair()
+  text = pair.text()
+  if 1 <= pair.first <= 99 and not pair.rises() {
+    expect not is_ambiguous(text)
+    expect terms(text, :quantity) == terms(PairSample { ..pair, dash: " x " }.text(), :quantity)
+  } else if volumes.has(pair.unit) or not pair.rises() or pair.after is " cans" | ") glass JARS" {
+    expect is_ambiguous(text)
+  } else {
+    expect not is_ambiguous(text)
+    expect quantity(text) == quantity(PairSample { ..pair, dash: " to " }.text())
+  }
+}
+
 test "any text can be worded" (text: Text, context: Context) {
   expect terms(text, context).all(term => term.words.size > 0 and not term.words.has(""))
 }
