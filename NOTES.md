@@ -3,8 +3,9 @@
 ## Open questions
 - Should an apostrophe after `w/o` keep it as written, as a letter does? It doesn't, so `w/O'Brien`
   is read as `without'Brien`, which is one word.
-- Should the quantity `1-5/16 oz` be said as a mixed number? It's refused, since `10-12/100g` has the
-  same shape and is a range. `1 and 5/16 oz` and `10 to 12/100g` are accepted.
+- Should more quantities count as pairs? `24-1 1/2 oz` has a mixed number, `4/6-12 oz` starts with a
+  fraction, and `12-8 ct` has no weight or volume. They may well be multipacks, but they aren't pairs,
+  so each is heard with "to".
 
 ## Rules that must always hold
 1. I hear every word of a product's allergy warning, in the order that it was written.
@@ -17,6 +18,9 @@
    the list.
 8. I never hear "without" parted from the words that follow it in the name, whether it was written
    in full or in short.
+9. I never hear a pair, such as `24-16.9 FL OZ` or `3-4 lb`, as a range unless its second number is
+   larger than its first. README.md says what a pair is.
+10. I hear both numbers of a multipack exactly as they were written, and never multiplied out.
 
 ## Other rules
 **Input**
@@ -24,8 +28,12 @@
 - A barcode has 1 to 14 digits, and leading zeros don't count. Its check digit isn't tested. A
   repeated one is refused.
 - A name needs a word, and so does a warning that isn't empty.
-- A quantity that could be read in two ways, such as `1,5 l`, `1 500 g` or `1-5/16 oz`, is refused.
-  In a name or a warning it's read out as written: "one comma five", "one to five slash sixteen".
+- A quantity that could be read in two ways, such as `1,5 l`, `1 500 g`, `1-5/16 oz` or
+  `10-12/100g`, is refused. In a name or a warning it's read out as written: "one comma five", "one
+  to five slash sixteen".
+- A pair's unit may be short or in full, singular or plural, as in `oz`, `ozs`, `ounce` and `litres`.
+  The weights are mcg, mg, g, kg, oz and lb, and the volumes are ml, cc, cl, dl, l, fl oz, pt, qt and
+  gal. Cups and spoons don't count as units.
 - A clip's text can't have digits. If two clips have the same words, the first is used.
 - A character that can't be spelled stops the run, and is named. An accented Latin letter falls back
   on its plain one. Quotes, apostrophes and trademark signs are silent.

@@ -51,6 +51,24 @@ square of the number of similar names in a brand: 20,000 that are all similar ta
 - Words that are spelled differently count as different sounds, so products that differ only by
   "flour" and "flower" aren't reported as sounding the same.
 
+### Multipacks and ranges
+
+In the quantity column, a *pair* is a whole number, a hyphen or an en dash with no spaces around it,
+and a whole or decimal number with a unit of weight or volume. The end of a decimal or a fraction
+doesn't start a pair. The first rule that fits applies:
+
+1. If the first number is from 1 to 99, and is at least as large as the second, the pair is heard as
+   if its dash were ` x `. `24-16.9 FL OZ` is "twenty four times sixteen point nine fluid ounces".
+2. The pair is refused if its unit is a volume (`6-12 FL OZ`), if its first number is at least as
+   large as its second (`900-1.1 kg`), or if a later word in the cell is cans, bottles, jars, cups,
+   bags, bars, boxes, packs, packets or pouches, in either case (`4-6 oz Cups`). Write it with `x` or
+   `to` instead.
+3. Otherwise it's a range, as `3-4 lb` and `200-250g` are.
+
+So a bare `4-6 oz` is taken for a range, and **such a multipack has to be written with `x`**, as
+`4 x 6 oz`. These rules don't apply to other quantities, such as `2-1/2 gal` and `6-8 bars`, or to
+dashes in other columns.
+
 ## What's proved, checked and tested
 
 **Proved**

@@ -153,6 +153,31 @@ test "a count, a dash and a size are heard as a multipack" with scenarios {
   })
 }
 
+test "other dashes in a quantity are heard as ranges and mixed numbers" with scenarios {
+  with_tool(() => {
+    expect write_and_read(
+      [
+        "1,Acme,Chicken,2-2.01 lb,",
+        "2,Brook,Water,2-1/2 gal,",
+        "3,Cole,Snacks,6-8 bars,",
+        "4,Dale,Ham,1.5-2 lb,",
+      ],
+      "acme, brook, cole, dale, chicken, water, snacks, ham, two, point, zero, one, pounds, and, "
+        + "half, gallons, six, eight, bars, five, times, to",
+    ) == """
+      Products: 4, of which 4 changed
+      Warnings not said word for word: old 0, new 0
+      Products that sound like a different one: old 0, new 0
+      Words worth recording: 0
+      0000000000001 acme. chicken. two to two point zero one pounds
+      0000000000002 brook. water. two and one half gallons
+      0000000000003 cole. snacks. six to eight bars
+      0000000000004 dale. ham. one point five to two pounds
+
+      """
+  })
+}
+
 test "a quantity that may be a multipack or a range is refused" with scenarios {
   with_tool(() => {
     quantity = each("6-12 FL OZ CANS", "6-12 FL OZ", "4-6 oz Cups", "900-1.1 kg")

@@ -98,6 +98,10 @@ type Written { chars: List<Char>, context: Context }
 fn Written.has_digit(self, at: Int) -> Bool { @chars.get(at) is some('0'..='9') }
 fn Written.has_letter(self, at: Int) -> Bool { @chars.get(at) is some(c) and unicode.is_letter(c) }
 
+fn Written.has_number_part(self, at: Int) -> Bool { @chars.get(at) is some('0'..='9' | '.' | ',') }
+
+fn Written.text(self, start: Int, end: Int) -> Text { @chars[start..end].map(c => "{c}").join("") }
+
 // For ½, returns 1/2.
 fn Written.fraction_sign(self, at: Int) -> Text? {
   parts = unicode.nfkd("{try @chars.get(at)}")
@@ -110,6 +114,18 @@ fn Written.has_dash_before_number(self, at: Int) -> Bool {
     ['-' | '–', '¼'..='¾' | '⅓' | '⅔' | '⅛'..='⅞', ..] => true
     else => false
   }
+}
+
+// Whether there's a dash between a count from 1 to 99 and a size that's no larger, as in 24-16.9.
+fn Written.has_dash_after_count(self, at: Int) -> Bool {
+  if @context is :prose or not @has_dash_before_number(at) { return false }
+  var start = at, end = at + 1
+  while @has_number_part(start - 1) { start -= 1 }
+  while @has_number_part(end) { end += 1 }
+  @text(start, at).parse_digits(10) is some(count)
+    and 1 <= count <= 99
+    and @text(at + 1, end).to_float() is some(size)
+    and size <= F64(count)
 }
 
 fn Written.is_inside_word_or_number(self, at: Int) -> Bool {
@@ -235,6 +251,8 @@ fn Written.past_term(self, start: Int, term: Term) -> Int? {
   end = if term.is_number {
     try @past_amount(start, term.words)
   } else if phrase is "to" | "minus" and @has_dash_before_number(start) {
+    start + 1
+  } else if phrase == "times" and @has_dash_after_count(start) {
     start + 1
   } else {
     @past_word(start, phrase) else try @past_any(start, try symbol_forms(phrase))

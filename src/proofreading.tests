@@ -63,6 +63,8 @@ test "a digit, a point, a sign or a unit that's lost or changed is caught" {
     ("3/4", "1/4"),
     ("-18", "18"),
     ("6-12", "6 12"),
+    ("6-2 l", "12 l"),
+    ("6-2 l", "6 2 l"),
     ("4x5", "4 5"),
     ("4 5", "4x5"),
     ("5 kg", "5"),
@@ -76,6 +78,14 @@ test "a digit, a point, a sign or a unit that's lost or changed is caught" {
   )
   expect passes(written, written, :quantity)
   expect not passes(written, said, :quantity)
+}
+
+test "a dash passes as times only between a count and a size, in a quantity" {
+  multipack = each("24-16.9 fl oz", "6–.5 l", "2x99-99.0 g")
+  expect passes(multipack, multipack, :quantity)
+  expect not passes("24-16 oz", "24 x 16 oz", :prose)
+  other = each("3-4 lb", "2-2.01 lb", "2-1,000 g", "100-1 g", "0-0 g", "1.5-2 lb", "1,024-2 g")
+  expect not passes(other, other.replace("-", " x "), :quantity)
 }
 
 // Every kind of thing that wording treats in a way of its own.
@@ -105,6 +115,14 @@ test "the words for any three fragments pass" {
         text = "{first}{second}{third}"
         for context in Context.all { expect_no_alarm(text, context) }
       }
+    }
+  }
+}
+
+test "the words for a multipack pass, whatever comes before it" {
+  for first in fragments {
+    for second in fragments {
+      for pair in ["6-1 kg", "024–.5 fl oz"] { expect_no_alarm("{first}{second}{pair}", :quantity) }
     }
   }
 }

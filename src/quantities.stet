@@ -9,34 +9,49 @@ pub type Context = quantity | prose
 // Some words, and the position of the first token that they don't cover.
 pub data Reading { words: List<Text>, end: Int }
 
-table Unit    | spellings: Str | singular: Str | plural: Str {
-  microgram   | "mcg ug µg μg" | "microgram"   | "micrograms"
-  milligram   | "mg"           | "milligram"   | "milligrams"
-  gram        | "g gr gm"      | "gram"        | "grams"
-  kilogram    | "kg kgs"       | "kilogram"    | "kilograms"
-  milliliter  | "ml"           | "milliliter"  | "milliliters"
-  centiliter  | "cl"           | "centiliter"  | "centiliters"
-  liter       | "l ltr"        | "liter"       | "liters"
-  ounce       | "oz"           | "ounce"       | "ounces"
-  fluid_ounce | "floz"         | "fluid ounce" | "fluid ounces"
-  pound       | "lb lbs"       | "pound"       | "pounds"
-  pint        | "pt"           | "pint"        | "pints"
-  quart       | "qt"           | "quart"       | "quarts"
-  gallon      | "gal"          | "gallon"      | "gallons"
-  millimeter  | "mm"           | "millimeter"  | "millimeters"
-  centimeter  | "cm"           | "centimeter"  | "centimeters"
-  meter       | "m"            | "meter"       | "meters"
-  inch        | "\" ”"         | "inch"        | "inches"
-  foot        | "ft ' ’"       | "foot"        | "feet"
-  piece       | "pc pcs"       | "piece"       | "pieces"
-  pack        | "pk"           | "pack"        | "pack"
-  count       | "ct"           | "count"       | "count"
-  percent     | "%"            | "percent"     | "percent"
+// The digits before and after a number's point, either of which may be empty, and the position of
+// the first token after them.
+pub data Numeral { whole: Text, places: Text, end: Int }
+
+pub type Measure = weight | volume
+
+table Unit    | spellings: Str | singular: Str | plural: Str    | measure: Measure? {
+  microgram   | "mcg ug µg μg" | "microgram"   | "micrograms"   | :weight
+  milligram   | "mg"           | "milligram"   | "milligrams"   | :weight
+  gram        | "g gr gm"      | "gram"        | "grams"        | :weight
+  kilogram    | "kg kgs"       | "kilogram"    | "kilograms"    | :weight
+  milliliter  | "ml"           | "milliliter"  | "milliliters"  | :volume
+  centiliter  | "cl"           | "centiliter"  | "centiliters"  | :volume
+  liter       | "l ltr"        | "liter"       | "liters"       | :volume
+  ounce       | "oz"           | "ounce"       | "ounces"       | :weight
+  fluid_ounce | "floz"         | "fluid ounce" | "fluid ounces" | :volume
+  pound       | "lb lbs"       | "pound"       | "pounds"       | :weight
+  pint        | "pt"           | "pint"        | "pints"        | :volume
+  quart       | "qt"           | "quart"       | "quarts"       | :volume
+  gallon      | "gal"          | "gallon"      | "gallons"      | :volume
+  millimeter  | "mm"           | "millimeter"  | "millimeters"  | none
+  centimeter  | "cm"           | "centimeter"  | "centimeters"  | none
+  meter       | "m"            | "meter"       | "meters"       | none
+  inch        | "\" ”"         | "inch"        | "inches"       | none
+  foot        | "ft ' ’"       | "foot"        | "feet"         | none
+  piece       | "pc pcs"       | "piece"       | "pieces"       | none
+  pack        | "pk"           | "pack"        | "pack"         | none
+  count       | "ct"           | "count"       | "count"        | none
+  percent     | "%"            | "percent"     | "percent"      | none
 }
 
 const units: Map<Text, Unit> = Map.of_pairs(
   Unit.all.flat_map(unit => tokens.words(unit.spellings).map(spelling => (spelling, unit)))
 )
+
+const units_by_name: Map<Text, Unit> = Map.of(Unit.all, unit => ("{unit.singular}", unit))
+
+// More units. These are said as they're written.
+table other_measure(word: Str) -> Measure? {
+  "kilo" or "gramme" or "kilogramme" or "milligramme" => :weight
+  "litre" or "millilitre" or "centilitre" or "lt" or "dl" or "cc" => :volume
+  else => none
+}
 
 table fraction_name(written: Str) -> Str? {
   "1/2" or "½" => "one half"
@@ -65,6 +80,10 @@ fn digits_after(all: [Token], at: Int, mark: Char) -> Str? {
 
 fn past_separator(all: [Token], at: Int) -> Int {
   if all.get(at) is some(:space | :mark('-')) { at + 1 } else { at }
+}
+
+fn past_abbreviation(all: [Token], at: Int) -> Int {
+  past_separator(all, if has(all, at + 1, :mark('.')) { at + 2 } else { at + 1 })
 }
 
 fn fraction_at(all: [Token], at: Int) -> Reading? {
@@ -110,8 +129,8 @@ pub fn has_doubtful_range(all: [Token]) -> Bool {
 }
 
 // Reads 1500 or 1,500.
-fn whole_at(all: [Token], at: Int) -> Reading? {
-  if is_leading_point(all, at) { return Reading { words: ["zero"], end: at } }
+fn whole_at(all: [Token], at: Int) -> Numeral? {
+  if is_leading_point(all, at) { return Numeral { whole: "", places: "", end: at } }
 
   var digits = "{try digits_at(all, at)}", end = at + 1
   if digits.size <= 3 and not digits.starts_with("0") {
@@ -121,11 +140,19 @@ fn whole_at(all: [Token], at: Int) -> Reading? {
     }
   }
 
-  Reading { words: numbers.say_whole(digits), end }
+  Numeral { whole: digits, places: "", end }
+}
+
+// Reads 1500, 1,500.25 or .25.
+pub fn numeral_at(all: [Token], at: Int) -> Numeral? {
+  numeral = try whole_at(all, at)
+  places = digits_after(all, numeral.end, '.') else return numeral
+  Numeral { ..numeral, places, end: numeral.end + 2 }
 }
 
 fn number_at(all: [Token], at: Int) -> Reading? {
-  Reading { words: whole, end: whole_end } = try whole_at(all, at)
+  Numeral { whole: whole_digits, end: whole_end, .. } = try whole_at(all, at)
+  whole = numbers.say_whole(if whole_digits.is_empty() { "0" } else { whole_digits[..] })
   if fraction_at(all, past_separator(all, whole_end)) is some(fraction) {
     return Reading { words: whole + ["and"] + fraction.words, end: fraction.end }
   }
@@ -150,7 +177,7 @@ fn is_inch_mark(all: [Token], at: Int) -> Bool {
 
 fn unit_at(all: [Token], at: Int, context: Context) -> (Unit, Int)? {
   if has(all, at, :word("fl")) {
-    next = past_separator(all, if has(all, at + 1, :mark('.')) { at + 2 } else { at + 1 })
+    next = past_abbreviation(all, at)
     return if has(all, next, :word("oz")) { (:fluid_ounce, next + 1) } else { none }
   }
 
@@ -170,6 +197,23 @@ fn unit_at(all: [Token], at: Int, context: Context) -> (Unit, Int)? {
   is_sure = spelling.char_count() > 1 or spelling == "%" or is_inch_mark(all, at)
   if context is :prose and not is_sure { return none }
   (try units.get(spelling), at + 1)
+}
+
+fn measure_named(word: Str) -> Measure? {
+  unit = (units.get(word) else units_by_name.get(word)) else return other_measure(word)
+  unit.measure
+}
+
+// What the unit after a number measures, whether it's written in short or in full.
+pub fn measure_after(all: [Token], number_end: Int) -> Measure? {
+  at = past_separator(all, number_end)
+  some(:word(word)) = all.get(at) else return none
+  if word is "fl" | "fluid" {
+    next = all.get(past_abbreviation(all, at))
+    return if next is some(:word("oz" | "ozs" | "ounce" | "ounces")) { :volume } else { none }
+  }
+
+  measure_named(word.trim_suffix("s"))
 }
 
 // Reads the number that starts at a token, and its unit if it has one.

@@ -1,5 +1,6 @@
 // Works out the words that a person would say for a piece of text.
 import ./numbers
+import ./pairs
 import ./quantities { Context }
 import ./tokens { Token }
 
@@ -83,7 +84,8 @@ fn widened(gap: Gap, token: Token) -> Gap {
 }
 
 pub fn terms(text: Str, context: Context = :prose) -> List<Term> {
-  all = tokens.split(text)
+  var all = tokens.split(text)
+  if context is :quantity { all = pairs.write_out_multipacks(all) }
   var found = List<Term>(), gap = Gap.space, at = 0
   while at < all.size {
     follows_number = found.last() is some(last) and last.is_number
@@ -114,6 +116,7 @@ pub fn is_ambiguous(quantity: Str) -> Bool {
   written = tokens.split(quantity)
   quantities.has_stray_point(written)
     or quantities.has_doubtful_range(written)
+    or pairs.has_doubtful(written)
     or words_of(all).has("comma")
     or any at in 1..all.size { all[at].is_number and runs_together(all[at - 1], all[at]) }
 }

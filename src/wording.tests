@@ -156,7 +156,7 @@ test "a quantity with two possible values is ambiguous" {
 }
 
 test "a hyphen before a fraction with no name may or may not be a range" {
-  expect is_ambiguous(each("1-5/16 oz", "1-1\u{2044}2 lb", "2 x 1-3/16\""))
+  expect is_ambiguous(each("1-5/16 oz", "1-1\u{2044}2 lb", "2 x 1-3/16\"", "10-12/100g"))
   expect not is_ambiguous(
     each("1-1/2 lb", "1/16-3/16 oz", "16-20/lb", "1 and 5/16 oz", "1.5-2/100g")
   )
@@ -252,6 +252,7 @@ fn PairSample.rises(self) -> Bool {
 test "a pair that's heard has both its numbers, and is a range only if they rise" (_round: u8) {
   pair = any_pair()
   if is_ambiguous(pair.text()) { return }
+  expect proofreading.is_said_in_full(pair.text(), terms(pair.text(), :quantity), :quantity)
   start = terms(pair.before, :quantity).size
   heard = terms(pair.text(), :quantity)[start..].map(term => term.words)
   expect heard_amount(heard[0]) == "{pair.first}"

@@ -1,0 +1,86 @@
+// In a quantity, the dash in 24-16.9 fl oz marks a multipack, and the one in 3-4 lb a range.
+import ./quantities { Measure, Numeral }
+import ./tokens { Token }
+
+// A whole number, a dash, and a whole or decimal number with a unit of weight or volume.
+data Pair {
+  first: Text,
+  dash: Int,  // Its position among the tokens.
+  second: Numeral,
+  measure: Measure,
+  precedes_containers: Bool,
+}
+
+type Meaning = multipack | doubtful | range
+
+const containers: List<Text> =
+  tokens.words("cans bottles jars cups bags bars boxes packs packets pouches")
+
+// Compares two runs of digits, which may be too long for an Int.
+fn is_less(left: Str, right: Str) -> Bool {
+  left.pad_start(right.size, '0') < right.pad_start(left.size, '0')
+}
+
+fn Pair.rises(self) -> Bool {
+  if is_less("0", @second.places) {
+    not is_less(@second.whole, @first)
+  } else {
+    is_less(@first, @second.whole)
+  }
+}
+
+fn Pair.meaning(self) -> Meaning {
+  if not @rises() {
+    if @first.parse_digits(10) is some(1..=99) { :multipack } else { :doubtful }
+  } else if @measure is :volume or @precedes_containers {
+    :doubtful
+  } else {
+    :range
+  }
+}
+
+// Whether a token goes on from a number, as the last digits of 1.5, 1,024 and 1/2 do.
+fn continues_number(all: [Token], at: Int) -> Bool {
+  all[..at] is [.., :mark('.' | ',')] | [.., :digits(_), :mark('/' | '\u{2044}')]
+}
+
+fn pair_at(all: [Token], at: Int, last_containers: Int?) -> Pair? {
+  if continues_number(all, at) { return none }
+  first = try quantities.numeral_at(all, at)
+  if not first.places.is_empty() or all.get(first.end) is not some(:mark('-' | '–')) { return none }
+  second = try quantities.numeral_at(all, first.end + 1)
+  Pair {
+    first: first.whole,
+    dash: first.end,
+    second,
+    measure: try quantities.measure_after(all, second.end),
+    precedes_containers: last_containers is some(last) and last > at,
+  }
+}
+
+fn find(all: [Token]) -> List<Pair> {
+  last_containers = all.find_last_where(token => token is :word(word) and containers.has(word))
+  var found = List<Pair>()
+  for at in 0..all.size {
+    if pair_at(all, at, last_containers) is some(pair) { found.push(pair) }
+  }
+
+  found
+}
+
+// Whether there's a pair that may be a multipack or a range, as in 6-12 fl oz.
+pub fn has_doubtful(all: [Token]) -> Bool { find(all).any(pair => pair.meaning() is :doubtful) }
+
+// Turns 24-16.9 fl oz into 24 x 16.9 fl oz, so that nothing later can tell them apart.
+pub fn write_out_multipacks(all: [Token]) -> List<Token> {
+  var written = List<Token>(), done = 0
+  for pair in find(all) {
+    if pair.meaning() is :multipack {
+      written.extend(all[done..pair.dash])
+      written.append([:space, :word("x"), :space])
+      done = pair.dash + 1
+    }
+  }
+
+  written + all[done..]
+}
