@@ -1,8 +1,6 @@
 # Notes
 
 ## Open questions
-- Should an apostrophe after `w/o` keep it as written, as a letter does? It doesn't, so `w/O'Brien`
-  is read as `without'Brien`, which is one word.
 - Should more quantities count as pairs? `24-1 1/2 oz` has a mixed number, `4/6-12 oz` starts with a
   fraction, and `12-8 ct` has no weight or volume. They may well be multipacks, but they aren't pairs,
   so each is heard with "to".
@@ -50,6 +48,7 @@
   `Alcohol:.5%`, but not in `No.5`.
 - `w/o`, `w/out` and `w/ ` are written out in a clip's text too. A tab or a no-break space after `w/`
   counts as a space, but a line break doesn't, and nor do spaces at the end of a cell.
+- An opening quote isn't an apostrophe, so `w/o‘nuts’` is "without nuts".
 - Phrases are chosen to spell the fewest letters, and then to play the fewest clips. None reaches
   across punctuation.
 

@@ -45,8 +45,9 @@ square of the number of similar names in a brand: 20,000 that are all similar ta
 - "Without" stays with all the words that follow it in the name.
 - In any column and either case, `w/o` and `w/out` are the word "without", and `w/` before a space
   is "with". That doesn't apply if a letter, a digit or a slash comes directly before the `w`, or
-  directly after `w/o` or `w/out`, so `w/oats` and `5% w/w` are said with "slash". The reports show
-  each description as it was written.
+  directly after `w/o` or `w/out`, so `w/oats` and `5% w/w` are said with "slash". Nor does it if an
+  apostrophe, straight or curly, and then a letter directly follow `w/o` or `w/out`, so `w/O'Brien`
+  is "w slash obrien". The reports show each description as it was written.
 - Speech is American English.
 - Words that are spelled differently count as different sounds, so products that differ only by
   "flour" and "flower" aren't reported as sounding the same.

@@ -124,6 +124,22 @@ test "w/o in a warning is spelled and listed as without" with scenarios {
   })
 }
 
+test "w/O'Brien isn't heard as without" with scenarios {
+  with_tool(() => {
+    expect write_and_read(
+      ["5,Elm,Eggs w/O'Brien potatoes,9-10 oz,"],
+      "elm, eggs, slash, obrien, potatoes, nine, ten, ounces, times, to",
+    ) == """
+      Products: 1, of which 1 changed
+      Warnings not said word for word: old 0, new 0
+      Products that sound like a different one: old 0, new 0
+      Words worth recording: 0
+      0000000000005 elm. eggs w slash obrien potatoes. nine to ten ounces
+
+      """
+  })
+}
+
 fn refused(message: Str) -> CommandResult {
   CommandResult { exit_code: 2, stderr: "phrasefile: {message}\n" }
 }

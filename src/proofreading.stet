@@ -100,6 +100,10 @@ fn Written.has_letter(self, at: Int) -> Bool { @chars.get(at) is some(c) and uni
 
 fn Written.has_number_part(self, at: Int) -> Bool { @chars.get(at) is some('0'..='9' | '.' | ',') }
 
+fn Written.has_inner_apostrophe(self, at: Int) -> Bool {
+  @chars.get(at) is some('\'' | '’') and @has_letter(at - 1) and @has_letter(at + 1)
+}
+
 fn Written.text(self, start: Int, end: Int) -> Text { @chars[start..end].map(c => "{c}").join("") }
 
 // For ½, returns 1/2.
@@ -151,10 +155,7 @@ fn Written.past(self, start: Int, form: Str) -> Int? {
   var at = start
   for c in form.chars {
     // An apostrophe inside a word is silent, as in lb's.
-    if @chars.get(at) is some('\'' | '’') and @has_letter(at - 1) and @has_letter(at + 1) {
-      at += 1
-    }
-
+    if @has_inner_apostrophe(at) { at += 1 }
     if @chars.get(at) != c { return none }
     at += 1
   }
@@ -182,6 +183,7 @@ fn Written.past_word(self, start: Int, word: Str) -> Int? {
     match @chars[at..] {
       ['w', '/', 'o', ..] if rest.starts_with("without") => {
         at += if @chars[at + 3..] is ['u', 't', ..] { 5 } else { 3 }
+        if @has_inner_apostrophe(at) { return none }
         rest = rest.trim_prefix("without")
       }
       ['w', '/', next, ..] if next.is_space() and rest == "with" => return at + 2

@@ -34,6 +34,8 @@ test "a symbol or a short form that's lost or misread is caught" {
     ("w/o nuts", "with o nuts"),
     ("w/ nuts", "without nuts"),
     ("w/oats", "without ats"),
+    ("w/O'Brien", "without'Brien"),
+    ("w/out’s", "without s"),
   )
   expect not passes(written, said)
 }

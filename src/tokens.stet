@@ -14,6 +14,11 @@ fn extends_short_form(c: Char) -> Bool {
   unicode.is_letter(c) or is_accent(c) or unicode.is_digit(c) or c is '/' | '\u{2044}'
 }
 
+// Whether there's an apostrophe that a word goes on after, as in O'Brien.
+fn is_inner_apostrophe(chars: [Char], at: Int) -> Bool {
+  chars[at..] is ['\'' | '’', next, ..] and unicode.is_letter(next)
+}
+
 // Returns the word that the short form at a position stands for, and the position after it.
 fn short_form_at(chars: [Char], at: Int) -> (Str, Int)? {
   (word, end) = match chars[at..] {
@@ -25,6 +30,7 @@ fn short_form_at(chars: [Char], at: Int) -> (Str, Int)? {
   }
 
   if [at - 1, end].any(side => chars.get(side) is some(c) and extends_short_form(c)) { return none }
+  if is_inner_apostrophe(chars, end) { return none }
   (word, end)
 }
 
@@ -57,9 +63,7 @@ pub fn split(text: Str) -> List<Token> {
           word.push_char(c)
           continue
         }
-        :word(_)
-          if c is '\'' | '’' and chars.get(at + 1) is some(next) and unicode.is_letter(next) =>
-            continue
+        :word(_) if is_inner_apostrophe(chars, at) => continue
         :digits(digits) if c.is_digit() => {
           digits.push_char(c)
           continue

@@ -58,7 +58,8 @@ table ShortForm | written: Str | in_full: Str {
   w_upper       | "W/\u{a0}"   | "with "
 }
 
-// Anything but a letter, a digit or a slash may stand next to a short form.
+// Anything but a letter, a digit or a slash may stand next to a short form, though an apostrophe
+// that has a letter after it may not follow one.
 const boundaries = " \n-–,.;:()[]'’\"“%&*+_®".char_list()
 
 test "a short form is worded as if it were written out, whatever is around it" (
@@ -68,7 +69,10 @@ test "a short form is worded as if it were written out, whatever is around it" (
   context: Context,
 ) {
   start = "{before}{sim.one_of(boundaries)}"
-  end = "{sim.one_of(boundaries)}{after}"
+  starts_word = tokens.split(after) is [:word(_), ..]
+  endings =
+    boundaries.filter(c => not (c is '\'' | '’' and starts_word and form.in_full == "without"))
+  end = "{sim.one_of(endings)}{after}"
   for (left, right) in [("", ""), (start[..], ""), ("", end[..]), (start[..], end[..])] {
     expect terms("{left}{form.written}{right}", context)
       == terms("{left}{form.in_full}{right}", context)
@@ -82,6 +86,16 @@ test "a letter, a digit or a slash next to a short form keeps it as it's written
   if form.in_full == "without" {
     expect said("{form.written}{neighbor}").starts_with("w slash o")
   }
+}
+
+test "an apostrophe and a letter after w/o or w/out keep it as it's written" {
+  mark = each("'", "’")
+  expect said("w/O{mark}Brien") == "w slash obrien"
+  expect said("W/OUT{mark}É") == "w slash outé"
+  expect said("{mark}w/o{mark} nuts") == "without nuts"
+  expect said("w/out{mark}5") == "without five"
+  expect said(each("w/o {mark}nuts{mark}", "w/o‘nuts{mark}")) == "without nuts"
+  expect said("w/ {mark}nuts{mark}") == "with nuts"
 }
 
 test "other uses of w and a slash are read out" {
