@@ -76,6 +76,10 @@ dashes in other columns.
 - **Numbers.** Digits with no leading zero, below a trillion, become that number's English words in
   their proper order, so 25 is never "five twenty". Other digits are each named in turn. The table of
   what each number word is worth is only tested. Finding the numbers in a text is checked as below.
+- **Pairs.** A pair that has been found is classed by the three rules above, with its numbers compared
+  exactly at any length, so it's only taken for a range if the second is larger. Putting the `x` in a
+  multipack changes no digit, point or comma. Finding the pairs, their units and words such as "cans"
+  is only tested, and so is that each is then said or refused as it was classed.
 - **The order of an announcement.** Whatever else is on the list, the sentences composed for a
   product have each of its words as often as it's listed, and add only "allergy warning". The
   quantity and the warning are each whole and in order.
@@ -103,6 +107,7 @@ panic.
   may go unsaid. It can't always tell punctuation from meaning, so these are only tested: a dash
   before a number when it directly follows a letter or most other marks, and, outside the quantity,
   such a point or an inch mark. Whether `m` or `x` is a letter or "meters" or "times" is only tested.
+  It passes "to" for any dash before a number, so it wouldn't notice a multipack said as a range.
 - The old C reader reads the new file, and each transcript has to match the sentences letter for
   letter. Accents, spaces and pauses aren't compared.
 

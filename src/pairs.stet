@@ -16,12 +16,41 @@ type Meaning = multipack | doubtful | range
 const containers: List<Text> =
   tokens.words("cans bottles jars cups bags bars boxes packs packets pouches")
 
+// The number that some digits spell.
+spec fn value(digits: [u8]) -> Int { value_of_digits(digits, 10) }
+
+spec fn Pair.has_larger_second(self) -> Bool {
+  value(@second.whole) > value(@first)
+    or (value(@second.whole) == value(@first) and value(@second.places) > 0)
+}
+
+// Place 0 is the ones, place 1 is the tens, and so on.
+fn digit_in(digits: [u8], place: Size) -> Int {
+  if place < digits.size { Int(digits[digits.size - 1 - place] - '0') } else { 0 }
+}
+
+spec fn value_from(digits: [u8], place: Size) -> Int {
+  value(digits[..max(digits.size - place, 0)])
+}
+
 // Compares two runs of digits, which may be too long for an Int.
-fn is_less(left: Str, right: Str) -> Bool {
-  left.pad_start(right.size, '0') < right.pad_start(left.size, '0')
+fn is_less(left: [u8], right: [u8]) -> Bool {
+  require left.all(digit => digit.is_digit()), right.all(digit => digit.is_digit())
+  claim result == (value(left) < value(right))
+
+  var difference = 0  // At the highest place where they differ.
+  for place in reverse 0..max(left.size, right.size) {
+    invariant difference.sign() == (value_from(left, place) - value_from(right, place)).sign()
+
+    if difference == 0 { difference = digit_in(left, place) - digit_in(right, place) }
+  }
+
+  difference < 0
 }
 
 fn Pair.rises(self) -> Bool {
+  claim result == @has_larger_second()
+
   if is_less("0", @second.places) {
     not is_less(@second.whole, @first)
   } else {
@@ -30,6 +59,11 @@ fn Pair.rises(self) -> Bool {
 }
 
 fn Pair.meaning(self) -> Meaning {
+  // A range always rises (rule 9 in NOTES.md), and one that may be a multipack isn't let through.
+  claim (result is :range)
+    == (@has_larger_second() and @measure is :weight and not @precedes_containers)
+  claim (result is :multipack) == (1 <= value(@first) <= 99 and not @has_larger_second())
+
   if not @rises() {
     if @first.parse_digits(10) is some(1..=99) { :multipack } else { :doubtful }
   } else if @measure is :volume or @precedes_containers {
@@ -59,6 +93,8 @@ fn pair_at(all: [Token], at: Int, last_containers: Int?) -> Pair? {
 }
 
 fn find(all: [Token]) -> List<Pair> {
+  claim every pair in result { all.get(pair.dash) is some(:mark('-' | '–')) }
+
   last_containers = all.find_last_where(token => token is :word(word) and containers.has(word))
   var found = List<Pair>()
   for at in 0..all.size {
@@ -69,12 +105,25 @@ fn find(all: [Token]) -> List<Pair> {
 }
 
 // Whether there's a pair that may be a multipack or a range, as in 6-12 fl oz.
-pub fn has_doubtful(all: [Token]) -> Bool { find(all).any(pair => pair.meaning() is :doubtful) }
+pub fn has_doubtful(all: [Token]) -> Bool {
+  claim result
+    or every pair in find(all) { pair.meaning() is :multipack or pair.has_larger_second() }
+
+  find(all).any(pair => pair.meaning() is :doubtful)
+}
+
+spec fn numbers_in(all: [Token]) -> [Token] {
+  all.filter(token => token is :digits(_) | :mark('.' | ','))
+}
 
 // Turns 24-16.9 fl oz into 24 x 16.9 fl oz, so that nothing later can tell them apart.
 pub fn write_out_multipacks(all: [Token]) -> List<Token> {
+  claim numbers_in(result) == numbers_in(all)
+
   var written = List<Token>(), done = 0
   for pair in find(all) {
+    invariant numbers_in(written) == numbers_in(all[..done])
+
     if pair.meaning() is :multipack {
       written.extend(all[done..pair.dash])
       written.append([:space, :word("x"), :space])
