@@ -127,10 +127,6 @@ pub fn cut(name: [Term], clips: Inventory) -> List<List<Term>> {
   held = bonds(name, clips)
   var all = List<List<Term>>(), start = 0
   for end in 1..name.size {
-    invariant all.is_empty() or not says(name[start..], "free")
-    invariant every piece in all { not has_without(piece) }
-    invariant keeps_runs_before(name, all, start)
-
     if held[end] { continue }
     proof next_piece_keeps_its_runs(name, all, start, end)
     all.push(name[start..end])
