@@ -29,6 +29,7 @@ fn digit_in(digits: [u8], place: Size) -> Int {
   if place < digits.size { Int(digits[digits.size - 1 - place] - '0') } else { 0 }
 }
 
+// The number that's left when the digits below a place are dropped.
 spec fn value_from(digits: [u8], place: Size) -> Int {
   value(digits[..max(digits.size - place, 0)])
 }
@@ -59,7 +60,7 @@ fn Pair.rises(self) -> Bool {
 }
 
 fn Pair.meaning(self) -> Meaning {
-  // A range always rises (rule 9 in NOTES.md), and one that may be a multipack isn't let through.
+  // README.md gives the three rules.
   claim (result is :range)
     == (@has_larger_second() and @measure is :weight and not @precedes_containers)
   claim (result is :multipack) == (1 <= value(@first) <= 99 and not @has_larger_second())
@@ -106,6 +107,7 @@ fn find(all: [Token]) -> List<Pair> {
 
 // Whether there's a pair that may be a multipack or a range, as in 6-12 fl oz.
 pub fn has_doubtful(all: [Token]) -> Bool {
+  // No pair that's let through is left as a range that doesn't rise (rule 9 in NOTES.md).
   claim result
     or every pair in find(all) { pair.meaning() is :multipack or pair.has_larger_second() }
 
@@ -118,6 +120,7 @@ spec fn numbers_in(all: [Token]) -> [Token] {
 
 // Turns 24-16.9 fl oz into 24 x 16.9 fl oz, so that nothing later can tell them apart.
 pub fn write_out_multipacks(all: [Token]) -> List<Token> {
+  // The numbers stay as they were written (rule 10 in NOTES.md).
   claim numbers_in(result) == numbers_in(all)
 
   var written = List<Token>(), done = 0
