@@ -159,6 +159,12 @@ test "a point between a colon and a digit is a decimal one" {
   expect said("Alcohol:.5%") == "alcohol, zero point five percent"
 }
 
+test "a minus sign or a decimal point isn't lost after another mark" {
+  expect said("Store at ≤-18°C") == "store at at most minus eighteen degrees c"
+  expect said("Contains milk,.5% nuts") == "contains milk, zero point five percent nuts"
+  expect quantity("5g +/-1%") == "five grams plus slash minus one percent"
+}
+
 test "two numbers in a row don't merge into one" {
   expect said("20 5mg tablets") == "twenty, five milligrams tablets"
   expect said("Twenty 5mg") == "twenty, five milligrams"
