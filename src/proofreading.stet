@@ -137,9 +137,14 @@ fn Written.is_inside_word_or_number(self, at: Int) -> Bool {
   @has_digit(at - 1) and @has_digit(if @chars.get(at) is some('.' | ',') { at + 1 } else { at })
 }
 
+// Whether a dash or a point after a character has to be about the number that follows it.
+fn leads_to_number(c: Char) -> Bool {
+  c.is_digit() or c.is_space() or "([\{,;|•—<>≤≥~=+×*/@&$£€".contains("{c}")
+}
+
 fn Written.may_go_unsaid(self, at: Int) -> Bool {
   c = @chars.get(at) else return false
-  follows_prose = @chars.get(at - 1) is some(before) and before is not ' ' | '(' | '0'..='9'
+  follows_prose = @chars.get(at - 1) is some(before) and not leads_to_number(before)
   match c {
     // These have a meaning in .5, -18 and 6-12, but none in No.5 and B-12.
     '.' if @has_digit(at + 1) => follows_prose and @context is :prose

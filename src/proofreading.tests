@@ -82,6 +82,11 @@ test "a digit, a point, a sign or a unit that's lost or changed is caught" {
   expect not passes(written, said, :quantity)
 }
 
+test "a minus sign or a point that's lost after another mark is caught" {
+  start = each("at ≤", "milk,", "[", "at\n")
+  expect not passes("{start}{each("-5", ".5")}", "{start}5")
+}
+
 test "a dash passes as times only between a count and a size, in a quantity" {
   multipack = each("24-16.9 fl oz", "6–.5 l", "2x99-99.0 g")
   expect passes(multipack, multipack, :quantity)

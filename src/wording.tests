@@ -165,6 +165,18 @@ test "a minus sign or a decimal point isn't lost after another mark" {
   expect quantity("5g +/-1%") == "five grams plus slash minus one percent"
 }
 
+test "a number is said the same after any mark that can't end a word or a number" {
+  for mark in " \t\n([\{,;|•—<>≤≥~=+×*/@&$£€".chars {
+    for quote in ["", "\"", "'", "“", "‘", "«"] {
+      start = "nuts{mark}{quote}"
+      for number in ["-18", "–2.5%", "-.5", "-½", ".5%", ".05 mg"] {
+        expect (start, words_of(terms("{start}{number}")))
+          == (start, words_of(terms(start) + terms(number)))
+      }
+    }
+  }
+}
+
 test "two numbers in a row don't merge into one" {
   expect said("20 5mg tablets") == "twenty, five milligrams tablets"
   expect said("Twenty 5mg") == "twenty, five milligrams"
