@@ -44,8 +44,10 @@
 - A number with a leading zero, or more than twelve digits, is said digit by digit.
 - A unit of one letter (g, l, m) is said in full only in the quantity column.
 - In the quantity column, `5'` is feet and `12''` is inches, but `80's` is "eighty s".
-- A point before a digit is a decimal one after a space, a colon, an opening bracket or a sign, as in
-  `Alcohol:.5%`, but not in `No.5`.
+- Before a number, a point is a decimal one and a dash is "minus" if they start a line or follow a
+  space, an opening bracket, a comma, a semicolon or a sign, with or without a quote between. So they
+  are in `milk,.5%` and `≤-18°C`, but not in `No.5` and `B-12`. After a colon the point is, as in
+  `Alcohol:.5%`, but the dash isn't, as in `Net:-500 g`.
 - `w/o`, `w/out` and `w/ ` are written out in a clip's text too. A tab or a no-break space after `w/`
   counts as a space, but a line break doesn't, and nor do spaces at the end of a cell.
 - An opening quote isn't an apostrophe, so `w/o‘nuts’` is "without nuts".

@@ -1,5 +1,6 @@
 // Says amounts such as 1,250.5 g and 1 1/2 lb. Nothing is rounded, and no unit is converted.
 import ./numbers
+import ./quotes
 import ./tokens { Token }
 
 // In the quantity column, 2 l is surely two liters. In prose, such as "Size 2 L" or "3M", a single
@@ -99,14 +100,20 @@ fn fraction_at(all: [Token], at: Int) -> Reading? {
   Reading { words: tokens.words(try fraction_name(written)), end: at + 3 }
 }
 
+// Whether a token is clear of any word or number before it, as the dash in ≤-18 is but not in B-12.
+fn starts_afresh(all: [Token], at: Int) -> Bool {
+  match all.get(quotes.look_back(all, at)) {
+    none | some(:space) => true
+    some(:mark(mark)) => "\n([\{,;|•—<>≤≥~=+−×*/@&$£€".contains("{mark}")
+    some(:word(_) | :digits(_)) => false
+  }
+}
+
 // The point in .5 starts a number, but the one in No.5 doesn't.
 fn is_leading_point(all: [Token], at: Int) -> Bool {
-  digits_after(all, at, '.') is not none and match all.get(at - 1) {
-    none | some(:space) => true
-    some(:mark(mark)) => ":([<>≤≥~=+-–−×*/$£€\n".contains("{mark}")
-    some(:word(word)) => word == "x"
-    some(:digits(_)) => false
-  }
+  if digits_after(all, at, '.') is none { return false }
+  starts_afresh(all, at)
+    or all.get(quotes.look_back(all, at)) is some(:mark(':' | '-' | '–') | :word("x"))
 }
 
 // Whether there's a point or a comma that may or may not be a decimal one, as in ca.5 and ,5.
@@ -240,7 +247,8 @@ pub fn sign_at(all: [Token], at: Int, follows_number: Bool, context: Context) ->
       if is_product { "times" } else { none }
     }
     :mark('-' | '–') if amount_at(all, at + 1, context) is not none => {
-      if all.get(at - 1) is none | some(:space | :mark('(')) {
+      // The quote mark in 12 "-14 " belongs to the first number.
+      if starts_afresh(all, at) and not (follows_number and quotes.is_mark(all[at - 1])) {
         "minus"
       } else if follows_number {
         "to"

@@ -156,7 +156,7 @@ test "an apostrophe is feet, but not if it's doubled or makes a plural" {
 }
 
 test "a point between a colon and a digit is a decimal one" {
-  expect said("Alcohol:.5%") == "alcohol, zero point five percent"
+  expect said(each("Alcohol:.5%", "Alcohol:“.5%”")) == "alcohol, zero point five percent"
 }
 
 test "a minus sign or a decimal point isn't lost after another mark" {
@@ -175,6 +175,12 @@ test "a number is said the same after any mark that can't end a word or a number
       }
     }
   }
+}
+
+test "a dash after a word, a colon, an inch mark or another dash is no minus sign" {
+  expect said("B-12, 'B'-12, net:-500 kg") == "b twelve, b, twelve, net, five hundred kilograms"
+  expect quantity(each("12\"-14\"", "12 ''-14 ''")) == "twelve inches to fourteen inches"
+  expect quantity("3--4 lb") == "three to four pounds"
 }
 
 test "two numbers in a row don't merge into one" {
