@@ -140,6 +140,16 @@ test "w/O'Brien isn't heard as without" with scenarios {
   })
 }
 
+test "a recorded phrase doesn't join two lines of a warning" with scenarios {
+  with_tool(() => {
+    heard = write_and_read(
+      ["1,,Pie,,\"Contains peanut\rFree from milk\""],
+      "pie, allergy warning, contains, peanut, peanut free, free, from, milk",
+    )
+    expect heard.ends_with(" pie. allergy warning, contains peanut. free from milk\n")
+  })
+}
+
 fn refused(message: Str) -> CommandResult {
   CommandResult { exit_code: 2, stderr: "phrasefile: {message}\n" }
 }
