@@ -49,6 +49,14 @@ test "no letter is lost, whatever the punctuation" (fragments: List<Fragment>) {
   expect words_of(terms(text)).join("") == letters.join("")
 }
 
+// These are all of Unicode's line breaks.
+test "every kind of line break is worded alike" (lines: List<List<Fragment>>, context: Context) {
+  texts = lines.map(line => line.map(fragment => fragment.text).join("")) + ["w/", "5", "-5"]
+  for ending in ["\r", "\r\n", "\u{b}", "\u{c}", "\u{85}", "\u{2028}", "\u{2029}"] {
+    expect terms(texts.join(ending), context) == terms(texts.join("\n"), context)
+  }
+}
+
 table ShortForm | written: Str | in_full: Str {
   w_o           | "w/o"        | "without"
   w_o_upper     | "W/O"        | "without"
