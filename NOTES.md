@@ -50,6 +50,7 @@
   `Alcohol:.5%`, but the dash isn't, as in `Net:-500 g`.
 - `w/o`, `w/out` and `w/ ` are written out in a clip's text too. A tab or a no-break space after `w/`
   counts as a space, but a line break doesn't, and nor do spaces at the end of a cell.
+- A line break in a cell ends a sentence, whether it's an LF, a CR or one of Unicode's others.
 - An opening quote isn't an apostrophe, so `w/o‘nuts’` is "without nuts".
 - Phrases are chosen to spell the fewest letters, and then to play the fewest clips. None reaches
   across punctuation.

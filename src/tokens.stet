@@ -4,7 +4,7 @@ import unicode
 pub type Token =
   | word(Text)  // In lower case, and without its apostrophes.
   | digits(Text)
-  | mark(Char)
+  | mark(Char)  // Every kind of line break is an LF.
   | space
 
 fn is_accent(c: Char) -> Bool { unicode.category(c).label.starts_with("M") }
@@ -24,8 +24,7 @@ fn short_form_at(chars: [Char], at: Int) -> (Str, Int)? {
   (word, end) = match chars[at..] {
     ['w', '/', 'o', 'u', 't', ..] => ("without", at + 5)
     ['w', '/', 'o', ..] => ("without", at + 3)
-    // The CR of a CR LF belongs to the line break.
-    ['w', '/', next, ..] if is_space(next) and next != '\r' => ("with", at + 2)
+    ['w', '/', next, ..] if is_space(next) => ("with", at + 2)
     else => return none
   }
 
@@ -54,6 +53,7 @@ pub fn split(text: Str) -> List<Token> {
   visible = unicode.lower_simple(unicode.nfc(text))
     .char_list()
     .filter(c => not unicode.is_default_ignorable(c))
+    .map(c => if is_line_break(c) { '\n' } else { c })
   chars = write_out_short_forms(visible)
   var tokens = List<Token>()
   for at, c in chars {
@@ -92,8 +92,10 @@ pub fn split(text: Str) -> List<Token> {
 // Splits a phrase that's already in its spoken form.
 pub fn words(phrase: Str) -> List<Text> { phrase.split(' ').map(word => "{word}") }
 
+fn is_line_break(c: Char) -> Bool { c is '\n'..='\r' | '\u{85}' | '\u{2028}' | '\u{2029}' }
+
 // A line break isn't a space, since it calls for a pause.
-fn is_space(c: Char) -> Bool { c != '\n' and unicode.trim("{c}").is_empty() }
+fn is_space(c: Char) -> Bool { not is_line_break(c) and unicode.trim("{c}").is_empty() }
 
 expect split("Ben’s  CRE\u{300}ME, 4x\n") == [
   :word("bens"),
