@@ -157,6 +157,15 @@ test "an inch mark isn't taken for a quotation mark, nor a size for a multipack"
   expect quantity("x4") == "times four"
 }
 
+test "an inch mark is said after a quotation that has ended" {
+  expect said(`"Deluxe" 12" pizza`) == "deluxe twelve inches pizza"
+  expect said(`10½" or 12" pie`) == "ten and one half inches or twelve inches pie"
+}
+
+test "a quantity is refused if a quotation mark would be heard as inches or feet" {
+  expect is_ambiguous(each(`6 "Jumbo" eggs`, "6 'Large' eggs", `"Pack of 6"`, "6 ''Jumbo''"))
+}
+
 test "an apostrophe is feet, but not if it's doubled or makes a plural" {
   expect quantity("5'x3'") == "five feet times three feet"
   expect quantity(each("12''", "12’’")) == "twelve inches"
