@@ -43,7 +43,8 @@
 - Nothing is shortened, rounded or converted. Decimal places are said as written, zeros included.
 - A number with a leading zero, or more than twelve digits, is said digit by digit.
 - A unit of one letter (g, l, m) is said in full only in the quantity column.
-- In the quantity column, `5'` is feet and `12''` is inches, but `80's` is "eighty s".
+- In the quantity column, `5'` is feet and `12''` is inches, but `80's` is "eighty s". A quantity is
+  refused if a quotation opens or closes just after a number, as in `6 "Jumbo"` and `"Pack of 6"`.
 - Before a number, a point is a decimal one and a dash is "minus" if they start a line or follow a
   space, an opening bracket, a comma, a semicolon or a sign, with or without a quote between. So they
   are in `milk,.5%` and `≤-18°C`, but not in `No.5` and `B-12`. After a colon the point is, as in

@@ -177,9 +177,9 @@ fn number_at(all: [Token], at: Int) -> Reading? {
 
 // The mark in 12" pizza is a unit, but the last one in "Route 66" closes a quotation.
 fn is_inch_mark(all: [Token], at: Int) -> Bool {
-  all[at] is :mark('"' | '”') and all[at - 1] is not :space and every before in 0..at {
-    all[before] is not :mark('"' | '“') or digits_at(all, before - 1) is not none
-  }
+  all[at] is :mark('"' | '”')
+    and all[at - 1] is not :space
+    and not quotes.is_quotation_mark(all, at)
 }
 
 fn unit_at(all: [Token], at: Int, context: Context) -> (Unit, Int)? {

@@ -2,6 +2,7 @@
 import ./numbers
 import ./pairs
 import ./quantities { Context }
+import ./quotes
 import ./tokens { Token }
 
 // What comes before a term, from least to most. `joined` is a hyphen or nothing at all, and `stop`
@@ -117,6 +118,7 @@ pub fn is_ambiguous(quantity: Str) -> Bool {
   quantities.has_stray_point(written)
     or quantities.has_doubtful_range(written)
     or pairs.has_doubtful(written)
+    or quotes.has_doubtful(written)
     or words_of(all).has("comma")
     or any at in 1..all.size { all[at].is_number and runs_together(all[at - 1], all[at]) }
 }

@@ -197,6 +197,12 @@ test "inches are heard just where a size was written" (parts: List<Part>, contex
     == parts.sum(part => part.inches)
 }
 
+test "a space before an inch mark doesn't make it a quotation mark" {
+  size = each(`12 " x 14 "`, `(12 ") x 14"`, "12 '' x 14 ''", "12''x14''")
+  expect not is_ambiguous(size)
+  expect quantity(size).replace(",", "") == "twelve inches times fourteen inches"
+}
+
 test "an apostrophe is feet, but not if it's doubled or makes a plural" {
   expect quantity("5'x3'") == "five feet times three feet"
   expect quantity(each("12''", "12’’")) == "twelve inches"
