@@ -254,6 +254,10 @@ test "a hyphen before a fraction with no name may or may not be a range" {
   )
 }
 
+test "a dash after a unit isn't taken for a range if what follows is another thing" {
+  expect is_ambiguous(each("1 lb-4 oz", "1 LB.-4 OZ.", "12 pk-12 oz", "330ml-6 bottles", `5'-6"`))
+}
+
 test "a quantity with several numbers needn't be ambiguous" {
   expect not is_ambiguous(each("", "1,500 g", "1 1/2 lb", "1 lb 4 oz", "6 x 25g", "4x.5l"))
 }
