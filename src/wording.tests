@@ -258,6 +258,48 @@ test "a dash after a unit isn't taken for a range if what follows is another thi
   expect is_ambiguous(each("1 lb-4 oz", "1 LB.-4 OZ.", "12 pk-12 oz", "330ml-6 bottles", `5'-6"`))
 }
 
+// Roughly how much of its kind each unit is.
+table SizedUnit | short: Str | in_full: Str   | kind: Str   | size: Int {
+  microgram     | "mcg"      | "micrograms"   | "metric g"  | 1
+  milligram     | "mg"       | "milligrams"   | "metric g"  | 1000
+  gram          | "g"        | "gms"          | "metric g"  | 1_000_000
+  kilogram      | "KG"       | "kilogram"     | "metric g"  | 1_000_000_000
+  ounce         | "oz"       | "ounces"       | "US weight" | 1
+  pound         | "lb"       | "Pounds"       | "US weight" | 16
+  milliliter    | "ml"       | "mls"          | "metric l"  | 1
+  centiliter    | "cl"       | "centiliters"  | "metric l"  | 10
+  liter         | "L"        | "liter"        | "metric l"  | 1000
+  fluid_ounce   | "fl oz"    | "fluid ounces" | "US volume" | 1
+  pint          | "pt"       | "pints"        | "US volume" | 16
+  quart         | "qt"       | "quarts"       | "US volume" | 32
+  gallon        | "gal"      | "gallon"       | "US volume" | 128
+  millimeter    | "mm"       | "millimeters"  | "metric m"  | 1
+  centimeter    | "cm"       | "centimeters"  | "metric m"  | 10
+  meter         | "m"        | "meters"       | "metric m"  | 1000
+  inch          | "\""       | "inches"       | "US length" | 1
+  foot          | "ft"       | "feet"         | "US length" | 12
+  piece         | "pcs"      | "pieces"       | "piece"     | 1
+  pack          | "pk"       | "pack"         | "pack"      | 1
+  count         | "ct"       | "count"        | "count"     | 1
+  percent       | "%"        | "percent"      | "percent"   | 1
+}
+
+test "a range goes from a unit only to the same one, or to a larger one of its kind" {
+  for first in SizedUnit.all {
+    for dash in ["-", "–", ".-", ")-", "--"] {
+      start = "1½{first.short}{dash}"
+      expect is_ambiguous("{start}6") and is_ambiguous("{start}6 bottles")
+      for second in SizedUnit.all {
+        is_range = first.kind == second.kind and first.size <= second.size
+        for text in ["{start}2.5 {second.short}", "{start}3 {second.in_full}"] {
+          expect (text, is_ambiguous(text)) == (text, not is_range)
+          if is_range { expect words_of(terms(text, :quantity)).has("to") }
+        }
+      }
+    }
+  }
+}
+
 test "a quantity with several numbers needn't be ambiguous" {
   expect not is_ambiguous(each("", "1,500 g", "1 1/2 lb", "1 lb 4 oz", "6 x 25g", "4x.5l"))
 }
