@@ -29,6 +29,8 @@
 - A quantity that could be read in two ways, such as `1,5 l`, `1 500 g`, `1-5/16 oz` or
   `10-12/100g`, is refused. In a name or a warning it's read out as written: "one comma five", "one
   to five slash sixteen".
+- A dash after a short unit is a range if the next unit is the same, or a larger one of its kind, as
+  in `500g-1kg`. Any other such quantity is refused, as `1 lb-4 oz` and `12 pk-12 oz` are.
 - A pair's unit may be short or in full, singular or plural, as in `oz`, `ozs`, `ounce` and `litres`.
   The weights are mcg, mg, g, kg, oz and lb, and the volumes are ml, cc, cl, dl, l, fl oz, pt, qt and
   gal. Cups and spoons don't count as units.

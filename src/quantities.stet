@@ -45,13 +45,29 @@ const units: Map<Text, Unit> = Map.of_pairs(
   Unit.all.flat_map(unit => tokens.words(unit.spellings).map(spelling => (spelling, unit)))
 )
 
-const units_by_name: Map<Text, Unit> = Map.of(Unit.all, unit => ("{unit.singular}", unit))
+const units_by_name: Map<Text, Unit> = Map.of_pairs(
+  Unit.all.flat_map(unit => [unit.singular, unit.plural].map(name => ("{name}", unit)))
+)
 
-// More units. These are said as they're written.
-table other_measure(word: Str) -> Measure? {
-  "kilo" or "gramme" or "kilogramme" or "milligramme" => :weight
-  "litre" or "millilitre" or "centilitre" or "lt" or "dl" or "cc" => :volume
-  else => none
+// The units that a range may climb through, as 500g-1kg does, each from the smallest up.
+const ladders: List<List<Unit>> = [
+  [:microgram, :milligram, :gram, :kilogram],
+  [:milliliter, :centiliter, :liter],
+  [:ounce, :pound],
+  [:fluid_ounce, :pint, :quart, :gallon],
+  [:millimeter, :centimeter, :meter],
+  [:inch, :foot],
+]
+
+// More spellings. These are said as they're written.
+table other_unit(word: Str) -> Unit? {
+  "milligramme"          => :milligram
+  "gramme"               => :gram
+  "kilo" or "kilogramme" => :kilogram
+  "millilitre" or "cc"   => :milliliter
+  "centilitre"           => :centiliter
+  "litre" or "lt"        => :liter
+  else                   => none
 }
 
 table fraction_name(written: Str) -> Str? {
@@ -175,6 +191,10 @@ fn number_at(all: [Token], at: Int) -> Reading? {
   Reading { words, end }
 }
 
+fn fraction_or_number_at(all: [Token], at: Int) -> Reading? {
+  fraction_at(all, at) else number_at(all, at)
+}
+
 // The mark in 12" pizza is a unit, but the last one in "Route 66" closes a quotation.
 fn is_inch_mark(all: [Token], at: Int) -> Bool {
   all[at] is :mark('"' | '”')
@@ -206,21 +226,56 @@ fn unit_at(all: [Token], at: Int, context: Context) -> (Unit, Int)? {
   (try units.get(spelling), at + 1)
 }
 
-fn measure_named(word: Str) -> Measure? {
-  unit = (units.get(word) else units_by_name.get(word)) else return other_measure(word)
-  unit.measure
-}
-
-// What the unit after a number measures, whether it's written in short or in full.
-pub fn measure_after(all: [Token], number_end: Int) -> Measure? {
-  at = past_separator(all, number_end)
+// The unit that starts at a token, whether it's written in short or in full.
+fn any_unit_at(all: [Token], at: Int) -> Unit? {
+  if unit_at(all, at, :quantity) is some((unit, _)) { return unit }
   some(:word(word)) = all.get(at) else return none
   if word is "fl" | "fluid" {
     next = all.get(past_abbreviation(all, at))
-    return if next is some(:word("oz" | "ozs" | "ounce" | "ounces")) { :volume } else { none }
+    return if next is some(:word("oz" | "ozs" | "ounce" | "ounces")) { :fluid_ounce } else { none }
   }
 
-  measure_named(word.trim_suffix("s"))
+  singular = word.trim_suffix("s")
+  (units_by_name.get(word) else units.get(singular)) else other_unit(singular)
+}
+
+// What the unit after a number measures.
+pub fn measure_after(all: [Token], number_end: Int) -> Measure? {
+  at = past_separator(all, number_end)
+  if all.get(at) is some(:word("dl" | "dls")) { return :volume }
+  (try any_unit_at(all, at)).measure
+}
+
+// Whether a range that starts in a unit may end in the amount at a token.
+fn may_end_range(all: [Token], at: Int, first: Unit) -> Bool {
+  number = fraction_or_number_at(all, at) else panic("\"to\" comes before a number")
+  second = any_unit_at(all, past_separator(all, number.end)) else return false
+  second == first
+    or ladders.any(ladder => ladder.find(first) is some(rung) and ladder[rung..].has(second))
+}
+
+// Whether a dash after a unit would be heard as a range that it may not be, as in 1 lb-4 oz.
+pub fn has_range_across_units(all: [Token]) -> Bool {
+  var unit: Unit? = none, at = 0
+  while at < all.size {
+    if fraction_or_number_at(all, at) is some(number) {
+      found = unit_at(all, past_separator(all, number.end), :quantity)
+      unit = found.map(each => each.0)
+      at = found.map(each => each.1) else number.end
+      continue
+    }
+
+    if all[at] is :word(_) { unit = none }
+    if unit is some(first)
+        and sign_at(all, at, true, :quantity) == "to"
+        and not may_end_range(all, at + 1, first) {
+      return true
+    }
+
+    at += 1
+  }
+
+  false
 }
 
 // Reads the number that starts at a token, and its unit if it has one.

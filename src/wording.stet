@@ -117,6 +117,7 @@ pub fn is_ambiguous(quantity: Str) -> Bool {
   written = tokens.split(quantity)
   quantities.has_stray_point(written)
     or quantities.has_doubtful_range(written)
+    or quantities.has_range_across_units(written)
     or pairs.has_doubtful(written)
     or quotes.has_doubtful(written)
     or words_of(all).has("comma")

@@ -263,11 +263,11 @@ table SizedUnit | short: Str | in_full: Str   | kind: Str   | size: Int {
   microgram     | "mcg"      | "micrograms"   | "metric g"  | 1
   milligram     | "mg"       | "milligrams"   | "metric g"  | 1000
   gram          | "g"        | "gms"          | "metric g"  | 1_000_000
-  kilogram      | "KG"       | "kilogram"     | "metric g"  | 1_000_000_000
+  kilogram      | "KG"       | "kilos"        | "metric g"  | 1_000_000_000
   ounce         | "oz"       | "ounces"       | "US weight" | 1
   pound         | "lb"       | "Pounds"       | "US weight" | 16
   milliliter    | "ml"       | "mls"          | "metric l"  | 1
-  centiliter    | "cl"       | "centiliters"  | "metric l"  | 10
+  centiliter    | "cl"       | "centilitres"  | "metric l"  | 10
   liter         | "L"        | "liter"        | "metric l"  | 1000
   fluid_ounce   | "fl oz"    | "fluid ounces" | "US volume" | 1
   pint          | "pt"       | "pints"        | "US volume" | 16
@@ -302,6 +302,7 @@ test "a range goes from a unit only to the same one, or to a larger one of its k
 
 test "a quantity with several numbers needn't be ambiguous" {
   expect not is_ambiguous(each("", "1,500 g", "1 1/2 lb", "1 lb 4 oz", "6 x 25g", "4x.5l"))
+  expect not is_ambiguous(each("1 lb to 20 oz", "12 pk - 12 oz", "12 oz can-6", "1 lb 4 oz-2 lb"))
 }
 
 // Reads spoken words back into digits, knowing nothing of how they were made.
