@@ -43,6 +43,13 @@ test "a pair needs a whole or decimal number, and a weight or a volume" {
   expect heard("12-{end}") == "twelve to {heard(end)}"
 }
 
+test "a unit that's written with US, dry or wt still makes a pair" {
+  expect heard("24-16.9 US FL OZ") == "twenty four times sixteen point nine us fl oz"
+  expect heard("24-1.5 WT OZ") == "twenty four times one point five wt oz"
+  expect heard("12-1 dry pint") == "twelve times one dry pint"
+  expect heard("6-12 U.S. fl oz") == "refused"
+}
+
 test "a dash with a space beside it, or in another column, makes no pair" {
   expect heard(each("24 - 2 l", "24- 2 l")) == "refused"
   expect heard("24 -2 l") == "twenty four minus two liters"
