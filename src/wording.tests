@@ -348,9 +348,14 @@ test "a listener writes down the amount that was listed" (
 
 const weights = "mcg,µg,mg,g,gr,KG,oz,ozs,lb,lbs,grams,gramme,kilos,Ounce,pounds".split(',').list()
 
-const volumes = ("ml,cl,L,ltr,floz,FL OZ,fl. oz.,pt,qts,gal,liter,litres,fluid oz,fl ounces,Fluid Ounce,gallons").split(
+const volumes = ("ml,cl,L,ltr,floz,FL OZ,fl. oz.,pt,qts,gal,liter,litres,fluid oz,fl ounces,Fluid Ounce,gallons,FZ,dl,deciliters,decilitre,cc,oz fl,OZ. FLUID").split(
   ','
 ).list()
+
+// What may stand between a number and its unit.
+const unit_openings =
+  " ,,-, (,\n, US , U.S. , UK , Imp. , imperial , dry , liq. , liquid , NET WT. , wt ".split(',')
+    .list()
 
 // Two numbers, a dash and a unit, and the cell around them.
 data PairSample {
@@ -359,6 +364,7 @@ data PairSample {
   dash: Text,
   whole: Int,
   decimals: Text,
+  opening: Text,
   unit: Text,
   after: Text,
   has_commas: Bool,
@@ -373,6 +379,7 @@ fn any_pair() -> PairSample {
     dash: sim.one_of(["-", "–"]),
     whole: sim.one_of([first, sim.one_of(wholes), sim.one_of(wholes)]),
     decimals: sim.one_of(["", "", ".0", ".00", ".01", ".5", ".9", ".00000000000000000000001"]),
+    opening: sim.one_of([" ", sim.one_of(unit_openings)]),
     unit: sim.one_of(weights + volumes),
     after: sim.one_of(["", "", " each", " bag", " cans", ") glass JARS"]),
     has_commas: sim.one_of([false, true]),
@@ -381,7 +388,7 @@ fn any_pair() -> PairSample {
 
 fn PairSample.text(self) -> Text {
   wholes = [@first, @whole].map(n => if @has_commas { n.with_commas() } else { "{n}" })
-  "{@before}{wholes.join(@dash)}{@decimals} {@unit}{@after}"
+  "{@before}{wholes.join(@dash)}{@decimals}{@opening}{@unit}{@after}"
 }
 
 fn PairSample.rises(self) -> Bool {
