@@ -33,7 +33,8 @@
   in `500g-1kg`. Any other such quantity is refused, as `1 lb-4 oz` and `12 pk-12 oz` are.
 - A pair's unit may be short or in full, singular or plural, as in `oz`, `ozs`, `ounce` and `litres`.
   The weights are mcg, mg, g, kg, oz and lb, and the volumes are ml, cc, cl, dl, l, fl oz, pt, qt and
-  gal. Cups and spoons don't count as units.
+  gal. It may be in brackets, or come after US, UK, imp, dry, liquid, net or wt. Cups and spoons don't
+  count as units.
 - A clip's text can't have digits. If two clips have the same words, the first is used.
 - A character that can't be spelled stops the run, and is named. An accented Latin letter falls back
   on its plain one. Quotes, apostrophes and trademark signs are silent.

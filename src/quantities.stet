@@ -67,6 +67,7 @@ table other_unit(word: Str) -> Unit? {
   "millilitre" or "cc"   => :milliliter
   "centilitre"           => :centiliter
   "litre" or "lt"        => :liter
+  "fz"                   => :fluid_ounce
   else                   => none
 }
 
@@ -239,17 +240,35 @@ fn any_unit_at(all: [Token], at: Int) -> Unit? {
   (units_by_name.get(word) else units.get(singular)) else other_unit(singular)
 }
 
+// Words that only say which unit is meant, as in 1 U.S. pint and 2 wt oz.
+const qualifiers: List<Text> = tokens.words("us u s uk imp imperial dry liq liquid net wt")
+
+// The position of the unit after a number, if it has one.
+fn unit_start(all: [Token], number_end: Int) -> Int {
+  var at = number_end
+  loop {
+    match all.get(at) {
+      some(:space | :mark('-' | '(' | '\n')) => at += 1
+      some(:word(word)) if qualifiers.has(word) => at = past_abbreviation(all, at)
+      else => return at
+    }
+  }
+}
+
 // What the unit after a number measures.
 pub fn measure_after(all: [Token], number_end: Int) -> Measure? {
-  at = past_separator(all, number_end)
-  if all.get(at) is some(:word("dl" | "dls")) { return :volume }
-  (try any_unit_at(all, at)).measure
+  at = unit_start(all, number_end)
+  some(:word(word)) = all.get(at) else return none
+  if word.trim_suffix("s") is "dl" | "deciliter" | "decilitre" { return :volume }
+  unit = try any_unit_at(all, at)
+  is_fluid = unit is :ounce and all.get(past_abbreviation(all, at)) is some(:word("fl" | "fluid"))
+  if is_fluid { :volume } else { unit.measure }
 }
 
 // Whether a range that starts in a unit may end in the amount at a token.
 fn may_end_range(all: [Token], at: Int, first: Unit) -> Bool {
   number = fraction_or_number_at(all, at) else panic("\"to\" comes before a number")
-  second = any_unit_at(all, past_separator(all, number.end)) else return false
+  second = any_unit_at(all, unit_start(all, number.end)) else return false
   second == first
     or ladders.any(ladder => ladder.find(first) is some(rung) and ladder[rung..].has(second))
 }

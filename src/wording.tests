@@ -346,11 +346,13 @@ test "a listener writes down the amount that was listed" (
     == "{whole}{decimals} percent"
 }
 
-const weights = "mcg,µg,mg,g,gr,KG,oz,ozs,lb,lbs,grams,gramme,kilos,Ounce,pounds".split(',').list()
+const weights: List<Text> =
+  tokens.words("mcg µg mg g gr KG oz ozs lb lbs grams gramme kilos Ounce pounds")
 
-const volumes = ("ml,cl,L,ltr,floz,FL OZ,fl. oz.,pt,qts,gal,liter,litres,fluid oz,fl ounces,Fluid Ounce,gallons,FZ,dl,deciliters,decilitre,cc,oz fl,OZ. FLUID").split(
-  ','
-).list()
+const volumes: List<Text> = (
+  "ml,cl,L,ltr,floz,FL OZ,fl. oz.,pt,qts,gal,liter,litres,fluid oz,fl ounces,Fluid Ounce,gallons,"
+    + "FZ,dl,deciliters,decilitre,cc,oz fl,OZ. FLUID"
+).split(',').map(unit => "{unit}")
 
 // What may stand between a number and its unit.
 const unit_openings =
