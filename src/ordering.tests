@@ -172,3 +172,14 @@ test "no added sugar moves as one, and takes along a list that goes on from it" 
   expect said([`Acme,"Jam no added sugar, salt",,`, `Acme,"Jam no added sugar, fat",,`])
     == ["no added sugar, salt. acme. jam", "no added sugar, fat. acme. jam"]
 }
+
+test "a denial isn't left behind if it's part of a word, or comes last" {
+  (name, heard) = each(
+    ("Cookies *, Dairyfree", "cookies nut, dairyfree. acme"),
+    ("Cookies FreeFrom *", "cookies freefrom nut. acme"),
+    ("Cookies, doesn't contain *", "doesnt contain nut. acme. cookies"),
+    ("Cookies (*: No)", "cookies, nut, no. acme"),
+  )
+  rows = ["nut", "egg"].map(food => "Acme,\"{name.replace("*", food)}\",,")
+  expect said(rows)[0] == heard
+}
