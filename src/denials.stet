@@ -21,6 +21,13 @@ spec fn continues_list(name: [Term], at: Int) -> Bool {
     or is_word(name, at, "slash")
 }
 
+// A word has lost its apostrophe by now.
+spec fn is_short_for_not(name: [Term], at: Int) -> Bool {
+  name.get(at) is some(term)
+    and term.words.first()
+      is some("arent" | "cannot" | "cant" | "doesnt" | "dont" | "isnt" | "wont")
+}
+
 // Whether a word may be about all that follows it in the name.
 pub spec fn denies_the_rest(name: [Term], at: Int) -> Bool {
   opaque
@@ -28,6 +35,8 @@ pub spec fn denies_the_rest(name: [Term], at: Int) -> Bool {
   if starts_no_added(name, at) { return continues_list(name, at + 3) }
   is_word(name, at, "no")
     or is_word(name, at, "not")
+    or is_short_for_not(name, at)
+    or is_word(name, at, "freefrom")
     or is_word(name, at, "never")
     or is_word(name, at, "without")
     or is_word(name, at, "may")
@@ -35,9 +44,18 @@ pub spec fn denies_the_rest(name: [Term], at: Int) -> Bool {
       and (is_word(name, at + 1, "from") or is_word(name, at + 1, "of")))
 }
 
+// Whether a word may be about all that comes before it, as in "nut, dairyfree" and "nuts: no".
+pub spec fn denies_the_start(name: [Term], at: Int) -> Bool {
+  (name.get(at) is some(term) and any word in term.words { word.ends_with("free") })
+    or is_word(name, at, "freefrom")
+    or (is_word(name, at, "no")
+      and (at == name.size - 1
+        or (name.get(at + 1) is some(next) and next.gap is :pause | :stop and not next.is_number)))
+}
+
 // Whether a term has to be heard directly after the one before it.
 pub spec fn is_tied(name: [Term], at: Int) -> Bool {
-  (any later in 0..name.size { later >= at and name[later].words.has("free") })
+  (any later in 0..name.size { later >= at and denies_the_start(name, later) })
     or (any earlier in 0..at { denies_the_rest(name, earlier) })
     or (starts_no_added(name, at - 1) and name[at - 1].words == ["no"])
     or (starts_no_added(name, at - 2) and name[at - 1].words == ["added"])
