@@ -66,7 +66,8 @@
   no piece rules out any more. The quantity follows them if another product has the same name, and
   the whole warning if another has the same quantity too and a different warning.
 - A recorded phrase moves whole. "No", "not", "without", "may" and "free from" keep the rest of the
-  name with them (apart from "no added sugar" and "no added salt").
+  name with them (apart from "no added sugar" and "no added salt"). So do "never", "free of",
+  "freefrom", "cannot", "can't", "don't", "doesn't", "isn't", "aren't" and "won't".
 - Words aren't moved if that would give two products the same words in the same order.
 - Products sound the same if their transcripts match once pauses are left out. Any difference in the
   four columns, even of case, counts as a different description.

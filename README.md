@@ -41,7 +41,9 @@ square of the number of similar names in a brand: 20,000 that are all similar ta
 
 - Everything from the start of a name through its last "free" stays together, in the written order,
   whatever punctuation is in it, since a name doesn't show where a list such as `Nut, Dairy, Soy
-  Free` starts. So less can be moved: `Oat Bar (Nut Free)` moves whole or not at all.
+  Free` starts. So less can be moved: `Oat Bar (Nut Free)` moves whole or not at all. The same goes
+  for a word that ends in "free", such as `Dairyfree`, for `FreeFrom`, and for a "no" that comes last
+  or before a pause, as in `Nuts: No`, though not in `No. 5`.
 - "Without" stays with all the words that follow it in the name.
 - In any column and either case, `w/o` and `w/out` are the word "without", and `w/` before a space
   is "with". That doesn't apply if a letter, a digit or a slash comes directly before the `w`, or
@@ -84,9 +86,9 @@ dashes in other columns.
   product have each of its words as often as it's listed, and add only "allergy warning". The
   quantity and the warning are each whole and in order.
 - **Denials.** In those sentences, these stay together and in order: a name from its start through
-  any "free"; a name to its end from any "no", "not", "never", "without", "may", "free from" or "free
-  of"; and "no added sugar" or "no added salt", which keep the rest of the name only if a list goes
-  on from them. src/denials.stet has the exact rule.
+  any "free", "dairyfree" or closing "no"; a name to its end from any "no", "not", "doesn't",
+  "never", "without", "may", "free from" or "free of"; and "no added sugar" or "no added salt", which
+  keep the rest of the name only if a list goes on from them. src/denials.stet has the exact rule.
 - **Phrases.** Those chosen for a run of words cover each word once, in order, and a phrase is left
   to be spelled only if looking it up finds no clip.
 - **Products that sound the same.** If two descriptions differ, and the old reader's transcripts of

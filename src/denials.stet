@@ -46,6 +46,8 @@ pub spec fn denies_the_rest(name: [Term], at: Int) -> Bool {
 
 // Whether a word may be about all that comes before it, as in "nut, dairyfree" and "nuts: no".
 pub spec fn denies_the_start(name: [Term], at: Int) -> Bool {
+  opaque
+
   (name.get(at) is some(term) and any word in term.words { word.ends_with("free") })
     or is_word(name, at, "freefrom")
     or (is_word(name, at, "no")

@@ -52,8 +52,38 @@ fn denies_what_follows(name: [Term], at: Int) -> Bool {
     ["no", "added", "sugar" | "salt"] =>
       name.get(at + 3) is some(next) and (next.gap.is_heard() or conjunctions.has(starts(next)))
     ["no" | "not" | "never" | "without" | "may", ..] | ["free", "from" | "of", ..] => true
+    ["arent" | "cannot" | "cant" | "doesnt" | "dont" | "isnt" | "wont" | "freefrom", ..] => true
     else => false
   }
+}
+
+// There's no telling where the list in "cookies, nut, dairy free" or "nut, dairy: no" starts, so
+// it's taken to run from the start of the name.
+fn denies_what_precedes(name: [Term], at: Int) -> Bool {
+  claim if name.get(at) is some(term) and term.words.has("free") { result }
+  claim if denials.denies_the_start(name, at) { result }
+
+  if starts(name[at]) == "no" {
+    // No. 5 is a number.
+    next = name.get(at + 1) else return true
+    if next.gap.is_heard() and not next.is_number { return true }
+  }
+
+  name[at].words.any(word => word.ends_with("free") or word == "freefrom")
+}
+
+fn last_backward_denial(name: [Term]) -> Int? {
+  claim every at in 0..name.size {
+    if name[at].words.has("free") or denials.denies_the_start(name, at) {
+      result is some(last) and at <= last
+    }
+  }
+
+  for at in reverse 0..name.size {
+    if denies_what_precedes(name, at) { return at }
+  }
+
+  none
 }
 
 // For each term, whether it has to stay with the one before it.
@@ -83,10 +113,8 @@ fn bonds(name: [Term], clips: Inventory) -> List<Bool> {
     }
   }
 
-  // There's no telling where the list in "cookies, nut, dairy free" starts, so it's taken to run
-  // from the start of the name.
-  if name.find_last_where(term => term.words.has("free")) is some(free) {
-    for earlier in 1..=free { held[earlier] = true }
+  if last_backward_denial(name) is some(denial) {
+    for earlier in 1..=denial { held[earlier] = true }
   }
 
   // A recorded phrase is one idea, and its words may have no clips of their own.

@@ -48,3 +48,13 @@ test "free from and free of keep the whole name" {
   word = each("from", "of")
   expect shown("Fruit cake, free {word} nuts. Milk (egg)") == "fruit cake free {word} nuts milk egg"
 }
+
+test "each short form of not keeps the rest of the name" {
+  word = each("aren't", "cannot", "can't", "doesn't", "don’t", "isn't", "won't")
+  expect shown("Fruit cake, {word} have nuts. Milk").ends_with("t have nuts milk")
+}
+
+test "a no that ends a clause keeps the start of the name, unless a number follows" {
+  expect shown("Fruit cake, nuts: no. Milk: yes") == "fruit cake nuts no milk yes"
+  expect shown("Whole wheat pasta No. 5") == "whole|wheat|pasta|no five"
+}
