@@ -48,10 +48,10 @@
 - A unit of one letter (g, l, m) is said in full only in the quantity column.
 - In the quantity column, `5'` is feet and `12''` is inches, but `80's` is "eighty s". A quantity is
   refused if a quotation opens or closes just after a number, as in `6 "Jumbo"` and `"Pack of 6"`.
-- Before a number, a point is a decimal one and a dash is "minus" if they start a line or follow a
+- Before a number, a point is a decimal one and a dash is "minus" if they start the cell or follow a
   space, an opening bracket, a comma, a semicolon or a sign, with or without a quote between. So they
-  are in `milk,.5%` and `≤-18°C`, but not in `No.5` and `B-12`. After a colon the point is, as in
-  `Alcohol:.5%`, but the dash isn't, as in `Net:-500 g`.
+  are in `milk,.5%` and `≤-18°C`, but not in `No.5` and `B-12`. After a colon or a line break the
+  point is, as in `Alcohol:.5%`, but the dash is a bullet unless degrees follow, as in `Keep:-18°C`.
 - `w/o`, `w/out` and `w/ ` are written out in a clip's text too. A tab or a no-break space after `w/`
   counts as a space, but a line break doesn't, and nor do spaces at the end of a cell.
 - A line break in a cell ends a sentence, whether it's an LF, a CR or one of Unicode's others.

@@ -107,8 +107,8 @@ panic.
   brand, name, quantity and warning. Every written word, digit and symbol has to be said, in order,
   with nothing added, and numbers and units have to read back as they were written. Only punctuation
   may go unsaid. It can't always tell punctuation from meaning, so these are only tested: a dash
-  before a number when it directly follows a word, a colon, a quote or a closing mark, and, outside
-  the quantity, such a point or an inch mark. Whether `m` or `x` is a letter or "meters" or "times" is only tested.
+  before a number when it directly follows a word, a colon, a quote, a line break or a closing mark,
+  and, outside the quantity, such a point or an inch mark. Whether `m` or `x` is a letter or "meters" or "times" is only tested.
   It passes "to" for any dash before a number, so it wouldn't notice a multipack said as a range.
 - The old C reader reads the new file, and each transcript has to match the sentences letter for
   letter. Accents, spaces and pauses aren't compared.

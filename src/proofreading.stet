@@ -142,13 +142,17 @@ fn leads_to_number(c: Char) -> Bool {
   c.is_digit() or c.is_space() or "([\{,;|•—<>≤≥~=+×*/@&$£€".contains("{c}")
 }
 
+fn Written.follows_line_break(self, at: Int) -> Bool {
+  @chars.get(at - 1) is some('\n'..='\r' | '\u{85}' | '\u{2028}' | '\u{2029}')
+}
+
 fn Written.may_go_unsaid(self, at: Int) -> Bool {
   c = @chars.get(at) else return false
   follows_prose = @chars.get(at - 1) is some(before) and not leads_to_number(before)
   match c {
     // These have a meaning in .5, -18 and 6-12, but none in No.5 and B-12.
     '.' if @has_digit(at + 1) => follows_prose and @context is :prose
-    '-' | '–' => follows_prose or not @has_dash_before_number(at)
+    '-' | '–' => follows_prose or @follows_line_break(at) or not @has_dash_before_number(at)
     // These are feet and inches, except in 80's.
     '\'' | '’' | '"' | '”' if @context is :quantity =>
       not @has_digit(at - 1) or @chars.get(at + 1) is some('0'..='9' | 's')

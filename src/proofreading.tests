@@ -83,8 +83,9 @@ test "a digit, a point, a sign or a unit that's lost or changed is caught" {
 }
 
 test "a minus sign or a point that's lost after another mark is caught" {
-  start = each("at ≤", "milk,", "[", "at\n")
+  start = each("at ≤", "milk,", "[", "at\t")
   expect not passes("{start}{each("-5", ".5")}", "{start}5")
+  expect not passes("at\n.5", "at\n5")
 }
 
 test "a dash passes as times only between a count and a size, in a quantity" {

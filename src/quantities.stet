@@ -320,7 +320,14 @@ pub fn sign_at(all: [Token], at: Int, follows_number: Bool, context: Context) ->
 
       if is_product { "times" } else { none }
     }
-    :mark('-' | '–') if amount_at(all, at + 1, context) is not none => {
+    :mark('-' | '–') => {
+      amount = try amount_at(all, at + 1, context)
+
+      // Here a dash is often a bullet, and "minus two percent milk" would sound like a denial.
+      if all.get(at - 1) is some(:mark('\n' | ':')) {
+        return if has(all, past_separator(all, amount.end), :mark('°')) { "minus" } else { none }
+      }
+
       // The quote mark in 12 "-14 " belongs to the first number.
       if starts_afresh(all, at) and not (follows_number and quotes.is_mark(all[at - 1])) {
         "minus"

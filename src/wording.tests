@@ -220,7 +220,7 @@ test "a minus sign or a decimal point isn't lost after another mark" {
 }
 
 test "a number is said the same after any mark that can't end a word or a number" {
-  for mark in " \t\n([\{,;|•—<>≤≥~=+×*/@&$£€".chars {
+  for mark in " \t([\{,;|•—<>≤≥~=+×*/@&$£€".chars {
     for quote in ["", "\"", "'", "“", "‘", "«"] {
       start = "nuts{mark}{quote}"
       for number in ["-18", "–2.5%", "-.5", "-½", ".5%", ".05 mg"] {
@@ -231,8 +231,18 @@ test "a number is said the same after any mark that can't end a word or a number
   }
 }
 
-test "a dash after a word, a colon, an inch mark or another dash is no minus sign" {
-  expect said("B-12, 'B'-12, net:-500 kg") == "b twelve, b, twelve, net, five hundred kilograms"
+test "a dash after a line break or a colon is a minus sign only in a temperature" {
+  start = each("Contains\n", "Contains:\r\n", "Contains:")
+  for number in ["-18°C", "–0.4 °F", ".5%"] {
+    expect words_of(terms("{start}{number}")) == words_of(terms(start) + terms(number))
+  }
+
+  expect words_of(terms("{start}-2% milk")) == ["contains", "two", "percent", "milk"]
+  expect said("-E 220\n-2% milk") == "e two hundred twenty. two percent milk"
+}
+
+test "a dash after a word, an inch mark or another dash is no minus sign" {
+  expect said("B-12, 'B'-12") == "b twelve, b, twelve"
   expect quantity(each("12\"-14\"", "12 ''-14 ''")) == "twelve inches to fourteen inches"
   expect quantity("3--4 lb") == "three to four pounds"
 }
