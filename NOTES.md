@@ -1,9 +1,18 @@
 # Notes
 
 ## Open questions
-- Should more quantities count as pairs? `24-1 1/2 oz` has a mixed number, `4/6-12 oz` starts with a
-  fraction, and `12-8 ct` has no weight or volume. They may well be multipacks, but they aren't pairs,
-  so each is heard with "to".
+- Should a quantity be refused if its dash can't be a range or a minus sign? These aren't pairs, so
+  they were to stay as they are, but each gives the shopper a false amount and nobody is told.
+  `12-8 ct`, `24-1 1/2 oz`, `1–1/2 lb` (with an en dash), `4/6-12 oz` and `4-6-4 oz` are heard with
+  "to", and `24 -2 l` and `Net Wt -12 oz` with "minus". Refusing them is safer, but stops the run.
+- Should a name's dashes follow the quantity's rules? `Water 24-16.9 fl oz` and `Cola 12pk-12oz` are
+  heard with "to". And should a warning's? `3 - 5 years` is "three, five years", and a bullet that
+  starts the cell or follows a space, as in `Contains: -2% milk`, is "minus".
+- Should more wordings count as denials? Beside a similar product, `Cookies sans nuts`, `Cookies
+  excludes nuts`, `Cookies w.o. nuts` and `Cookies Free: nuts, milk` each open with "nuts", and
+  `Cookies zero nuts, milk` with "milk". Each that's added means that less can be moved.
+- Does the list use food-service notation? `5#` is heard as "five number" and not five pounds, and
+  `3/8 oz` as three eighths and not three packs of eight ounces.
 
 ## Rules that must always hold
 1. I hear every word of a product's allergy warning, in the order that it was written.

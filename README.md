@@ -36,6 +36,7 @@ bad input (nothing is saved), and 3 if saving failed.
 
 100,000 products, a quarter of them of one brand, take about 5 seconds. The time grows with the
 square of the number of similar names in a brand: 20,000 that are all similar take about 15.
+Products with no brand all count as one brand.
 
 ## Wording and its limits
 
@@ -44,7 +45,8 @@ square of the number of similar names in a brand: 20,000 that are all similar ta
   Free` starts. So less can be moved: `Oat Bar (Nut Free)` moves whole or not at all. The same goes
   for a word that ends in "free", such as `Dairyfree`, for `FreeFrom`, and for a "no" that comes last
   or before a pause, as in `Nuts: No`, though not in `No. 5`.
-- "Without" stays with all the words that follow it in the name.
+- "Without" stays with all the words that follow it in the name. Only the denials that are listed
+  under "Proved" are known, so "nuts" may be moved away from "sans" or "excludes".
 - In any column and either case, `w/o` and `w/out` are the word "without", and `w/` before a space
   is "with". That doesn't apply if a letter, a digit or a slash comes directly before the `w`, or
   directly after `w/o` or `w/out`, so `w/oats` and `5% w/w` are said with "slash". Nor does it if an
@@ -70,7 +72,7 @@ doesn't start a pair. The first rule that fits applies:
 
 So a bare `4-6 oz` is taken for a range, and **such a multipack has to be written with `x`**, as
 `4 x 6 oz`. These rules don't apply to other quantities, such as `2-1/2 gal` and `6-8 bars`, or to
-dashes in other columns.
+dashes in other columns. So `12-8 ct` is heard as "twelve to eight count", and needs an `x` too.
 
 ## What's proved, checked and tested
 
@@ -106,10 +108,13 @@ panic.
 - A proofreader with its own tables (src/proofreading.stet) follows the words through each written
   brand, name, quantity and warning. Every written word, digit and symbol has to be said, in order,
   with nothing added, and numbers and units have to read back as they were written. Only punctuation
-  may go unsaid. It can't always tell punctuation from meaning, so these are only tested: a dash
-  before a number when it directly follows a word, a colon, a quote, a line break or a closing mark,
-  and, outside the quantity, such a point or an inch mark. Whether `m` or `x` is a letter or "meters" or "times" is only tested.
-  It passes "to" for any dash before a number, so it wouldn't notice a multipack said as a range.
+  may go unsaid. It can't always tell punctuation from meaning, so these are only tested:
+  - whether a dash before a number is said, after a word, a colon, a quote, a closing mark or a line
+    break;
+  - whether a dash that's said is "to" or "minus", so it wouldn't notice a multipack said as a range;
+  - outside the quantity, whether a point is a decimal one, after anything but a space, a digit, an
+    opening bracket, a separator or a sign;
+  - whether a quote mark is inches or feet, and whether `m` or `x` is "meters" or "times".
 - The old C reader reads the new file, and each transcript has to match the sentences letter for
   letter. Accents, spaces and pauses aren't compared.
 
