@@ -204,15 +204,26 @@ test "other dashes in a quantity are heard as ranges and mixed numbers" with sce
   })
 }
 
+fn expect_refusal(quantity: Str) {
+  write_file("list", "{header}1,Acme,Cola,{quantity},\n")
+  expect run_command("write list clips --out o") == refused(
+    "list:2: the quantity could be read in two ways, so write it like 1500 g, 0.5 l or 6 x 330 ml"
+  )
+  expect read_file("o/products.tsp") is none
+}
+
 test "a quantity that may be a multipack or a range is refused" with scenarios {
-  with_tool(() => {
-    quantity = each("6-12 FL OZ CANS", "6-12 FL OZ", "4-6 oz Cups", "900-1.1 kg")
-    write_file("list", "{header}1,Acme,Cola,{quantity},\n")
-    expect run_command("write list clips --out o") == refused(
-      "list:2: the quantity could be read in two ways, so write it like 1500 g, 0.5 l or 6 x 330 ml"
+  with_tool(
+    () => expect_refusal(each("6-12 FL OZ CANS", "6-12 FL OZ", "4-6 oz Cups", "900-1.1 kg"))
+  )
+}
+
+test "a quantity whose range doesn't rise, or has a third number, is refused" with scenarios {
+  with_tool(
+    () => expect_refusal(
+      each("12-8 ct", "24-16.9", "24-1 1/2 oz", "1–1/2 lb", "500g-250g", "4/6-12 oz", "4-6-4 oz")
     )
-    expect read_file("o/products.tsp") is none
-  })
+  )
 }
 
 test "a multipack with a dash is reported as sounding like one with an x" with scenarios {
