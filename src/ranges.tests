@@ -1,0 +1,122 @@
+import sim
+import ./tokens
+import ./wording { Term, is_ambiguous }
+
+// Numbers from the smallest up. Those in one row are equal.
+const ascending: List<List<Text>> = [
+  ["0", "0.00"],
+  ["⅛", ".125"],
+  ["1/4", "0.250"],
+  ["0.3"],
+  ["0.333333333333333333333333"],
+  ["1/3", "⅓"],
+  ["0.333333333333333333333334"],
+  ["3/8", ".375"],
+  ["1/2", "½", ".5"],
+  ["⅝", "0.625"],
+  ["2/3"],
+  ["0.67"],
+  ["3/4", ".75"],
+  ["7/8", "0.875"],
+  ["1", "01", "1.0"],
+  ["1 1/2", "1-1/2", "1½", "1.5"],
+  ["9"],
+  ["10"],
+  ["1,000", "1000"],
+  ["99999999999999999999998"],
+  ["99999999999999999999998⅛"],
+  ["99999999999999999999999"],
+]
+
+test "a range in one unit is refused just if its second number isn't larger" {
+  (first_unit, second_unit) = each(("", ""), ("", " ct"), ("g", " grams"))
+  for low, firsts in ascending {
+    for high, seconds in ascending {
+      for first in firsts {
+        for second in seconds {
+          text = "{first}{first_unit}–{second}{second_unit}"
+          expect (text, is_ambiguous(text)) == (text, high <= low)
+        }
+      }
+    }
+  }
+}
+
+test "a range is refused if a dash or a slash joins it directly to a third number" {
+  range = each("6-12", "6–12", "6.5-7", "6ct-12", "¼-¾")
+  for third in ["9", "20", "2.5"] {
+    for link in ["-", "–", "--", "/", "\u{2044}"] {
+      for text in ["{third}{link}{range} ct", "{range}{link}{third} oz"] {
+        expect (text, is_ambiguous(text)) == (text, true)
+      }
+    }
+
+    for text in ["{third} x {range} ct", "{third} oz/{range} ct", "{range} ct/{third} oz"] {
+      expect (text, is_ambiguous(text)) == (text, false)
+    }
+  }
+}
+
+table worth(word: Str) -> F64? {
+  "zero"   => 0.0
+  "one"    => 1.0
+  "two"    => 2.0
+  "five"   => 5.0
+  "twelve" => 12.0
+  else     => none
+}
+
+// The number that a listener takes from a term, if it's one.
+fn heard_value(term: Term) -> F64? {
+  if term.words.has("comma") or term.words.count(word => word == "point") > 1 { return none }
+  var value = 0.0, scale = 1.0
+  for word in term.words {
+    if word == "point" { scale = 0.1 }
+    if word == "half" { value -= 0.5 }  // Its "one" has been counted.
+    if worth(word) is some(number) {
+      value += number * scale
+      if scale < 1.0 { scale /= 10.0 }
+    }
+  }
+
+  value
+}
+
+fn is_heard_rising(first: Term, second: Term) -> Bool {
+  is_in_pounds = [first, second].map(term => term.words.last() is some("pound" | "pounds"))
+  if first.words.last() is some("ounce" | "ounces") and is_in_pounds[1] { return true }
+  (is_in_pounds[1] or not is_in_pounds[0])
+    and heard_value(first) is some(low)
+    and heard_value(second) is some(high)
+    and low < high
+}
+
+// Some numbers, with any units and marks between them. It never has the word "to".
+fn any_cell() -> Text {
+  var text = ""
+  for _ in 0..2 + Sim.below(3) {
+    if not text.is_empty() {
+      text.add(sim.one_of(["-", "-", "-", "–", "--", ")-", "'-", "®-", "/", " ", ",", ".", " x "]))
+    }
+
+    text.add(sim.one_of(["0", "1", "2", "5", "12", "1.5", "1/2", "½"]))
+    text.add(sim.one_of(["", "", "", " oz", "lb", " ct", "%"]))
+  }
+
+  text
+}
+
+fn expect_ranges_to_rise(text: Str, heard: [Term]) {
+  for at, term in heard {
+    if term.words == ["to"] {
+      expect (text, is_heard_rising(heard[at - 1], heard[at + 1])) == (text, true)
+    }
+  }
+}
+
+test "a dash is only heard as to before a larger number or a larger unit" (_round: u8) {
+  for _ in 0..50 {
+    text = any_cell()
+    if not is_ambiguous(text) { expect_ranges_to_rise(text, wording.terms(text, :quantity)) }
+  }
+}
