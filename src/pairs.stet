@@ -1,4 +1,5 @@
 // In a quantity, the dash in 24-16.9 fl oz marks a multipack, and the one in 3-4 lb a range.
+import ./magnitudes { is_less, value }
 import ./quantities { Measure, Numeral }
 import ./tokens { Token }
 
@@ -16,37 +17,9 @@ type Meaning = multipack | doubtful | range
 const containers: List<Text> =
   tokens.words("cans bottles jars cups bags bars boxes packs packets pouches")
 
-// The number that some digits spell.
-spec fn value(digits: [u8]) -> Int { value_of_digits(digits, 10) }
-
 spec fn Pair.has_larger_second(self) -> Bool {
   value(@second.whole) > value(@first)
     or (value(@second.whole) == value(@first) and value(@second.places) > 0)
-}
-
-// Place 0 is the ones, place 1 is the tens, and so on.
-fn digit_in(digits: [u8], place: Size) -> Int {
-  if place < digits.size { Int(digits[digits.size - 1 - place] - '0') } else { 0 }
-}
-
-// The number that's left when the digits below a place are dropped.
-spec fn value_from(digits: [u8], place: Size) -> Int {
-  value(digits[..max(digits.size - place, 0)])
-}
-
-// Compares two runs of digits, which may be too long for an Int.
-fn is_less(left: [u8], right: [u8]) -> Bool {
-  require left.all(digit => digit.is_digit()), right.all(digit => digit.is_digit())
-  claim result == (value(left) < value(right))
-
-  var difference = 0  // At the highest place where they differ.
-  for place in reverse 0..max(left.size, right.size) {
-    invariant difference.sign() == (value_from(left, place) - value_from(right, place)).sign()
-
-    if difference == 0 { difference = digit_in(left, place) - digit_in(right, place) }
-  }
-
-  difference < 0
 }
 
 fn Pair.rises(self) -> Bool {
