@@ -1,10 +1,7 @@
 # Notes
 
 ## Open questions
-- Should a quantity be refused if its dash can't be a range or a minus sign? These aren't pairs, so
-  they were to stay as they are, but each gives the shopper a false amount and nobody is told.
-  `12-8 ct`, `24-1 1/2 oz`, `1–1/2 lb` (with an en dash), `4/6-12 oz` and `4-6-4 oz` are heard with
-  "to", and `24 -2 l` and `Net Wt -12 oz` with "minus". Refusing them is safer, but stops the run.
+- Should a quantity be refused if it's negative? `24 -2 l` and `Net Wt -12 oz` are heard with "minus".
 - Should a name's dashes follow the quantity's rules? `Water 24-16.9 fl oz` and `Cola 12pk-12oz` are
   heard with "to". And should a warning's? `3 - 5 years` is "three, five years", and a bullet that
   starts the cell or follows a space, as in `Contains: -2% milk`, is "minus".
@@ -28,6 +25,8 @@
 9. I never hear a pair, such as `24-16.9 FL OZ` or `3-4 lb`, as a range unless its second number is
    larger than its first. README.md says what a pair is.
 10. I hear both numbers of a multipack exactly as they were written, and never multiplied out.
+11. In a quantity, I never hear a dash as "to" unless the second number is larger or has a larger
+    unit, whether or not the two are a pair.
 
 ## Other rules
 **Input**
@@ -38,8 +37,10 @@
 - A quantity that could be read in two ways, such as `1,5 l`, `1 500 g`, `1-5/16 oz` or
   `10-12/100g`, is refused. In a name or a warning it's read out as written: "one comma five", "one
   to five slash sixteen".
-- A dash after a short unit is a range if the next unit is the same, or a larger one of its kind, as
-  in `500g-1kg`. Any other such quantity is refused, as `1 lb-4 oz` and `12 pk-12 oz` are.
+- A dash after a short unit is a range if a larger number in the same unit follows, or any number in
+  a larger unit of its kind, as in `500g-1kg`. Any other such quantity is refused, as `1 lb-4 oz` and
+  `12 pk-12 oz` are.
+- A unit between two numbers keeps them from being joined directly, so `6-8 ct/12 oz` is a range.
 - A pair's unit may be short or in full, singular or plural, as in `oz`, `ozs`, `ounce` and `litres`.
   The weights are mcg, mg, g, kg, oz and lb, and the volumes are ml, cc, cl, dl, l, fl oz, pt, qt and
   gal. It may be in brackets, or come after US, UK, imp, dry, liquid, net or wt. Cups and spoons don't

@@ -71,8 +71,14 @@ doesn't start a pair. The first rule that fits applies:
 3. Otherwise it's a range, as `3-4 lb` and `200-250g` are.
 
 So a bare `4-6 oz` is taken for a range, and **such a multipack has to be written with `x`**, as
-`4 x 6 oz`. These rules don't apply to other quantities, such as `2-1/2 gal` and `6-8 bars`, or to
-dashes in other columns. So `12-8 ct` is heard as "twelve to eight count", and needs an `x` too.
+`4 x 6 oz`.
+
+Any other quantity with a dash that would be heard as "to" is refused if:
+
+- the second number isn't larger than the first, compared exactly, as in `12-8 ct`, `24-1 1/2 oz` and
+  `500g-250g`, unless it has a larger unit, as in `500g-1kg`; or
+- a dash or a slash joins either number directly to a third, as in `4/6-12 oz` and `4-6-4 oz`. What's
+  heard as a fraction or a mixed number is one number, so `1/2-3/4 lb` is a range.
 
 ## What's proved, checked and tested
 

@@ -12,7 +12,7 @@ data Pair {
   precedes_containers: Bool,
 }
 
-type Meaning = multipack | doubtful | range
+pub type Meaning = multipack | doubtful | range
 
 const containers: List<Text> =
   tokens.words("cans bottles jars cups bags bars boxes packs packets pouches")
@@ -76,6 +76,11 @@ fn find(all: [Token]) -> List<Pair> {
   }
 
   found
+}
+
+// The positions of the dashes of the pairs that have some meaning.
+pub fn dashes(all: [Token], meaning: Meaning) -> Set<Int> {
+  Set.of(find(all).filter(pair => pair.meaning() == meaning).map(pair => pair.dash))
 }
 
 // Whether there's a pair that may be a multipack or a range, as in 6-12 fl oz.

@@ -33,14 +33,19 @@ test "containers make a range doubtful only if they come after it" {
 }
 
 test "the end of a decimal or a fraction doesn't start a pair" {
-  start = each("1.5", ".5", "1/2", "1 1/2", "5/16", "1\u{2044}2", "1/1,000", "½")
+  start = each("1.5", ".5", "1/2", "1 1/2", "½")
   expect heard("{start}-2 l") == heard("{start} to 2 l")
   expect heard("{start}-2 l").ends_with(" to two liters")
 }
 
+test "a number after a slash starts neither a pair nor a range" {
+  expect heard("{each("5/16", "1\u{2044}2", "1/1,000")}-2 l") == "refused"
+}
+
 test "a pair needs a whole or decimal number, and a weight or a volume" {
   end = each("8", "8 ct", "8 pk", "8 cm", "8%", "8 cans", "8 feet", "8 fl", "1 1/2 oz", "1½ l")
-  expect heard("12-{end}") == "twelve to {heard(end)}"
+  expect heard("12-{end}") == "refused"
+  expect heard("1-{end}") == "one to {heard(end)}"
 }
 
 test "a unit that's written with US, dry or wt still makes a pair" {

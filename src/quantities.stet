@@ -1,4 +1,5 @@
 // Says amounts such as 1,250.5 g and 1 1/2 lb. Nothing is rounded, and no unit is converted.
+import ./magnitudes { Magnitude, TwentyFourths }
 import ./numbers
 import ./quotes
 import ./tokens { Token }
@@ -7,8 +8,9 @@ import ./tokens { Token }
 // letter may mean anything, so there it's left as a letter.
 pub type Context = quantity | prose
 
-// Some words, and the position of the first token that they don't cover.
-pub data Reading { words: List<Text>, end: Int }
+// A number's words, and the position of the first token that they don't cover. One such as 1,5 or
+// 1.2.3 has no magnitude that's known.
+pub data Reading { words: List<Text>, end: Int, magnitude: Magnitude? }
 
 // The digits before and after a number's point, either of which may be empty, and the position of
 // the first token after them.
@@ -71,16 +73,16 @@ table other_unit(word: Str) -> Unit? {
   else                   => none
 }
 
-table fraction_name(written: Str) -> Str? {
-  "1/2" or "½" => "one half"
-  "1/3" or "⅓" => "one third"
-  "2/3" or "⅔" => "two thirds"
-  "1/4" or "¼" => "one quarter"
-  "3/4" or "¾" => "three quarters"
-  "1/8" or "⅛" => "one eighth"
-  "3/8" or "⅜" => "three eighths"
-  "5/8" or "⅝" => "five eighths"
-  "7/8" or "⅞" => "seven eighths"
+table named_fraction(written: Str) -> (Str, TwentyFourths)? {
+  "1/2" or "½" => ("one half", 12)
+  "1/3" or "⅓" => ("one third", 8)
+  "2/3" or "⅔" => ("two thirds", 16)
+  "1/4" or "¼" => ("one quarter", 6)
+  "3/4" or "¾" => ("three quarters", 18)
+  "1/8" or "⅛" => ("one eighth", 3)
+  "3/8" or "⅜" => ("three eighths", 9)
+  "5/8" or "⅝" => ("five eighths", 15)
+  "7/8" or "⅞" => ("seven eighths", 21)
   else         => none
 }
 
@@ -104,17 +106,19 @@ fn past_abbreviation(all: [Token], at: Int) -> Int {
   past_separator(all, if has(all, at + 1, :mark('.')) { at + 2 } else { at + 1 })
 }
 
-fn fraction_at(all: [Token], at: Int) -> Reading? {
-  if all.get(at) is some(:mark(mark)) {
-    return Reading { words: tokens.words(try fraction_name("{mark}")), end: at + 1 }
-  }
+fn read_fraction(written: Str, end: Int) -> Reading? {
+  (name, twenty_fourths) = try named_fraction(written)
+  Reading { words: tokens.words(name), end, magnitude: Magnitude { twenty_fourths } }
+}
 
+fn fraction_at(all: [Token], at: Int) -> Reading? {
+  if all.get(at) is some(:mark(mark)) { return read_fraction("{mark}", at + 1) }
   written = "{try digits_at(all, at)}/{try digits_after(all, at + 1, '/')}"
 
   // These are no fractions: 1/2/2027, 5/1/2 and 1/2.5.
   if has(all, at - 1, :mark('/')) { return none }
   if ['/', '.', ','].any(mark => digits_after(all, at + 3, mark) is not none) { return none }
-  Reading { words: tokens.words(try fraction_name(written)), end: at + 3 }
+  read_fraction(written, at + 3)
 }
 
 // Whether a token is clear of any word or number before it, as the dash in ≤-18 is but not in B-12.
@@ -140,15 +144,6 @@ pub fn has_stray_point(all: [Token]) -> Bool {
       and digits_at(all, at + 1) is not none
       and digits_at(all, at - 1) is none
       and not is_leading_point(all, at)
-  }
-}
-
-// Whether there's a hyphen that may or may not mark a range, as in 1-5/16.
-pub fn has_doubtful_range(all: [Token]) -> Bool {
-  any at in 0..all.size {
-    all[at..] is [:digits(_), :mark('-'), :digits(_), :mark('/' | '\u{2044}'), :digits(_), ..]
-      and all.get(at - 1) is not some(:mark('/' | '\u{2044}' | '.'))
-      and fraction_at(all, at + 2) is none
   }
 }
 
@@ -178,21 +173,25 @@ fn number_at(all: [Token], at: Int) -> Reading? {
   Numeral { whole: whole_digits, end: whole_end, .. } = try whole_at(all, at)
   whole = numbers.say_whole(if whole_digits.is_empty() { "0" } else { whole_digits[..] })
   if fraction_at(all, past_separator(all, whole_end)) is some(fraction) {
-    return Reading { words: whole + ["and"] + fraction.words, end: fraction.end }
+    magnitude = fraction.magnitude.map(part => Magnitude { ..part, digits: whole_digits })
+    return Reading { words: whole + ["and"] + fraction.words, end: fraction.end, magnitude }
   }
 
   // A comma that doesn't mark thousands is said aloud, since its meaning isn't known.
-  var words = whole, end = whole_end
+  var words = whole, end = whole_end, magnitude: Magnitude? = Magnitude { digits: whole_digits }
   while (digits_after(all, end, '.') else digits_after(all, end, ',')) is some(digits) {
-    words.push(if has(all, end, :mark('.')) { "point" } else { "comma" })
+    is_point = has(all, end, :mark('.'))
+    words.push(if is_point { "point" } else { "comma" })
     words.append(numbers.say_digits(digits))
+    decimal = Magnitude { digits: whole_digits + digits, places: digits.size }
+    magnitude = if is_point and end == whole_end { decimal } else { none }
     end += 2
   }
 
-  Reading { words, end }
+  Reading { words, end, magnitude }
 }
 
-fn fraction_or_number_at(all: [Token], at: Int) -> Reading? {
+pub fn fraction_or_number_at(all: [Token], at: Int) -> Reading? {
   fraction_at(all, at) else number_at(all, at)
 }
 
@@ -265,36 +264,16 @@ pub fn measure_after(all: [Token], number_end: Int) -> Measure? {
   if is_fluid { :volume } else { unit.measure }
 }
 
-// Whether a range that starts in a unit may end in the amount at a token.
-fn may_end_range(all: [Token], at: Int, first: Unit) -> Bool {
-  number = fraction_or_number_at(all, at) else panic("\"to\" comes before a number")
-  second = any_unit_at(all, unit_start(all, number.end)) else return false
-  second == first
-    or ladders.any(ladder => ladder.find(first) is some(rung) and ladder[rung..].has(second))
-}
+// How one number's unit compares with an earlier one's. If that has none, as in 3-4 lb, it's
+// shared.
+pub type UnitStep = same | larger | other
 
-// Whether a dash after a unit would be heard as a range that it may not be, as in 1 lb-4 oz.
-pub fn has_range_across_units(all: [Token]) -> Bool {
-  var unit: Unit? = none, at = 0
-  while at < all.size {
-    if fraction_or_number_at(all, at) is some(number) {
-      found = unit_at(all, past_separator(all, number.end), :quantity)
-      unit = found.map(each => each.0)
-      at = found.map(each => each.1) else number.end
-      continue
-    }
-
-    if all[at] is :word(_) { unit = none }
-    if unit is some(first)
-        and sign_at(all, at, true, :quantity) == "to"
-        and not may_end_range(all, at + 1, first) {
-      return true
-    }
-
-    at += 1
-  }
-
-  false
+pub fn unit_step(all: [Token], first: Reading, second: Reading) -> UnitStep {
+  (from, _) = unit_at(all, past_separator(all, first.end), :quantity) else return :same
+  to = any_unit_at(all, unit_start(all, second.end)) else return :other
+  if to == from { return :same }
+  climbs = ladders.any(ladder => ladder.find(from) is some(rung) and ladder[rung..].has(to))
+  if climbs { :larger } else { :other }
 }
 
 // Reads the number that starts at a token, and its unit if it has one.
@@ -304,7 +283,7 @@ pub fn amount_at(all: [Token], at: Int, context: Context) -> Reading? {
   number = try (fraction else number_at(all, at))
   (unit, end) = unit_at(all, past_separator(all, number.end), context) else return number
   name = if is_fraction or number.words == ["one"] { unit.singular } else { unit.plural }
-  Reading { words: number.words + tokens.words(name), end }
+  Reading { ..number, words: number.words + tokens.words(name), end }
 }
 
 // Names a sign by the numbers around it, as in 4 x 330, 6-12 and -18.

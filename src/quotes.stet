@@ -1,5 +1,5 @@
 // Tells the marks of a quotation from those for feet and inches.
-import ./tokens { Token }
+import ./tokens { Token, is_figure }
 
 type Kind = single | double
 
@@ -15,8 +15,6 @@ pub fn is_mark(token: Token) -> Bool { kind_of(token) is not none or token is :m
 pub fn look_back(all: [Token], at: Int) -> Int {
   all[..at].find_last_where(token => not is_mark(token)) else -1
 }
-
-fn is_figure(token: Token) -> Bool { token is :digits(_) | :mark('¼'..='¾' | '⅐'..='⅞') }
 
 // Whether a token comes after a number, with no more than a space or a hyphen between them.
 fn follows_number(all: [Token], at: Int) -> Bool {

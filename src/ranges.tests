@@ -1,5 +1,4 @@
 import sim
-import ./tokens
 import ./wording { Term, is_ambiguous }
 
 // Numbers from the smallest up. Those in one row are equal.
@@ -55,6 +54,11 @@ test "a range is refused if a dash or a slash joins it directly to a third numbe
       expect (text, is_ambiguous(text)) == (text, false)
     }
   }
+}
+
+test "a dash that isn't heard as to needn't rise, but can't lead from a unit to another thing" {
+  expect not is_ambiguous(each("12°-8°", "12m²-10m²", "12 to 8 ct", "12 bars-8 oz"))
+  expect is_ambiguous("10m²-6 rolls")
 }
 
 table worth(word: Str) -> F64? {

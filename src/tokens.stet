@@ -7,6 +7,8 @@ pub type Token =
   | mark(Char)  // Every kind of line break is an LF.
   | space
 
+pub fn is_figure(token: Token) -> Bool { token is :digits(_) | :mark('¼'..='¾' | '⅐'..='⅞') }
+
 fn is_accent(c: Char) -> Bool { unicode.category(c).label.starts_with("M") }
 
 // Whether a neighbor makes a short form part of something longer, as in w/oats and b/w/o.

@@ -3,6 +3,7 @@ import ./numbers
 import ./pairs
 import ./quantities { Context }
 import ./quotes
+import ./ranges
 import ./tokens { Token }
 
 // What comes before a term, from least to most. `joined` is a hyphen or nothing at all, and `stop`
@@ -84,10 +85,11 @@ fn widened(gap: Gap, token: Token) -> Gap {
   }
 }
 
-pub fn terms(text: Str, context: Context = :prose) -> List<Term> {
-  var all = tokens.split(text)
-  if context is :quantity { all = pairs.write_out_multipacks(all) }
-  var found = List<Term>(), gap = Gap.space, at = 0
+// A cell's tokens and its terms, with the position of the token at which each term starts.
+data Cell { written: List<Token>, terms: List<Term>, starts: List<Int> }
+
+fn Cell.new(take all: List<Token>, context: Context) -> Cell {
+  var found = List<Term>(), starts = List<Int>(), gap = Gap.space, at = 0
   while at < all.size {
     follows_number = found.last() is some(last) and last.is_number
     if term_at(all, at, follows_number, context) is some((term, end)) {
@@ -98,6 +100,7 @@ pub fn terms(text: Str, context: Context = :prose) -> List<Term> {
       }
 
       found.push(Term { ..term, gap })
+      starts.push(at)
       gap = :joined
       at = end
     } else {
@@ -106,20 +109,38 @@ pub fn terms(text: Str, context: Context = :prose) -> List<Term> {
     }
   }
 
-  found
+  Cell { written: all, terms: found, starts }
+}
+
+// Whether a term is a certain word that stands for a mark, and so wasn't written as a word.
+fn Cell.says_mark_as(self, index: Int, word: Str) -> Bool {
+  @written[@starts[index]] is :mark(_) and @terms[index].words == [word]
+}
+
+fn Cell.is_false_range(self, index: Int) -> Bool {
+  @says_mark_as(index, "to")
+    and not ranges.is_possible(@written, @starts[index - 1], @starts[index + 1])
+}
+
+pub fn terms(text: Str, context: Context = :prose) -> List<Term> {
+  var all = tokens.split(text)
+  if context is :quantity { all = pairs.write_out_multipacks(all) }
+  Cell(all, context).terms
 }
 
 pub fn words_of(all: [Term]) -> List<Text> { all.flat_map(term => term.words) }
 
 // Whether a quantity could be read as two different amounts, as 1,5 l and 1 500 g could.
 pub fn is_ambiguous(quantity: Str) -> Bool {
-  all = terms(quantity, :quantity)
-  written = tokens.split(quantity)
+  // A multipack keeps its dash here, since that may join a range to a third number, as in 4-6-4 oz.
+  cell = Cell(tokens.split(quantity), :quantity)
+  Cell { written, terms: all, starts } = cell
+  multipacks = pairs.dashes(written, :multipack)
   quantities.has_stray_point(written)
-    or quantities.has_doubtful_range(written)
-    or quantities.has_range_across_units(written)
+    or ranges.has_dash_across_units(written)
     or pairs.has_doubtful(written)
     or quotes.has_doubtful(written)
     or words_of(all).has("comma")
+    or (any at in 0..all.size { cell.is_false_range(at) and not multipacks.has(starts[at]) })
     or any at in 1..all.size { all[at].is_number and runs_together(all[at - 1], all[at]) }
 }

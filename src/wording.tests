@@ -259,9 +259,8 @@ test "a quantity with two possible values is ambiguous" {
 
 test "a hyphen before a fraction with no name may or may not be a range" {
   expect is_ambiguous(each("1-5/16 oz", "1-1\u{2044}2 lb", "2 x 1-3/16\"", "10-12/100g"))
-  expect not is_ambiguous(
-    each("1-1/2 lb", "1/16-3/16 oz", "16-20/lb", "1 and 5/16 oz", "1.5-2/100g")
-  )
+  expect is_ambiguous(each("1/16-3/16 oz", "1.5-2/100g"))
+  expect not is_ambiguous(each("1-1/2 lb", "16-20/lb", "1 and 5/16 oz"))
 }
 
 test "a dash after a unit isn't taken for a range if what follows is another thing" {
