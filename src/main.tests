@@ -226,6 +226,10 @@ test "a quantity whose range doesn't rise, or has a third number, is refused" wi
   )
 }
 
+test "a quantity with a minus sign, or a # for pounds, is refused" with scenarios {
+  with_tool(() => expect_refusal(each("24 -2 l", "Net Wt -12 oz", "5#")))
+}
+
 test "a multipack with a dash is reported as sounding like one with an x" with scenarios {
   with_tool(() => {
     write_file("list", "{header}1,Acme,Cola,12-12 oz,\n2,Acme,Cola,12 x 12 oz,\n")
