@@ -1,15 +1,12 @@
 # Notes
 
 ## Open questions
-- Should a quantity be refused if it's negative? `24 -2 l` and `Net Wt -12 oz` are heard with "minus".
 - Should a name's dashes follow the quantity's rules? `Water 24-16.9 fl oz` and `Cola 12pk-12oz` are
   heard with "to". And should a warning's? `3 - 5 years` is "three, five years", and a bullet that
   starts the cell or follows a space, as in `Contains: -2% milk`, is "minus".
 - Should more wordings count as denials? Beside a similar product, `Cookies sans nuts`, `Cookies
   excludes nuts`, `Cookies w.o. nuts` and `Cookies Free: nuts, milk` each open with "nuts", and
   `Cookies zero nuts, milk` with "milk". Each that's added means that less can be moved.
-- Does the list use food-service notation? `5#` is heard as "five number" and not five pounds, and
-  `3/8 oz` as three eighths and not three packs of eight ounces.
 
 ## Rules that must always hold
 1. I hear every word of a product's allergy warning, in the order that it was written.
@@ -27,6 +24,7 @@
 10. I hear both numbers of a multipack exactly as they were written, and never multiplied out.
 11. In a quantity, I never hear a dash as "to" unless the second number is larger or has a larger
     unit, whether or not the two are a pair.
+12. I never hear a negative quantity.
 
 ## Other rules
 **Input**

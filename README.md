@@ -80,6 +80,12 @@ Any other quantity with a dash that would be heard as "to" is refused if:
 - a dash or a slash joins either number directly to a third, as in `4/6-12 oz` and `4-6-4 oz`. What's
   heard as a fraction or a mixed number is one number, so `1/2-3/4 lb` is a range.
 
+A quantity is also refused if a dash or a minus sign would be heard as "minus", as in `24 -2 l`,
+except in `+/-`. So is one with a `#` that isn't directly before a digit: `5#`, but not `#10 can`.
+
+The program makes no sharper guesses. A rising `2-12 pk` is a range, `3/8 oz` is a fraction, and
+`12-1/2 pt` is twelve and one half, so **such multipacks need an `x`** too. **Pounds need `lb`.**
+
 ## What's proved, checked and tested
 
 **Proved**

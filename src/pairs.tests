@@ -56,8 +56,7 @@ test "a unit that's written with US, dry or wt still makes a pair" {
 }
 
 test "a dash with a space beside it, or in another column, makes no pair" {
-  expect heard(each("24 - 2 l", "24- 2 l")) == "refused"
-  expect heard("24 -2 l") == "twenty four minus two liters"
+  expect heard(each("24 - 2 l", "24- 2 l", "24 -2 l")) == "refused"
   expect wording.words_of(wording.terms("6-2 oz")) == ["six", "to", "two", "ounces"]
   expect samples.listed("1,6-12 fl oz,6-12 fl oz,,6-12 fl oz\n").size == 1
 }

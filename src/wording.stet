@@ -122,6 +122,13 @@ fn Cell.is_false_range(self, index: Int) -> Bool {
     and not ranges.is_possible(@written, @starts[index - 1], @starts[index + 1])
 }
 
+// No quantity is negative, and the # in 5# doesn't mean "number".
+fn Cell.is_false_sign(self, index: Int) -> Bool {
+  at = @starts[index]
+  if @says_mark_as(index, "minus") { return @written[..at] is not [.., :mark('+'), :mark('/')] }
+  @written[at] is :mark('#') and @written.get(at + 1) is not some(:digits(_))
+}
+
 pub fn terms(text: Str, context: Context = :prose) -> List<Term> {
   var all = tokens.split(text)
   if context is :quantity { all = pairs.write_out_multipacks(all) }
@@ -142,5 +149,6 @@ pub fn is_ambiguous(quantity: Str) -> Bool {
     or quotes.has_doubtful(written)
     or words_of(all).has("comma")
     or (any at in 0..all.size { cell.is_false_range(at) and not multipacks.has(starts[at]) })
+    or (any at in 0..all.size { cell.is_false_sign(at) })
     or any at in 1..all.size { all[at].is_number and runs_together(all[at - 1], all[at]) }
 }
