@@ -150,6 +150,16 @@ test "a recorded phrase doesn't join two lines of a warning" with scenarios {
   })
 }
 
+test "a bullet before a percentage in a warning isn't heard as minus" with scenarios {
+  with_tool(() => {
+    heard = write_and_read(
+      ["1,,Soup,,Contains: -2% milk"],
+      "soup, allergy warning, contains, minus, two, percent, milk",
+    )
+    expect heard.ends_with(" soup. allergy warning, contains, two percent milk\n")
+  })
+}
+
 fn refused(message: Str) -> CommandResult {
   CommandResult { exit_code: 2, stderr: "phrasefile: {message}\n" }
 }
