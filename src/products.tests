@@ -27,3 +27,26 @@ test "a product is refused if it can't be said truly" {
     ..,
   }
 }
+
+fn in_every_column(text: Str) -> Wording {
+  Description { brand: text, name: text, quantity: text, warning: text }.wording()
+}
+
+const percentages = "2%|2 %|0.5%|.5%|0,5%|1,000%|½%|1/2%|1 1/2%|1-1/2 %".split('|').list()
+
+test "a warning's bullet before a percentage is heard as if a space followed it" {
+  start = each("", "Contains: ", "fish\t", "fish,\u{a0}", "fish\n ", "5% ", "E 220 ", "( ")
+  dash = each("-", "–")
+  for number in percentages {
+    text = "{start}{dash}{number} milk"
+    spoken = in_every_column(text)
+    expect spoken.warning == in_every_column("{start}{dash} {number} milk").warning
+    expect wording.words_of(spoken.name).has("minus")
+  }
+}
+
+test "a warning's other minus signs are said" {
+  text =
+    each("at -18°C", "-2 g", "-2 milk 5%", "(-2%)", "≤-2%", "milk,-2%", "+/-2%", `"-2%"`, "−2%")
+  expect wording.words_of(in_every_column(text).warning).has("minus")
+}
