@@ -2,8 +2,7 @@
 
 ## Open questions
 - Should a name's dashes follow the quantity's rules? `Water 24-16.9 fl oz` and `Cola 12pk-12oz` are
-  heard with "to". And should a warning's? `3 - 5 years` is "three, five years", and a bullet that
-  starts the cell or follows a space, as in `Contains: -2% milk`, is "minus".
+  heard with "to".
 - Should more wordings count as denials? Beside a similar product, `Cookies sans nuts`, `Cookies
   excludes nuts`, `Cookies w.o. nuts` and `Cookies Free: nuts, milk` each open with "nuts", and
   `Cookies zero nuts, milk` with "milk". Each that's added means that less can be moved.
@@ -60,6 +59,8 @@
   space, an opening bracket, a comma, a semicolon or a sign, with or without a quote between. So they
   are in `milk,.5%` and `≤-18°C`, but not in `No.5` and `B-12`. After a colon or a line break the
   point is, as in `Alcohol:.5%`, but the dash is a bullet unless degrees follow, as in `Keep:-18°C`.
+- In a warning, a hyphen or an en dash is a bullet too if it starts the cell or follows a space, and
+  is directly before a number with `%`, as in `Contains: -2% milk` or `-2 % milk`. It's a pause.
 - `w/o`, `w/out` and `w/ ` are written out in a clip's text too. A tab or a no-break space after `w/`
   counts as a space, but a line break doesn't, and nor do spaces at the end of a cell.
 - A line break in a cell ends a sentence, whether it's an LF, a CR or one of Unicode's others.

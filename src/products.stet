@@ -18,7 +18,7 @@ pub fn Description.wording(self) -> Wording {
     brand: wording.terms(@brand),
     name: wording.terms(@name),
     quantity: wording.terms(@quantity, :quantity),
-    warning: wording.terms(@warning),
+    warning: wording.terms(@warning, :warning),
   }
 }
 

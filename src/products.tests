@@ -1,3 +1,4 @@
+import ./proofreading
 import ./samples { listed }
 
 test "products come in order of barcode, with their words" {
@@ -41,6 +42,7 @@ test "a warning's bullet before a percentage is heard as if a space followed it"
     text = "{start}{dash}{number} milk"
     spoken = in_every_column(text)
     expect spoken.warning == in_every_column("{start}{dash} {number} milk").warning
+    expect proofreading.is_said_in_full(text, spoken.warning, :warning)
     expect wording.words_of(spoken.name).has("minus")
   }
 }

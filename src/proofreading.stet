@@ -122,7 +122,7 @@ fn Written.has_dash_before_number(self, at: Int) -> Bool {
 
 // Whether there's a dash between a count from 1 to 99 and a size that's no larger, as in 24-16.9.
 fn Written.has_dash_after_count(self, at: Int) -> Bool {
-  if @context is :prose or not @has_dash_before_number(at) { return false }
+  if @context is not :quantity or not @has_dash_before_number(at) { return false }
   var start = at, end = at + 1
   while @has_number_part(start - 1) { start -= 1 }
   while @has_number_part(end) { end += 1 }
@@ -146,12 +146,24 @@ fn Written.follows_line_break(self, at: Int) -> Bool {
   @chars.get(at - 1) is some('\n'..='\r' | '\u{85}' | '\u{2028}' | '\u{2029}')
 }
 
+// Whether a dash in a warning starts an item such as -2% milk.
+fn Written.has_bullet(self, at: Int) -> Bool {
+  if @context is not :warning or (at > 0 and not @chars[at - 1].is_space()) { return false }
+  var end = at + 1
+  while @has_number_part(end) or @chars.get(end) == '/' or @fraction_sign(end) is not none {
+    end = @skip_separators(end + 1)
+  }
+
+  @chars.get(end) == '%'
+}
+
 fn Written.may_go_unsaid(self, at: Int) -> Bool {
   c = @chars.get(at) else return false
   follows_prose = @chars.get(at - 1) is some(before) and not leads_to_number(before)
   match c {
     // These have a meaning in .5, -18 and 6-12, but none in No.5 and B-12.
-    '.' if @has_digit(at + 1) => follows_prose and @context is :prose
+    '.' if @has_digit(at + 1) => follows_prose and @context is not :quantity
+    '-' | '–' if @has_bullet(at) => true
     '-' | '–' => follows_prose or @follows_line_break(at) or not @has_dash_before_number(at)
     // These are feet and inches, except in 80's.
     '\'' | '’' | '"' | '”' if @context is :quantity =>

@@ -1,5 +1,5 @@
 // Whether the words for `said` would pass as those for `written`.
-fn passes(written: Str, said: Str, context: Context = :prose) -> Bool {
+fn passes(written: Str, said: Str, context: Context = :name) -> Bool {
   is_said_in_full(written, wording.terms(said, context), context)
 }
 
@@ -88,10 +88,17 @@ test "a minus sign or a point that's lost after another mark is caught" {
   expect not passes("at\n.5", "at\n5")
 }
 
+test "a dash may go unsaid as a bullet only before a percentage, in a warning" {
+  expect passes("has -1 1/2 % milk", "has 1 1/2 % milk", :warning)
+  expect not passes("has -2%", "has 2%", each(Context.name, Context.quantity))
+  other = each("at -18°C", "≤-2%", "-2 g 5%")
+  expect not passes(other, other.replace("-", ""), :warning)
+}
+
 test "a dash passes as times only between a count and a size, in a quantity" {
   multipack = each("24-16.9 fl oz", "6–.5 l", "2x99-99.0 g")
   expect passes(multipack, multipack, :quantity)
-  expect not passes("24-16 oz", "24 x 16 oz", :prose)
+  expect not passes("24-16 oz", "24 x 16 oz", each(Context.name, Context.warning))
   other = each("3-4 lb", "2-2.01 lb", "2-1,000 g", "100-1 g", "0-0 g", "1.5-2 lb", "1,024-2 g")
   expect not passes(other, other.replace("-", " x "), :quantity)
 }

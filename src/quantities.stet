@@ -5,8 +5,8 @@ import ./quotes
 import ./tokens { Token }
 
 // In the quantity column, 2 l is surely two liters. In prose, such as "Size 2 L" or "3M", a single
-// letter may mean anything, so there it's left as a letter.
-pub type Context = quantity | prose
+// letter may mean anything, so there it's left as a letter. A brand is worded as a name is.
+pub type Context = name | quantity | warning
 
 // A number's words, and the position of the first token that they don't cover. One such as 1,5 or
 // 1.2.3 has no magnitude that's known.
@@ -222,7 +222,7 @@ fn unit_at(all: [Token], at: Int, context: Context) -> (Unit, Int)? {
   }
 
   is_sure = spelling.char_count() > 1 or spelling == "%" or is_inch_mark(all, at)
-  if context is :prose and not is_sure { return none }
+  if context is not :quantity and not is_sure { return none }
   (try units.get(spelling), at + 1)
 }
 
@@ -286,6 +286,13 @@ pub fn amount_at(all: [Token], at: Int, context: Context) -> Reading? {
   Reading { ..number, words: number.words + tokens.words(name), end }
 }
 
+// Whether a warning's dash is the bullet of an item such as "2% milk".
+fn is_bullet(all: [Token], at: Int) -> Bool {
+  all.get(at - 1) is none | some(:space)
+    and fraction_or_number_at(all, at + 1) is some(number)
+    and has(all, past_separator(all, number.end), :mark('%'))
+}
+
 // Names a sign by the numbers around it, as in 4 x 330, 6-12 and -18.
 pub fn sign_at(all: [Token], at: Int, follows_number: Bool, context: Context) -> Str? {
   match all[at] {
@@ -306,6 +313,8 @@ pub fn sign_at(all: [Token], at: Int, follows_number: Bool, context: Context) ->
       if all.get(at - 1) is some(:mark('\n' | ':')) {
         return if has(all, past_separator(all, amount.end), :mark('°')) { "minus" } else { none }
       }
+
+      if context is :warning and is_bullet(all, at) { return none }
 
       // The quote mark in 12 "-14 " belongs to the first number.
       if starts_afresh(all, at) and not (follows_number and quotes.is_mark(all[at - 1])) {

@@ -36,9 +36,9 @@ fn is_true_to(product: Product, announcement: Announcement, transcript: Transcri
 
 fn is_worded_in_full(product: Product) -> Bool {
   written = product.description
-  proofreading.is_said_in_full(written.brand, product.wording.brand, :prose)
-    and proofreading.is_said_in_full(written.name, product.wording.name, :prose)
-    and proofreading.is_said_in_full(written.warning, product.wording.warning, :prose)
+  proofreading.is_said_in_full(written.brand, product.wording.brand, :name)
+    and proofreading.is_said_in_full(written.name, product.wording.name, :name)
+    and proofreading.is_said_in_full(written.warning, product.wording.warning, :warning)
     and proofreading.is_said_in_full(written.quantity, product.wording.quantity, :quantity)
 }
 

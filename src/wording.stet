@@ -129,7 +129,7 @@ fn Cell.is_false_sign(self, index: Int) -> Bool {
   @written[at] is :mark('#') and @written.get(at + 1) is not some(:digits(_))
 }
 
-pub fn terms(text: Str, context: Context = :prose) -> List<Term> {
+pub fn terms(text: Str, context: Context = :name) -> List<Term> {
   var all = tokens.split(text)
   if context is :quantity { all = pairs.write_out_multipacks(all) }
   Cell(all, context).terms

@@ -473,6 +473,6 @@ test "any text can be worded" (text: Text, context: Context) {
 test "the proofreader agrees on what each character is called, or that it's silent" {
   for code in 0x20..=0x3000 {
     text = "{Char.of(u32(code)) else panic("these are all characters")}"
-    expect proofreading.is_said_in_full(text, terms(text), :prose)
+    expect proofreading.is_said_in_full(text, terms(text), :name)
   }
 }
