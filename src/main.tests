@@ -107,6 +107,51 @@ test "w/o, w/out and w/ are moved as words, and reported as written" with scenar
   })
 }
 
+test "sans, excludes, free:, zero and with-out lead along with what they deny" with scenarios {
+  with_tool(() => {
+    expect write_and_read(
+      [
+        "1,Acme,Cookies sans nuts,,",
+        "2,Acme,Cookies sans milk,,",
+        "3,Brook,Cookies EXCLUDES nuts,,",
+        "4,Brook,Cookies EXCLUDES milk,,",
+        `5,Cole,"Cookies Free: nuts, soy",,`,
+        `6,Cole,"Cookies Free: milk, soy",,`,
+        `7,Dale,"Cookies zero soy, nuts",,`,
+        `8,Dale,"Cookies zero soy, milk",,`,
+        "9,Elm,Cookies with-out nuts,,",
+        "10,Elm,Cookies with-out milk,,",
+        "11,Fern,Cola Zero Sugar Cherry,,",
+        "12,Fern,Cola Zero Sugar Lime,,",
+        "13,Glen,Mrs Dash Garlic,,",
+        "14,Glen,Mrs Dash Lime,,",
+      ],
+      "sans, nuts, acme, cookies, milk, excludes, brook, free, soy, cole, zero, dale, with, "
+        + "out, elm, cherry, fern, cola, sugar, lime, garlic, glen, mrs, dash",
+    ) == """
+      Products: 14, of which 14 changed
+      Warnings not said word for word: old 0, new 0
+      Products that sound like a different one: old 0, new 0
+      Words worth recording: 0
+      0000000000001 sans nuts. acme. cookies
+      0000000000002 sans milk. acme. cookies
+      0000000000003 excludes nuts. brook. cookies
+      0000000000004 excludes milk. brook. cookies
+      0000000000005 cookies free, nuts, soy. cole
+      0000000000006 cookies free, milk, soy. cole
+      0000000000007 zero soy, nuts. dale. cookies
+      0000000000008 zero soy, milk. dale. cookies
+      0000000000009 with out nuts. elm. cookies
+      0000000000010 with out milk. elm. cookies
+      0000000000011 cherry. fern. cola zero sugar
+      0000000000012 lime. fern. cola zero sugar
+      0000000000013 garlic. glen. mrs dash
+      0000000000014 lime. glen. mrs dash
+
+      """
+  })
+}
+
 test "w/o in a warning is spelled and listed as without" with scenarios {
   with_tool(() => {
     expect write_and_read(
