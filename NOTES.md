@@ -24,6 +24,7 @@
 11. In a quantity, I never hear a dash as "to" unless the second number is larger or has a larger
     unit, whether or not the two are a pair.
 12. I never hear a negative quantity.
+13. I never hear a listed denial parted from what it denies, whatever else is on the list.
 
 ## Other rules
 **Input**

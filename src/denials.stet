@@ -1,5 +1,5 @@
-// Which words of a name have to be heard together (rules 5, 7 and 8 in NOTES.md). Only claims use
-// this. It shares nothing with the code that cuts names, so that one slip can't change both.
+// Which words of a name have to be heard together (rules 5, 7, 8 and 13 in NOTES.md). Only claims
+// use this. It shares nothing with the code that cuts names, so that one slip can't change both.
 import ./wording { Term }
 
 spec fn is_word(name: [Term], at: Int, word: Str) -> Bool {
@@ -21,6 +21,9 @@ spec fn continues_list(name: [Term], at: Int) -> Bool {
     or is_word(name, at, "slash")
 }
 
+// The figure 0 has the same word, but denies nothing.
+pub spec fn is_written_zero(term: Term) -> Bool { term.words == ["zero"] and not term.is_number }
+
 // A word has lost its apostrophe by now.
 spec fn is_short_for_not(name: [Term], at: Int) -> Bool {
   name.get(at) is some(term)
@@ -33,12 +36,16 @@ pub spec fn denies_the_rest(name: [Term], at: Int) -> Bool {
   opaque
 
   if starts_no_added(name, at) { return continues_list(name, at + 3) }
+  if name.get(at) is some(term) and is_written_zero(term) { return continues_list(name, at + 2) }
   is_word(name, at, "no")
     or is_word(name, at, "not")
     or is_short_for_not(name, at)
     or is_word(name, at, "freefrom")
     or is_word(name, at, "never")
     or is_word(name, at, "without")
+    or is_word(name, at, "sans")
+    or is_word(name, at, "excludes")
+    or is_word(name, at, "excluding")
     or is_word(name, at, "may")
     or (is_word(name, at, "free")
       and (is_word(name, at + 1, "from") or is_word(name, at + 1, "of")))
@@ -59,6 +66,7 @@ pub spec fn denies_the_start(name: [Term], at: Int) -> Bool {
 pub spec fn is_tied(name: [Term], at: Int) -> Bool {
   (any later in 0..name.size { later >= at and denies_the_start(name, later) })
     or (any earlier in 0..at { denies_the_rest(name, earlier) })
+    or (name.get(at - 1) is some(term) and is_written_zero(term))
     or (starts_no_added(name, at - 1) and name[at - 1].words == ["no"])
     or (starts_no_added(name, at - 2) and name[at - 1].words == ["added"])
 }

@@ -183,3 +183,34 @@ test "a denial isn't left behind if it's part of a word, or comes last" {
   rows = ["nut", "egg"].map(food => "Acme,\"{name.replace("*", food)}\",,")
   expect said(rows)[0] == heard
 }
+
+// Whether the end of a name is heard unbroken, whichever of its words a similar name lacks.
+fn is_heard_whole(end: Str) -> Bool {
+  words = words_of(wording.terms(end))
+  words.all(missing => {
+    rival = words.filter(word => word != missing).join(" ")
+    sentences = ordered(["Acme,\"Oat pie {end}\",,", "Acme,Oat pie {rival},,"])[0]
+    sentences.any(sentence => words_of(sentence).ends_with(words))
+  })
+}
+
+test "a name is heard unbroken from each other way to write without" {
+  denial = each("sans", "excludes", "excluding", "w.o.", "with-out", "free:")
+  for written in ["{denial}", denial.upper_ascii()] {
+    for first in Separator.all {
+      for second in Separator.all {
+        end = "{written}{first.text}soy{second.text}tree nuts"
+        expect (end, is_heard_whole(end)) == (end, true)
+      }
+    }
+  }
+}
+
+test "zero keeps the next word, and the rest of the name just if a list goes on from there" {
+  start = "{each("zero", "ZERO")}{each(Separator.all).text}soy"
+  expect is_heard_whole(start)
+  expect not is_heard_whole("{start} cherry")
+  for link in [", ", " - ", " (", "/", " & ", " and ", " or ", " nor "] {
+    expect is_heard_whole("{start}{link}tree nuts")
+  }
+}
