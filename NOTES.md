@@ -3,9 +3,6 @@
 ## Open questions
 - Should a name's dashes follow the quantity's rules? `Water 24-16.9 fl oz` and `Cola 12pk-12oz` are
   heard with "to".
-- Should more wordings count as denials? Beside a similar product, `Cookies sans nuts`, `Cookies
-  excludes nuts`, `Cookies w.o. nuts` and `Cookies Free: nuts, milk` each open with "nuts", and
-  `Cookies zero nuts, milk` with "milk". Each that's added means that less can be moved.
 
 ## Rules that must always hold
 1. I hear every word of a product's allergy warning, in the order that it was written.
@@ -77,7 +74,11 @@
   the whole warning if another has the same quantity too and a different warning.
 - A recorded phrase moves whole. "No", "not", "without", "may" and "free from" keep the rest of the
   name with them (apart from "no added sugar" and "no added salt"). So do "never", "free of",
-  "freefrom", "cannot", "can't", "don't", "doesn't", "isn't", "aren't" and "won't".
+  "freefrom", "cannot", "can't", "don't", "doesn't", "isn't", "aren't", "won't", "sans", "excludes",
+  "excluding", `w.o.`, `with-out`, and the word "free" directly before a colon.
+- The written word "zero" keeps the next word. Like "no added sugar", it keeps the rest only if a list
+  goes on from there, with a pause or a word such as "and". So `zero soy, nuts` stays whole, while
+  "cherry" can lead `Cola Zero Sugar Cherry`.
 - Words aren't moved if that would give two products the same words in the same order.
 - Products sound the same if their transcripts match once pauses are left out. Any difference in the
   four columns, even of case, counts as a different description.

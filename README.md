@@ -46,7 +46,7 @@ Products with no brand all count as one brand.
   for a word that ends in "free", such as `Dairyfree`, for `FreeFrom`, and for a "no" that comes last
   or before a pause, as in `Nuts: No`, though not in `No. 5`.
 - "Without" stays with all the words that follow it in the name. Only the denials that are listed
-  under "Proved" are known, so "nuts" may be moved away from "sans" or "excludes".
+  under "Proved" are known, so "nuts" may be moved away from "omits" or "lacks".
 - In any column and either case, `w/o` and `w/out` are the word "without", and `w/` before a space
   is "with". That doesn't apply if a letter, a digit or a slash comes directly before the `w`, or
   directly after `w/o` or `w/out`, so `w/oats` and `5% w/w` are said with "slash". Nor does it if an
@@ -101,8 +101,10 @@ The program makes no sharper guesses. A rising `2-12 pk` is a range, `3/8 oz` is
   quantity and the warning are each whole and in order.
 - **Denials.** In those sentences, these stay together and in order: a name from its start through
   any "free", "dairyfree" or closing "no"; a name to its end from any "no", "not", "doesn't",
-  "never", "without", "may", "free from" or "free of"; and "no added sugar" or "no added salt", which
-  keep the rest of the name only if a list goes on from them. src/denials.stet has the exact rule.
+  "never", "without", "sans", "excludes", "excluding", "may", "free from" or "free of"; and "no added
+  sugar", "no added salt" or the written word "zero" and its next word, which keep the rest of the
+  name only if a list goes on from them. `w.o.`, `with-out` and `free:` keep the rest once they've
+  been found, and finding them is only tested. src/denials.stet has the exact rule.
 - **Phrases.** Those chosen for a run of words cover each word once, in order, and a phrase is left
   to be spelled only if looking it up finds no clip.
 - **Products that sound the same.** If two descriptions differ, and the old reader's transcripts of

@@ -35,6 +35,7 @@ spec fn is_short_for_not(name: [Term], at: Int) -> Bool {
 pub spec fn denies_the_rest(name: [Term], at: Int) -> Bool {
   opaque
 
+  if name.get(at) is some(term) and term.is_punctuated_denial { return true }
   if starts_no_added(name, at) { return continues_list(name, at + 3) }
   if name.get(at) is some(term) and is_written_zero(term) { return continues_list(name, at + 2) }
   is_word(name, at, "no")

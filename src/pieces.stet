@@ -29,6 +29,7 @@ fn is_label(term: Term) -> Bool {
 
 fn are_bound(first: Term, second: Term) -> Bool {
   claim if first.words == ["no"] or first.words == ["added"] { result }
+  claim if denials.is_written_zero(first) { result }
 
   if conjunctions.has(ends(first)) or conjunctions.has(starts(second)) { return true }
   if leaning_forward.has(ends(first)) { return true }
@@ -42,15 +43,21 @@ fn are_bound(first: Term, second: Term) -> Bool {
   }
 }
 
+fn list_goes_on(name: [Term], at: Int) -> Bool {
+  name.get(at) is some(next) and (next.gap.is_heard() or conjunctions.has(starts(next)))
+}
+
 // There's no telling where "no nuts, milk or egg" ends, so it's taken to run to the end of the
 // name.
 fn denies_what_follows(name: [Term], at: Int) -> Bool {
   claim if name.get(at) is some(term) and term.words == ["without"] { result }
   claim if denials.denies_the_rest(name, at) { result }
 
+  if name[at].is_punctuated_denial { return true }
   match name[at..].first_items(3).map(term => "{starts(term)}") {
-    ["no", "added", "sugar" | "salt"] =>
-      name.get(at + 3) is some(next) and (next.gap.is_heard() or conjunctions.has(starts(next)))
+    ["no", "added", "sugar" | "salt"] => list_goes_on(name, at + 3)
+    ["zero", ..] if not name[at].is_number => list_goes_on(name, at + 2)
+    ["sans" | "excludes" | "excluding", ..] => true
     ["no" | "not" | "never" | "without" | "may", ..] | ["free", "from" | "of", ..] => true
     ["arent" | "cannot" | "cant" | "doesnt" | "dont" | "isnt" | "wont" | "freefrom", ..] => true
     else => false
@@ -106,6 +113,10 @@ fn bonds(name: [Term], clips: Inventory) -> List<Bool> {
 
     invariant every later in 1..name.size {
       if name[later - 1].words == ["no"] or name[later - 1].words == ["added"] { held[later] }
+    }
+
+    invariant every later in 1..name.size {
+      if denials.is_written_zero(name[later - 1]) { held[later] }
     }
 
     if denies_what_follows(name, at) {

@@ -58,3 +58,11 @@ test "a no that ends a clause keeps the start of the name, unless a number follo
   expect shown("Fruit cake, nuts: no. Milk: yes") == "fruit cake nuts no milk yes"
   expect shown("Whole wheat pasta No. 5") == "whole|wheat|pasta|no five"
 }
+
+test "w.o., with-out and free: need their punctuation to keep the rest, and zero has to be a word" {
+  expect shown("Pie (w.o. soy, egg)") == "pie|w o soy egg"
+  expect shown("W O Smith lime pie") == "w o|smith|lime|pie"
+  expect shown("Pie with outer lime crust") == "pie|with outer|lime|crust"
+  expect shown("Nut free, lime pie") == "nut free|lime|pie"
+  expect shown("{each("0", "0%")} fat, lime pie").ends_with(" fat|lime|pie")
+}

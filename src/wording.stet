@@ -17,7 +17,12 @@ pub fn Gap.at_least(self, other: Gap) -> Gap {
 }
 
 // A written word, or a number along with its unit.
-pub data Term { words: List<Text>, gap: Gap = :space, is_number: Bool = false }
+pub data Term {
+  words: List<Text>,
+  gap: Gap = :space,
+  is_number: Bool = false,
+  is_punctuated_denial: Bool = false,  // It starts w.o., with-out or free:.
+}
 
 table symbol_name(mark: Char) -> Str? {
   '%'               => "percent"
@@ -47,6 +52,16 @@ fn is_stop(mark: Char) -> Bool { ".;!?|•\n".char_list().has(mark) }
 fn is_pause(mark: Char) -> Bool { is_stop(mark) or ",:()[]\{}…–—".char_list().has(mark) }
 fn is_silent(mark: Char) -> Bool { "'\"`´‘’“”«»_®™©℮".char_list().has(mark) }
 
+// The words of these don't show that they mean "without".
+fn starts_punctuated_denial(all: [Token]) -> Bool {
+  match all {
+    [:word("w"), :mark('.'), :word("o"), :mark('.'), ..] => true
+    [:word("with"), :mark('-'), :word("out"), ..] => true
+    [:word("free"), :mark(':'), ..] => true
+    else => false
+  }
+}
+
 // Returns the term that starts at a token, and the position after it. Punctuation has no term.
 fn term_at(all: [Token], at: Int, follows_number: Bool, context: Context) -> (Term, Int)? {
   if quantities.amount_at(all, at, context) is some(amount) {
@@ -58,7 +73,8 @@ fn term_at(all: [Token], at: Int, follows_number: Bool, context: Context) -> (Te
   }
 
   match all[at] {
-    :word(word) => (Term { words: [word] }, at + 1)
+    :word(word) =>
+      (Term { words: [word], is_punctuated_denial: starts_punctuated_denial(all[at..]) }, at + 1)
     :digits(_) => panic("digits always start an amount")
     :space => none
     :mark(mark) if mark == '-' or is_pause(mark) or is_silent(mark) => none
