@@ -259,6 +259,42 @@ test "other dashes in a quantity are heard as ranges and mixed numbers" with sce
   })
 }
 
+test "a name's dash is only heard as to where a quantity's would be" with scenarios {
+  with_tool(() => {
+    expect write_and_read(
+      [
+        "1,Acme,Water 24-16.9 fl oz,,",
+        "2,Brook,Cola 12pk-12oz,,",
+        "3,Cole,Beef 80-20,1/2-3/4 lb,",
+        "4,Dale,Formula 6-12 months,500g-1kg,",
+        "5,Elm,Soup,#10 can,Contains: -2% milk",
+        "6,Fern,Fish,1-1 1/2 lb,Contains fish -2% soy. Keep at -18°C",
+        "7,Glen,Cola 6-12 fl oz,,",
+        "8,Hill,Rice,500 g +/-5%,",
+      ],
+      "acme, water, twenty, four, dash, sixteen, point, nine, fluid, ounces, brook, cola, "
+        + "twelve, pack, cole, beef, eighty, one, half, to, three, quarters, pound, dale, "
+        + "formula, six, months, five, hundred, grams, kilogram, elm, soup, number, ten, can, "
+        + "allergy, warning, contains, two, percent, milk, fern, fish, and, pounds, soy, keep, "
+        + "at, minus, eighteen, degrees, glen, hill, rice, plus, slash",
+    ) == """
+      Products: 8, of which 8 changed
+      Warnings not said word for word: old 2, new 0
+      Products that sound like a different one: old 0, new 0
+      Words worth recording: 0
+      0000000000001 acme. water twenty four dash sixteen point nine fluid ounces
+      0000000000002 brook. cola twelve pack dash twelve ounces
+      0000000000003 cole. beef eighty dash twenty. one half to three quarters pound
+      0000000000004 dale. formula six to twelve months. five hundred grams to one kilogram
+      0000000000005 elm. soup. number ten can. allergy warning, contains, two percent milk
+      0000000000006 fern. fish. one to one and one half pounds. allergy warning, contains fish, two percent soy. keep at minus eighteen degrees c
+      0000000000007 glen. cola six dash twelve fluid ounces
+      0000000000008 hill. rice. five hundred grams plus slash minus five percent
+
+      """
+  })
+}
+
 fn expect_refusal(quantity: Str) {
   write_file("list", "{header}1,Acme,Cola,{quantity},\n")
   expect run_command("write list clips --out o") == refused(
