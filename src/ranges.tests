@@ -1,5 +1,6 @@
 import sim
 import ./wording { Term, is_ambiguous }
+import ./proofreading
 
 // Numbers from the smallest up. Those in one row are equal.
 const ascending: List<List<Text>> = [
@@ -121,6 +122,26 @@ fn expect_ranges_to_rise(text: Str, heard: [Term]) {
 test "a dash is only heard as to before a larger number or a larger unit" (_round: u8) {
   for _ in 0..50 {
     text = any_cell()
+    expect_ranges_to_rise(text, wording.terms(text, :name))
     if not is_ambiguous(text) { expect_ranges_to_rise(text, wording.terms(text, :quantity)) }
+  }
+}
+
+const amounts =
+  "2|12|16.9|½|1,5|6 ct|4 oz|24 oz|1 lb|6 fl oz|18 fl oz|12pk|80%|5'|6\"".split('|').list()
+
+test "a name's dash is to just where a quantity's is, and is dash otherwise" {
+  start = each("", "Cola ", "Cola,", "Cola btl.", "Size 4 (")
+  end = each("", " cans", "/9")
+  for first in amounts {
+    for second in amounts + ["3 l", "500 g", "8 months"] {
+      text = "{first}–{second}{end}"
+      is_range =
+        not is_ambiguous(text) and wording.words_of(wording.terms(text, :quantity)).has("to")
+      name = wording.terms("{start}{text}", :name)
+      said = wording.words_of(name).filter(word => word is "to" | "dash").join(" ")
+      expect (text, said) == (text, if is_range { "to" } else { "dash" })
+      expect proofreading.is_said_in_full("{start}{text}", name, :name)
+    }
   }
 }
