@@ -1,8 +1,7 @@
 # Notes
 
 ## Open questions
-- Should a name's dashes follow the quantity's rules? `Water 24-16.9 fl oz` and `Cola 12pk-12oz` are
-  heard with "to".
+None.
 
 ## Rules that must always hold
 1. I hear every word of a product's allergy warning, in the order that it was written.
@@ -18,8 +17,8 @@
 9. I never hear a pair, such as `24-16.9 FL OZ` or `3-4 lb`, as a range unless its second number is
    larger than its first. README.md says what a pair is.
 10. I hear both numbers of a multipack exactly as they were written, and never multiplied out.
-11. In a quantity, I never hear a dash as "to" unless the second number is larger or has a larger
-    unit, whether or not the two are a pair.
+11. In a quantity, brand or name, I never hear a dash as "to" unless the second number is larger or
+    has a larger unit, whether or not the two are a pair.
 12. I never hear a negative quantity.
 13. I never hear a listed denial parted from what it denies, whatever else is on the list.
 

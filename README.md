@@ -86,6 +86,10 @@ except in `+/-`. So is one with a `#` that isn't directly before a digit: `5#`, 
 The program makes no sharper guesses. A rising `2-12 pk` is a range, `3/8 oz` is a fraction, and
 `12-1/2 pt` is twelve and one half, so **such multipacks need an `x`** too. **Pounds need `lb`.**
 
+In a brand or a name, a dash is heard as "to" only if these rules would take that dash for a range, as
+in `Formula 6-12 months`. Otherwise it's the word "dash", as in `Cola 6-12 fl oz` and `Beef 80-20`,
+and nothing is refused. The amounts on both sides move together.
+
 ## What's proved, checked and tested
 
 **Proved**

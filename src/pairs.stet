@@ -49,7 +49,8 @@ fn Pair.meaning(self) -> Meaning {
 
 // Whether a token goes on from a number, as the last digits of 1.5, 1,024 and 1/2 do.
 fn continues_number(all: [Token], at: Int) -> Bool {
-  all[..at] is [.., :mark('.' | ',')] | [.., :digits(_), :mark('/' | '\u{2044}')]
+  all[..at] is [.., :digits(_), :mark('.' | ',' | '/' | '\u{2044}')]
+    or quantities.is_leading_point(all, at - 1)
 }
 
 fn pair_at(all: [Token], at: Int, last_containers: Int?) -> Pair? {

@@ -55,8 +55,9 @@ test "a unit that's written with US, dry or wt still makes a pair" {
   expect heard("6-12 U.S. fl oz") == "refused"
 }
 
-test "a dash with a space beside it, or in another column, makes no pair" {
+test "a dash with a space beside it, or in another column, makes no multipack" {
   expect heard(each("24 - 2 l", "24- 2 l", "24 -2 l")) == "refused"
-  expect wording.words_of(wording.terms("6-2 oz")) == ["six", "to", "two", "ounces"]
+  expect wording.words_of(wording.terms("6-2 oz", :name)) == ["six", "dash", "two", "ounces"]
+  expect wording.words_of(wording.terms("6-2 oz", :warning)) == ["six", "to", "two", "ounces"]
   expect samples.listed("1,6-12 fl oz,6-12 fl oz,,6-12 fl oz\n").size == 1
 }

@@ -15,8 +15,9 @@ const leaning_forward: Set<Text> = Set.of([
 const conjunctions: Set<Text> =
   Set.of(["and", "n", "nor", "of", "or", "plus", "slash", "than", "times", "to"])
 
-pub fn is_filler(word: Str) -> Bool {
-  conjunctions.has(word) or word is "a" | "for" | "in" | "the" | "with"
+pub fn is_filler(term: Term) -> Bool {
+  term.is_dash
+    or term.words.all(word => conjunctions.has(word) or word is "a" | "for" | "in" | "the" | "with")
 }
 
 fn starts(term: Term) -> Str { term.words[0] }
@@ -31,6 +32,7 @@ fn are_bound(first: Term, second: Term) -> Bool {
   claim if first.words == ["no"] or first.words == ["added"] { result }
   claim if denials.is_written_zero(first) { result }
 
+  if first.is_dash or second.is_dash { return true }
   if conjunctions.has(ends(first)) or conjunctions.has(starts(second)) { return true }
   if leaning_forward.has(ends(first)) { return true }
   match second.gap {

@@ -66,3 +66,10 @@ test "w.o., with-out and free: need their punctuation to keep the rest, and zero
   expect shown("Nut free, lime pie") == "nut free|lime|pie"
   expect shown("{each("0", "0%")} fat, lime pie").ends_with(" fat|lime|pie")
 }
+
+test "the amounts around a dash move together, but the written word ties nothing" {
+  expect shown("Cola, 12pk-12oz, lime") == "cola|twelve pack dash twelve ounces|lime"
+  expect shown("Cola (12pk)-12oz, lime") == "cola|twelve pack dash twelve ounces|lime"
+  expect shown("Mrs Dash Garlic") == "mrs|dash|garlic"
+  expect shown("2 oz, Dash 12pk") == "two ounces|dash|twelve pack"
+}

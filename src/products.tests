@@ -52,3 +52,9 @@ test "a warning's other minus signs are said" {
     each("at -18°C", "-2 g", "-2 milk 5%", "(-2%)", "≤-2%", "milk,-2%", "+/-2%", `"-2%"`, "−2%")
   expect wording.words_of(in_every_column(text).warning).has("minus")
 }
+
+test "a brand's dashes are heard as a name's are, but a warning's aren't" {
+  spoken = in_every_column("80-20, 3 - 5")
+  expect wording.words_of(spoken.brand) == ["eighty", "dash", "twenty", "three", "five"]
+  expect wording.words_of(spoken.warning) == ["eighty", "to", "twenty", "three", "five"]
+}

@@ -275,6 +275,8 @@ fn Written.past_term(self, start: Int, term: Term) -> Int? {
     try @past_amount(start, term.words)
   } else if phrase is "to" | "minus" and @has_dash_before_number(start) {
     start + 1
+  } else if phrase == "dash" and @context is :name and @has_dash_before_number(start) {
+    start + 1
   } else if phrase == "times" and @has_dash_after_count(start) {
     start + 1
   } else {

@@ -95,6 +95,11 @@ test "a dash may go unsaid as a bullet only before a percentage, in a warning" {
   expect not passes(other, other.replace("-", ""), :warning)
 }
 
+test "a dash passes as the word dash only in a name" {
+  context = each(Context.all)
+  expect is_said_in_full("80-20", wording.terms("80 dash 20"), context) == (context is :name)
+}
+
 test "a dash passes as times only between a count and a size, in a quantity" {
   multipack = each("24-16.9 fl oz", "6–.5 l", "2x99-99.0 g")
   expect passes(multipack, multipack, :quantity)
@@ -105,7 +110,7 @@ test "a dash passes as times only between a count and a size, in a quantity" {
 
 // Every kind of thing that wording treats in a way of its own.
 const fragments: List<Text> = (
-  "0 1 5 20 500 1/2 3/8 ½ ⅔ ⅕ nut to minus one half and s x w w/ w/o w/out É q\u{301} \u{301} 🥜 "
+  "0 1 5 20 500 1/2 3/8 ½ ⅔ ⅕ nut to dash minus one half and s x w w/ w/o w/out É q\u{301} \u{301} 🥜 "
     + "g kg fl oz . , - – − / \u{2044} ' ’ \" “ ” ( : * % < \u{ad}"
 ).split(' ').map(each => "{each}") + [" ", "\u{a0}", "\n", "\r"]
 

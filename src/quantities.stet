@@ -131,7 +131,7 @@ fn starts_afresh(all: [Token], at: Int) -> Bool {
 }
 
 // The point in .5 starts a number, but the one in No.5 doesn't.
-fn is_leading_point(all: [Token], at: Int) -> Bool {
+pub fn is_leading_point(all: [Token], at: Int) -> Bool {
   if digits_after(all, at, '.') is none { return false }
   starts_afresh(all, at)
     or all.get(quotes.look_back(all, at)) is some(:mark(':' | '-' | '–') | :word("x"))

@@ -18,10 +18,10 @@ fn numbered(name: [List<Term>], edit numbers: Map<List<Text>, Int>) -> Name {
     var ids = List<Int>()
     for term in piece {
       next = numbers.size
-      id: Int = numbers.get_or_insert(term.words, next)
+      id: Int = numbers.get_or_insert(if term.is_dash { ["-"] } else { term.words }, next)
       ids.push(id)
       result.terms.push_unique(id)
-      if not term.words.all(word => pieces.is_filler(word)) { result.telling.push_unique(id) }
+      if not pieces.is_filler(term) { result.telling.push_unique(id) }
     }
 
     result.pieces.push(ids)

@@ -34,6 +34,12 @@ test "neighbors that do the same job move together" {
   expect leads(["Thick chips sweet chili", "Thick chips sea salt"]) == ["sweet chili", "sea salt"]
 }
 
+test "a dash between numbers doesn't make names similar, and isn't the written word" {
+  expect leads(["Beef 80-20", "Beef 9-3"]) == ["", ""]
+  expect leads(["Dash garlic", "Dash lime"]) == ["garlic", "lime"]
+  expect leads(["Spice dash", "Spice, 80-20"]) == ["dash", "eighty dash twenty"]
+}
+
 table Sample | text: Str {
   red        | "red"
   hot        | "hot"

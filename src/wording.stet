@@ -21,6 +21,7 @@ pub data Term {
   words: List<Text>,
   gap: Gap = :space,
   is_number: Bool = false,
+  is_dash: Bool = false,  // It's the "dash" between the numbers of 80-20, and not a written word.
   is_punctuated_denial: Bool = false,  // It starts w.o., with-out or free:.
 }
 
@@ -145,10 +146,26 @@ fn Cell.is_false_sign(self, index: Int) -> Bool {
   @written[at] is :mark('#') and @written.get(at + 1) is not some(:digits(_))
 }
 
+// A name isn't refused for a dash that a quantity couldn't have as a range. It's called what it is.
+fn name_terms(take all: List<Token>) -> List<Term> {
+  doubtful = pairs.dashes(all, :doubtful)
+  var cell = Cell(all, :name)
+  for index in 0..cell.terms.size {
+    if cell.is_false_range(index) or doubtful.has(cell.starts[index]) {
+      cell.terms[index] = Term { words: ["dash"], gap: cell.terms[index].gap, is_dash: true }
+    }
+  }
+
+  cell.terms
+}
+
 pub fn terms(text: Str, context: Context = :name) -> List<Term> {
-  var all = tokens.split(text)
-  if context is :quantity { all = pairs.write_out_multipacks(all) }
-  Cell(all, context).terms
+  all = tokens.split(text)
+  match context {
+    :name => name_terms(all)
+    :quantity => Cell(pairs.write_out_multipacks(all), context).terms
+    :warning => Cell(all, context).terms
+  }
 }
 
 pub fn words_of(all: [Term]) -> List<Text> { all.flat_map(term => term.words) }
