@@ -1,7 +1,10 @@
 # Notes
 
 ## Open questions
-None.
+- Should "zero" keep a food of two words? It keeps only the next word, as the owner ruled, so "nuts"
+  can still lead `Cookies zero tree nuts` and `Cookies zero added sugar, nuts`.
+- Is the dash in the warning `Contains: -2-3% milk` a bullet? The number directly after it has no
+  `%`, so it's still "minus".
 
 ## Rules that must always hold
 1. I hear every word of a product's allergy warning, in the order that it was written.
@@ -56,6 +59,8 @@ None.
   space, an opening bracket, a comma, a semicolon or a sign, with or without a quote between. So they
   are in `milk,.5%` and `≤-18°C`, but not in `No.5` and `B-12`. After a colon or a line break the
   point is, as in `Alcohol:.5%`, but the dash is a bullet unless degrees follow, as in `Keep:-18°C`.
+- In a brand or a name, each dash in a chain such as `2-4-6 oz` is "dash", even if it ends in a pair.
+  So is one beside a number whose value isn't known, as in `1,5-2 l`.
 - In a warning, a hyphen or an en dash is a bullet too if it starts the cell or follows a space, and
   is directly before a number with `%`, as in `Contains: -2% milk` or `-2 % milk`. It's a pause.
 - `w/o`, `w/out` and `w/ ` are written out in a clip's text too. A tab or a no-break space after `w/`

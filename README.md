@@ -52,6 +52,8 @@ Products with no brand all count as one brand.
   directly after `w/o` or `w/out`, so `w/oats` and `5% w/w` are said with "slash". Nor does it if an
   apostrophe, straight or curly, and then a letter directly follow `w/o` or `w/out`, so `w/O'Brien`
   is "w slash obrien". The reports show each description as it was written.
+- In a warning, the dash in `Contains: -2% milk` is a bullet, and is heard as a pause. The one in
+  `Keep at -18°C` is "minus".
 - Speech is American English.
 - Words that are spelled differently count as different sounds, so products that differ only by
   "flour" and "flower" aren't reported as sounding the same.
@@ -100,6 +102,9 @@ and nothing is refused. The amounts on both sides move together.
   exactly at any length, so it's only taken for a range if the second is larger. Putting the `x` in a
   multipack changes no digit, point or comma. Finding the pairs, their units and words such as "cans"
   is only tested, and so is that each is then said or refused as it was classed.
+- **Other ranges.** Two numbers that have been read, with any decimals or fraction, are compared
+  exactly at any length. Reading them and their units is only tested, and so is that a dash is then
+  "to", "dash" or refused.
 - **The order of an announcement.** Whatever else is on the list, the sentences composed for a
   product have each of its words as often as it's listed, and add only "allergy warning". The
   quantity and the warning are each whole and in order.
@@ -128,8 +133,9 @@ panic.
   with nothing added, and numbers and units have to read back as they were written. Only punctuation
   may go unsaid. It can't always tell punctuation from meaning, so these are only tested:
   - whether a dash before a number is said, after a word, a colon, a quote, a closing mark or a line
-    break;
-  - whether a dash that's said is "to" or "minus", so it wouldn't notice a multipack said as a range;
+    break, or where it could be a warning's bullet before a percentage;
+  - whether a dash that's said is "to", "minus" or a name's "dash", so it wouldn't notice a multipack
+    said as a range;
   - outside the quantity, whether a point is a decimal one, after anything but a space, a digit, an
     opening bracket, a separator or a sign;
   - whether a quote mark is inches or feet, and whether `m` or `x` is "meters" or "times".
@@ -137,7 +143,7 @@ panic.
   letter. Accents, spaces and pauses aren't compared.
 
 **Only tested:** the C code, which runs in a sandbox; reading the command line and the CSV files;
-which quantities are refused as ambiguous; which words are moved forward; the pauses that are played;
-that the phrases are the fewest; the layout of same-sound.txt, and the other reports; that the check
-above raises no false alarm; and that a crash or a second run at the same time never leaves half a
-product file.
+which quantities are refused as ambiguous or negative; which words are moved forward; the pauses that
+are played; that the phrases are the fewest; the layout of same-sound.txt, and the other reports; that
+the check above raises no false alarm; and that a crash or a second run at the same time never leaves
+half a product file.
