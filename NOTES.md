@@ -1,10 +1,12 @@
 # Notes
 
 ## Open questions
-- Should "zero" keep a food of two words? It keeps only the next word, as the owner ruled, so "nuts"
-  can still lead `Cookies zero tree nuts` and `Cookies zero added sugar, nuts`.
-- Is the dash in the warning `Contains: -2-3% milk` a bullet? The number directly after it has no
-  `%`, so it's still "minus".
+- Should a list go on from a match that "zero" keeps? "Zero" stays as built, and looks for a list
+  only after its one word. So with an entry for `tree nuts`, "soy" can still lead
+  `Cookies zero tree nuts, soy`.
+- Are `free:`, "free from", "free of", "no added sugar" and "no added salt" each one listed denial?
+  They're taken to be, so `Nut Free` doesn't match in `Nut Free: Cookies`, nor `sugar` in
+  `no added sugar`, even in a warning.
 
 ## Rules that must always hold
 1. I hear every word of a product's allergy warning, in the order that it was written.
@@ -24,6 +26,10 @@
     has a larger unit, whether or not the two are a pair.
 12. I never hear a negative quantity.
 13. I never hear a listed denial parted from what it denies, whatever else is on the list.
+14. I never hear a glossary match's words parted from each other, or from the neighbor that they
+    keep, whatever else is on the list.
+15. Whatever the glossary says, I hear the whole written warning unbroken, and every number of the
+    quantity unchanged.
 
 ## Other rules
 **Input**
@@ -69,6 +75,22 @@
 - An opening quote isn't an apostrophe, so `w/o‘nuts’` is "without nuts".
 - Phrases are chosen to spell the fewest letters, and then to play the fewest clips. None reaches
   across punctuation.
+
+**Glossary**
+- An entry's `column` and `keep` may be in either case. A `spoken` with only spaces is empty.
+- An apostrophe's style is ignored, but not the apostrophe, so `Bens` doesn't match `Ben's`. Nor does
+  `without` match `w/o`. A tab or a no-break space matches a space, and a line break doesn't.
+- A number, which no match may split, is what's heard as one: `1,500`, `.5`, `1 1/2` or `-18`, but
+  not `6-12` or `5/16`. Its unit isn't part of it. `w/` and `80's` are each one word, and `Choc-Chip`
+  is two. With a pause between them, "free" and "from" may be matched apart.
+- Spoken words never merge with what's beside them, so with "o j" for `OJ`, `w/OJ` isn't "without j".
+- What a denial keeps together as written stays together, whatever is spoken in its place.
+- In a quantity's `written`, a known unit is any that a pair or a range may have, short or in full,
+  and also `fl` and `fluid`. The words used for numbers are those that the program says numbers with,
+  apart from "and".
+- A quantity is refused if it would be either as written or as spoken.
+- A warning is never reworded. Each entry that matches adds one sentence after it, so a period inside
+  `written` isn't heard there: "veg oil means soy".
 
 **Similar products**
 - Two products are similar if they have the same brand, and share at least half of the words of the
