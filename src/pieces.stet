@@ -45,6 +45,10 @@ fn are_bound(first: Term, second: Term) -> Bool {
   }
 }
 
+fn denies_next_word(term: Term) -> Bool {
+  term.words == ["no"] or (term.words == ["zero"] and not term.is_number)
+}
+
 fn list_goes_on(name: [Term], at: Int) -> Bool {
   name.get(at) is some(next) and (next.gap.is_heard() or conjunctions.has(starts(next)))
 }
@@ -79,6 +83,13 @@ fn denies_what_precedes(name: [Term], at: Int) -> Bool {
   }
 
   name[at].words.any(word => word.ends_with("free") or word == "freefrom")
+}
+
+// Whether there's a listed denial, even one with nothing beside it to deny.
+pub fn has_denial(terms: [Term]) -> Bool {
+  any at, term in terms {
+    denies_next_word(term) or denies_what_follows(terms, at) or denies_what_precedes(terms, at)
+  }
 }
 
 fn last_backward_denial(name: [Term]) -> Int? {

@@ -239,6 +239,24 @@ fn any_unit_at(all: [Token], at: Int) -> Unit? {
   (units_by_name.get(word) else units.get(singular)) else other_unit(singular)
 }
 
+fn is_deciliter(word: Str) -> Bool { word.trim_suffix("s") is "dl" | "deciliter" | "decilitre" }
+
+// Whether some text with no numbers has a unit, or the first half of fl oz. A quote mark is only a
+// unit after a number.
+pub fn has_unit(all: [Token]) -> Bool {
+  any at, token in all {
+    (any_unit_at(all, at) is not none and not quotes.is_mark(token))
+      or (token is :word(word) and (word is "fl" | "fluid" or is_deciliter(word)))
+  }
+}
+
+// Whether a word is one that numbers are said with. The "and" of a mixed number isn't counted.
+pub fn is_used_for_numbers(word: Str) -> Bool {
+  numbers.is_number_word(word)
+    or word is "half" | "point" | "comma" | "minus"
+    or word.trim_suffix("s") is "third" | "quarter" | "eighth"
+}
+
 // Words that only say which unit is meant, as in 1 U.S. pint and 2 wt oz.
 const qualifiers: List<Text> = tokens.words("us u s uk imp imperial dry liq liquid net wt")
 
@@ -258,7 +276,7 @@ fn unit_start(all: [Token], number_end: Int) -> Int {
 pub fn measure_after(all: [Token], number_end: Int) -> Measure? {
   at = unit_start(all, number_end)
   some(:word(word)) = all.get(at) else return none
-  if word.trim_suffix("s") is "dl" | "deciliter" | "decilitre" { return :volume }
+  if is_deciliter(word) { return :volume }
   unit = try any_unit_at(all, at)
   is_fluid = unit is :ounce and all.get(past_abbreviation(all, at)) is some(:word("fl" | "fluid"))
   if is_fluid { :volume } else { unit.measure }

@@ -1,4 +1,5 @@
 // Inputs that several modules' tests share.
+import ./glossary { Glossary }
 import ./inventory { Inventory }
 import ./products { Product }
 
@@ -14,6 +15,8 @@ pub fn clip_sheet(phrases: Str) -> Text {
 }
 
 pub fn recorded(phrases: Str) -> Inventory { inventory.parse(clip_sheet(phrases)) }
+
+pub fn glossary_of(rows: Str) -> Glossary { glossary.parse("column,written,spoken,keep\n{rows}") }
 
 pub fn listed(rows: Str) -> List<Product> {
   products.parse("barcode,brand,name,quantity,warning\n{rows}")

@@ -51,12 +51,15 @@ fn write_out_short_forms(chars: [Char]) -> List<Char> {
   in_full
 }
 
-pub fn split(text: Str) -> List<Token> {
-  visible = unicode.lower_simple(unicode.nfc(text))
+fn visible_chars(text: Str) -> List<Char> {
+  unicode.lower_simple(unicode.nfc(text))
     .char_list()
     .filter(c => not unicode.is_default_ignorable(c))
     .map(c => if is_line_break(c) { '\n' } else { c })
-  chars = write_out_short_forms(visible)
+}
+
+pub fn split(text: Str) -> List<Token> {
+  chars = write_out_short_forms(visible_chars(text))
   var tokens = List<Token>()
   for at, c in chars {
     if edit tokens.last() is some(last) {
@@ -90,6 +93,58 @@ pub fn split(text: Str) -> List<Token> {
 
   tokens
 }
+
+// A text's tokens, and how each was written, apart from case and the style of space or apostrophe.
+pub data Spelled { tokens: List<Token> = [], spellings: List<Text> = [] }
+
+// The position after a word that starts at a position, with its apostrophes and short forms.
+fn past_word(chars: [Char], start: Int, word: Str) -> Int {
+  var at = start, left = word.size
+  while left > 0 {
+    if short_form_at(chars, at) is some((in_full, end)) {
+      left -= in_full.size
+      at = end
+    } else {
+      if not is_inner_apostrophe(chars, at) { left -= chars[at].utf8_size() }
+      at += 1
+    }
+  }
+
+  at
+}
+
+fn spelling(chars: [Char]) -> Text {
+  var text = ""
+  for c in chars {
+    // This invisible character keeps a loose accent from joining its letter if it's read again.
+    if is_accent(c) { text.push_char('\u{34f}') }
+    text.push_char(if c == '’' { '\'' } else { c })
+  }
+
+  text
+}
+
+pub fn Spelled.new(text: Str) -> Spelled {
+  chars = visible_chars(text)
+  tokens = split(text)
+  var spellings = List<Text>(), at = 0
+  for token in tokens {
+    end = match token {
+      :word(word) => past_word(chars, at, word)
+      :digits(digits) => at + digits.size
+      :mark(_) => at + 1
+      :space => at + (chars[at..].find_where(c => not is_space(c)) else (chars.size - at))
+    }
+
+    spellings.push(if token is :space { " " } else { spelling(chars[at..end]) })
+    at = end
+  }
+
+  if at != chars.size { panic("the tokens cover the text") }
+  Spelled { tokens, spellings }
+}
+
+pub fn Spelled.text(self) -> Text { @spellings.join("") }
 
 // Splits a phrase that's already in its spoken form.
 pub fn words(phrase: Str) -> List<Text> { phrase.split(' ').map(word => "{word}") }
