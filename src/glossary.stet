@@ -1,12 +1,17 @@
 // A shop's own wordings.
 import unicode
 import ./pieces
-import ./quantities
+import ./quantities { Context }
 import ./sheet { Mistake }
 import ./tokens { Spelled, Token }
 import ./wording
 
-pub type Column = brand | name | quantity | warning
+pub table Column | context: Context {
+  brand          | :name
+  name           | :name
+  quantity       | :quantity
+  warning        | :warning
+}
 
 // The neighboring word that a match is tied to.
 pub type Keep = next | previous
@@ -42,6 +47,18 @@ fn Glossary.add(edit self, take entry: Entry) {
 
   @entry_by_node[node] = @entries.size
   @entries.push(entry)
+}
+
+// Returns each entry that's written as the first few of some spellings, shortest first: its
+// position among the entries, and how many spellings it covers.
+pub fn Glossary.look_up(self, column: Column, spellings: [Text]) -> List<(Int, Int)> {
+  var found = List<(Int, Int)>(), node = Int(column)
+  for at, spelling in spellings {
+    for byte in spelling.bytes { node = @branches.get((node, byte)) else return found }
+    if @entry_by_node.get(node) is some(entry) { found.push((entry, at + 1)) }
+  }
+
+  found
 }
 
 // Returns none unless there are only letters, spaces and apostrophes inside words.

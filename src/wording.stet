@@ -53,13 +53,13 @@ fn is_stop(mark: Char) -> Bool { ".;!?|•\n".char_list().has(mark) }
 fn is_pause(mark: Char) -> Bool { is_stop(mark) or ",:()[]\{}…–—".char_list().has(mark) }
 fn is_silent(mark: Char) -> Bool { "'\"`´‘’“”«»_®™©℮".char_list().has(mark) }
 
-// The words of these don't show that they mean "without".
-fn starts_punctuated_denial(all: [Token]) -> Bool {
+// The words of these don't show that they mean "without". Returns how many tokens one has.
+pub fn punctuated_denial_size(all: [Token]) -> Int? {
   match all {
-    [:word("w"), :mark('.'), :word("o"), :mark('.'), ..] => true
-    [:word("with"), :mark('-'), :word("out"), ..] => true
-    [:word("free"), :mark(':'), ..] => true
-    else => false
+    [:word("w"), :mark('.'), :word("o"), :mark('.'), ..] => 4
+    [:word("with"), :mark('-'), :word("out"), ..] => 3
+    [:word("free"), :mark(':'), ..] => 2
+    else => none
   }
 }
 
@@ -74,8 +74,10 @@ fn term_at(all: [Token], at: Int, follows_number: Bool, context: Context) -> (Te
   }
 
   match all[at] {
-    :word(word) =>
-      (Term { words: [word], is_punctuated_denial: starts_punctuated_denial(all[at..]) }, at + 1)
+    :word(word) => {
+      is_punctuated_denial = punctuated_denial_size(all[at..]) is not none
+      (Term { words: [word], is_punctuated_denial }, at + 1)
+    }
     :digits(_) => panic("digits always start an amount")
     :space => none
     :mark(mark) if mark == '-' or is_pause(mark) or is_silent(mark) => none
@@ -103,9 +105,9 @@ fn widened(gap: Gap, token: Token) -> Gap {
 }
 
 // A cell's tokens and its terms, with the position of the token at which each term starts.
-data Cell { written: List<Token>, terms: List<Term>, starts: List<Int> }
+pub data Cell { written: List<Token>, terms: List<Term>, starts: List<Int> }
 
-fn Cell.new(take all: List<Token>, context: Context) -> Cell {
+pub fn Cell.new(take all: List<Token>, context: Context) -> Cell {
   var found = List<Term>(), starts = List<Int>(), gap = Gap.space, at = 0
   while at < all.size {
     follows_number = found.last() is some(last) and last.is_number
@@ -130,7 +132,7 @@ fn Cell.new(take all: List<Token>, context: Context) -> Cell {
 }
 
 // Whether a term is a certain word that stands for a mark, and so wasn't written as a word.
-fn Cell.says_mark_as(self, index: Int, word: Str) -> Bool {
+pub fn Cell.says_mark_as(self, index: Int, word: Str) -> Bool {
   @written[@starts[index]] is :mark(_) and @terms[index].words == [word]
 }
 

@@ -1,0 +1,65 @@
+// Finds where a glossary's entries match in a cell of the product list.
+import ./glossary { Column, Entry, Glossary }
+import ./quantities { Context }
+import ./tokens { Spelled, Token }
+import ./wording { Cell, Term }
+
+// An entry, and the positions of the tokens that it takes.
+pub data Match { entry: Entry, start: Int, end: Int }
+
+// How many terms there are in the listed denial of several words that some terms start with.
+fn denying_phrase_size(terms: [Term]) -> Int? {
+  size = match terms.first_items(3).map(term => term.words[0][..]) {
+    ["free", "from" | "of", ..] => 2
+    ["no", "added", "sugar" | "salt"] => 3
+    else => return none
+  }
+
+  if terms[1..size].any(term => term.gap.is_heard()) { none } else { size }
+}
+
+// The position after the word, number or listed denial that starts with a term.
+fn end_of_whole(cell: Cell, index: Int) -> Int {
+  start = cell.starts[index]
+  if quantities.fraction_or_number_at(cell.written, start) is some(number) {
+    is_plural = cell.written[number.end..] is [:mark('\'' | '’'), :word("s"), ..]
+    return if is_plural { number.end + 2 } else { number.end }
+  }
+
+  if cell.says_mark_as(index, "minus")
+      and quantities.fraction_or_number_at(cell.written, start + 1) is some(number) {
+    return number.end
+  }
+
+  if wording.punctuated_denial_size(cell.written[start..]) is some(size) { return start + size }
+  cell.starts[index + (denying_phrase_size(cell.terms[index..]) else 1) - 1] + 1
+}
+
+// For each token, and for the end of the text, whether a match may start or end just before it.
+fn edges(all: [Token], context: Context) -> List<Bool> {
+  cell = Cell(all, context)
+  var is_edge = List.filled(all.size + 1, true)
+  for index, start in cell.starts {
+    for at in start + 1..end_of_whole(cell, index) { is_edge[at] = false }
+  }
+
+  is_edge
+}
+
+// Goes from left to right, and takes the longest match each time.
+pub fn find(wordings: Glossary, column: Column, text: Spelled) -> List<Match> {
+  is_edge = edges(text.tokens, column.context)
+  var found = List<Match>(), at = 0
+  while at < text.tokens.size {
+    candidates = wordings.look_up(column, text.spellings[at..])
+    if is_edge[at]
+        and candidates.last_where(((_, size)) => is_edge[at + size]) is some((entry, size)) {
+      found.push(Match { entry: wordings.entries[entry], start: at, end: at + size })
+      at += size
+    } else {
+      at += 1
+    }
+  }
+
+  found
+}
