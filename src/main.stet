@@ -1,9 +1,10 @@
-// phrasefile write PRODUCTS CLIPS --out FOLDER
+// phrasefile write PRODUCTS CLIPS --out FOLDER [--glossary FILE]
 // phrasefile read FILE CLIPS
 import cli
 import io
 import system
 import ./announce { MissingClips }
+import ./glossary
 import ./inventory { Inventory }
 import ./legacy { Legacy, Refused }
 import ./outputs { Outputs }
@@ -19,11 +20,12 @@ type Command =
   | read(file: cli.File, clips: cli.File)              // print what a product file will say
 
 data Write {
-  out: cli.File,  // the folder to save in
+  out: cli.File,        // the folder to save in
+  glossary: cli.File?,  // the shop's own wordings
 }
 
 Options is cli.Cli { command as "COMMAND" }
-Write is cli.Cli { out as "--out FOLDER" }
+Write is cli.Cli { out as "--out FOLDER", glossary as "--glossary FILE" }
 
 const product_file_name = "products.tsp"
 const same_sound_name = "same-sound.txt"
@@ -77,7 +79,7 @@ fn refuse_to_overwrite(input: Path, folder: Path) {
   }
 }
 
-fn write(list_path: Path, clips_path: Path, folder: Path) -> u8 {
+fn write(list_path: Path, clips_path: Path, glossary_path: Path?, folder: Path) -> u8 {
   // What's saved was made from the list that was read, and the exit code says if it has a clash.
   claim if succeeds {
     any outputs.make(all, _) returned made {
@@ -88,7 +90,8 @@ fn write(list_path: Path, clips_path: Path, folder: Path) -> u8 {
     }
   }
 
-  all = read_sheet(list_path, products.parse)
+  wordings = glossary_path.map(path => read_sheet(path, glossary.parse))
+  all = read_sheet(list_path, text => products.parse(text, wordings))
   clips = read_sheet(clips_path, inventory.parse)
   made = outputs.make(all, clips) catch e {
     fail match e {
@@ -101,6 +104,7 @@ fn write(list_path: Path, clips_path: Path, folder: Path) -> u8 {
   {
     refuse_to_overwrite(list_path, folder)
     refuse_to_overwrite(clips_path, folder)
+    if glossary_path is some(path) { refuse_to_overwrite(path, folder) }
     save(folder, made)
   } catch io.Error(e) {
     fail Failure.not_saved("{e.unquoted()}")
@@ -130,7 +134,8 @@ fn print_transcripts(path: Path, clips_path: Path) -> u8 {
 
 fn run(command: Command) -> u8 {
   match command {
-    :write(list, clips, options) => write(list.path(), clips.path(), options.out.path())
+    :write(list, clips, options) =>
+      write(list.path(), clips.path(), options.glossary?.path(), options.out.path())
     :read(file, clips) => print_transcripts(file.path(), clips.path())
   }
 }
@@ -139,7 +144,7 @@ fn complain(message: Str) { Log.line("phrasefile: {system.unquoted_line(message)
 
 fn main() -> u8 {
   // The exit code of `write` gets out, and there's no other way to save a file.
-  claim every write(_, _, _) returned code { result == code }
+  claim every write(_, _, _, _) returned code { result == code }
   claim if write failed _ { result >= 2 }
   claim never uses files except [files.read, save]
 

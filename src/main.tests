@@ -489,3 +489,53 @@ test "whatever fails, the product file is the old one or the new one" with scena
     check_all_or_nothing("write soup clips --out o", reads: ["read o/products.tsp clips"])
   })
 }
+
+const glossary_header = "column,written,spoken,keep\n"
+
+fn write_with_glossary(entries: [Text], rows: [Text], phrases: Str) -> CommandResult {
+  write_file("glossary.csv", glossary_header + entries.join("\n"))
+  write_file("list", header + rows.join("\n"))
+  write_file("clips", clip_sheet(phrases))
+  run_command("write list clips --out o --glossary glossary.csv")
+}
+
+fn transcripts() -> List<Text> {
+  run_command("read o/products.tsp clips").stdout.lines().map(line => "{line}")
+}
+
+test "a reworded name is reported if it sounds the same as another" with scenarios {
+  with_tool(() => {
+    rows: List<Text> = ["1,,Chkn Soup,,", "2,,Chicken Soup,,"]
+    expect write_with_glossary(["name,Chkn,chicken,"], rows, "chicken, soup").exit_code == 1
+    expect transcripts() == ["0000000000001 chicken soup", "0000000000002 chicken soup"]
+    expect read_file("o/same-sound.txt") == """
+      These all say: chicken soup
+        line 2: 0000000000001 | Chkn Soup | |
+        line 3: 0000000000002 | Chicken Soup | |
+
+      """
+  })
+}
+
+test "a bad entry stops the run, even if it matches nothing" with scenarios {
+  with_tool(() => {
+    (entry, message) = each(
+      ("name,Nut Free,nut,", "written has a denial, so spoken needs one too"),
+      ("quantity,oz,grams,", "a quantity's known unit can't be reworded"),
+    )
+    expect write_with_glossary(["name,Chkn,chicken,", entry], ["1,Acme,Cookies,2 oz,"], "")
+      == refused("glossary.csv:3: {message}")
+    expect read_file("o/products.tsp") is none and read_file("o/same-sound.txt") is none
+  })
+}
+
+test "a glossary has to exist, and is never overwritten" with scenarios {
+  with_tool(() => {
+    command = "write tea clips --out . --glossary to-record.csv"
+    expect run_command(command) == refused("to-record.csv: no such file or folder")
+    write_file("to-record.csv", glossary_header)
+    expect run_command(command)
+      == refused("to-record.csv: saving to-record.csv would overwrite this file")
+    expect read_file("to-record.csv") == glossary_header
+  })
+}

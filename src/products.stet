@@ -1,5 +1,9 @@
 // The product list.
+import ./glossary { Column, Glossary }
+import ./matching
+import ./rewording
 import ./sheet { Mistake }
+import ./tokens { Spelled }
 import ./wording { Term }
 
 // The longest barcode in use has 14 digits.
@@ -11,7 +15,22 @@ pub data Description { brand: Text, name: Text, quantity: Text, warning: Text }
 // The same, as it's spoken.
 pub data Wording { brand: List<Term>, name: List<Term>, quantity: List<Term>, warning: List<Term> }
 
-pub data Product { barcode: Barcode, line: Int, description: Description, wording: Wording }
+pub data Product {
+  barcode: Barcode,
+  line: Int,
+  description: Description,
+  reworded: Description,  // It has a glossary's spoken words, except in the warning.
+  wording: Wording,
+}
+
+fn Description.cell(self, column: Column) -> Str {
+  match column {
+    :brand => @brand
+    :name => @name
+    :quantity => @quantity
+    :warning => @warning
+  }
+}
 
 pub fn Description.wording(self) -> Wording {
   Wording {
@@ -26,21 +45,50 @@ pub fn show_barcode(barcode: u64) -> Text { "{barcode}".pad_start(13, '0') }
 
 fn parse_barcode(digits: Str) -> Barcode? { Barcode.of(try digits.parse_digits(10)) }
 
+const ambiguous_quantity =
+  "the quantity could be read in two ways, so write it like 1500 g, 0.5 l or 6 x 330 ml"
+
 fn fault(description: Description, spoken: Wording) -> Text? {
   if spoken.name.is_empty() { return "the name has no words" }
   if spoken.warning.is_empty() and not description.warning.is_empty() {
     return "the warning has no words, so write it out or leave it empty"
   }
 
-  if wording.is_ambiguous(description.quantity) {
-    return "the quantity could be read in two ways, so write it like 1500 g, 0.5 l or 6 x 330 ml"
-  }
+  if wording.is_ambiguous(description.quantity) { return ambiguous_quantity }
 
   none
 }
 
+fn Product.apply(edit self, wordings: Glossary, column: Column) {
+  written = Spelled(@description.cell(column))
+  matches = matching.find(wordings, column, written)
+  if matches.is_empty() { return }
+  match column {
+    :brand => {
+      spoken = rewording.reword(written, matches)
+      @reworded.brand = spoken.text()
+      @wording.brand = wording.terms_of(spoken.tokens, :name)
+    }
+    :name => {
+      spoken = rewording.reword(written, matches)
+      @reworded.name = spoken.text()
+      @wording.name = wording.terms_of(spoken.tokens, :name)
+    }
+    :quantity => {
+      spoken = rewording.reword(written, matches)
+      if wording.are_ambiguous(spoken.tokens) {
+        fail Mistake { line: @line, message: ambiguous_quantity }
+      }
+
+      @reworded.quantity = spoken.text()
+      @wording.quantity = wording.terms_of(spoken.tokens, :quantity)
+    }
+    :warning => {}
+  }
+}
+
 // Returns the products in order of barcode.
-pub fn parse(text: Str) -> List<Product> {
+pub fn parse(text: Str, wordings: Glossary? = none) -> List<Product> {
   var products = List<Product>(), lines = Map<Barcode, Int>()
   sheet.each_row(text, ["barcode", "brand", "name", "quantity", "warning"], (line, cells) => {
     barcode = parse_barcode(cells[0])
@@ -59,7 +107,12 @@ pub fn parse(text: Str) -> List<Product> {
     spoken = description.wording()
     if fault(description, spoken) is some(message) { fail Mistake { line, message } }
     lines[barcode] = line
-    products.push(Product { barcode, line, description, wording: spoken })
+    var product = Product { barcode, line, description, reworded: description, wording: spoken }
+    if wordings is some(given) {
+      for column in Column.all { product.apply(given, column) }
+    }
+
+    products.push(product)
   })
 
   products.sort_by_int(product => product.barcode)

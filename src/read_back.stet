@@ -36,10 +36,11 @@ fn is_true_to(product: Product, announcement: Announcement, transcript: Transcri
 
 fn is_worded_in_full(product: Product) -> Bool {
   written = product.description
-  proofreading.is_said_in_full(written.brand, product.wording.brand, :name)
-    and proofreading.is_said_in_full(written.name, product.wording.name, :name)
+  reworded = product.reworded
+  proofreading.is_said_in_full(reworded.brand, product.wording.brand, :name)
+    and proofreading.is_said_in_full(reworded.name, product.wording.name, :name)
     and proofreading.is_said_in_full(written.warning, product.wording.warning, :warning)
-    and proofreading.is_said_in_full(written.quantity, product.wording.quantity, :quantity)
+    and proofreading.is_said_in_full(reworded.quantity, product.wording.quantity, :quantity)
 }
 
 // Whether each product is heard just as it was composed, with all that was written of it.

@@ -21,3 +21,7 @@ pub fn glossary_of(rows: Str) -> Glossary { glossary.parse("column,written,spoke
 pub fn listed(rows: Str) -> List<Product> {
   products.parse("barcode,brand,name,quantity,warning\n{rows}")
 }
+
+pub fn listed_with(entries: Str, rows: Str) -> List<Product> {
+  products.parse("barcode,brand,name,quantity,warning\n{rows}", glossary_of(entries))
+}

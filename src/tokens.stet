@@ -113,7 +113,7 @@ fn past_word(chars: [Char], start: Int, word: Str) -> Int {
   at
 }
 
-fn spelling(chars: [Char]) -> Text {
+pub fn spelling(chars: [Char]) -> Text {
   var text = ""
   for c in chars {
     // This invisible character keeps a loose accent from joining its letter if it's read again.
@@ -145,6 +145,16 @@ pub fn Spelled.new(text: Str) -> Spelled {
 }
 
 pub fn Spelled.text(self) -> Text { @spellings.join("") }
+
+pub fn Spelled.push(edit self, take token: Token, take text: Text) {
+  @tokens.push(token)
+  @spellings.push(text)
+}
+
+pub fn Spelled.extend(edit self, other: Spelled, start: Int, end: Int) {
+  @tokens.extend(other.tokens[start..end])
+  @spellings.extend(other.spellings[start..end])
+}
 
 // Splits a phrase that's already in its spoken form.
 pub fn words(phrase: Str) -> List<Text> { phrase.split(' ').map(word => "{word}") }

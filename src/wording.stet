@@ -162,7 +162,10 @@ fn name_terms(take all: List<Token>) -> List<Term> {
 }
 
 pub fn terms(text: Str, context: Context = :name) -> List<Term> {
-  all = tokens.split(text)
+  terms_of(tokens.split(text), context)
+}
+
+pub fn terms_of(take all: List<Token>, context: Context) -> List<Term> {
   match context {
     :name => name_terms(all)
     :quantity => Cell(pairs.write_out_multipacks(all), context).terms
@@ -173,9 +176,11 @@ pub fn terms(text: Str, context: Context = :name) -> List<Term> {
 pub fn words_of(all: [Term]) -> List<Text> { all.flat_map(term => term.words) }
 
 // Whether a quantity could be read as two different amounts, as 1,5 l and 1 500 g could.
-pub fn is_ambiguous(quantity: Str) -> Bool {
+pub fn is_ambiguous(quantity: Str) -> Bool { are_ambiguous(tokens.split(quantity)) }
+
+pub fn are_ambiguous(take quantity: List<Token>) -> Bool {
   // A multipack keeps its dash here, since that may join a range to a third number, as in 4-6-4 oz.
-  cell = Cell(tokens.split(quantity), :quantity)
+  cell = Cell(quantity, :quantity)
   Cell { written, terms: all, starts } = cell
   multipacks = pairs.dashes(written, :multipack)
   quantities.has_stray_point(written)
