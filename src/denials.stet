@@ -1,5 +1,5 @@
-// Which words of a name have to be heard together (rules 5, 7, 8 and 13 in NOTES.md). Only claims
-// use this. It shares nothing with the code that cuts names, so that one slip can't change both.
+// Which words of a name have to be heard together (rules 5, 7, 8, 13 and 14 in NOTES.md). Only
+// claims use this. It shares nothing with the code that cuts names, so one slip can't change both.
 import ./wording { Term }
 
 spec fn is_word(name: [Term], at: Int, word: Str) -> Bool {
@@ -63,13 +63,17 @@ pub spec fn denies_the_start(name: [Term], at: Int) -> Bool {
         or (name.get(at + 1) is some(next) and next.gap is :pause | :stop and not next.is_number)))
 }
 
-// Whether a term has to be heard directly after the one before it.
-pub spec fn is_tied(name: [Term], at: Int) -> Bool {
+pub spec fn is_tied_by_denial(name: [Term], at: Int) -> Bool {
   (any later in 0..name.size { later >= at and denies_the_start(name, later) })
     or (any earlier in 0..at { denies_the_rest(name, earlier) })
     or (name.get(at - 1) is some(term) and is_written_zero(term))
     or (starts_no_added(name, at - 1) and name[at - 1].words == ["no"])
     or (starts_no_added(name, at - 2) and name[at - 1].words == ["added"])
+}
+
+// Whether a term has to be heard directly after the one before it.
+pub spec fn is_tied(name: [Term], at: Int) -> Bool {
+  is_tied_by_denial(name, at) or (name.get(at) is some(term) and term.is_kept)
 }
 
 pub spec fn is_tied_run(name: [Term], start: Int, end: Int) -> Bool {

@@ -106,6 +106,47 @@ fn last_backward_denial(name: [Term]) -> Int? {
   none
 }
 
+// Whether a term comes directly after "zero", "no" or "no added".
+fn follows_short_denial(name: [Term], at: Int) -> Bool {
+  (at > 0 and denies_next_word(name[at - 1]))
+    or (at > 1 and name[at - 1].words == ["added"] and starts(name[at - 2]) == "no")
+}
+
+// For each term, whether a denial keeps it with the one before it.
+pub fn denial_bonds(name: [Term]) -> List<Bool> {
+  claim result.size == name.size
+  claim every at in 1..name.size {
+    if says(name[at..], "free") or has_without(name[..at]) { result[at] }
+  }
+
+  claim every at in 1..name.size {
+    if denials.is_tied_by_denial(name, at) { result[at] }
+  }
+
+  var held = List.filled_by(name.size, at => follows_short_denial(name, at))
+  for at in 0..name.size {
+    invariant every denial in 0..at {
+      if denials.denies_the_rest(name, denial) {
+        every later in denial + 1..name.size { held[later] }
+      }
+    }
+
+    invariant every later in 1..name.size {
+      if follows_short_denial(name, later) { held[later] }
+    }
+
+    if denies_what_follows(name, at) {
+      for later in at + 1..name.size { held[later] = true }
+    }
+  }
+
+  if last_backward_denial(name) is some(denial) {
+    for earlier in 1..=denial { held[earlier] = true }
+  }
+
+  held
+}
+
 // For each term, whether it has to stay with the one before it.
 fn bonds(name: [Term], clips: Inventory) -> List<Bool> {
   claim every at in 1..name.size {
@@ -116,29 +157,9 @@ fn bonds(name: [Term], clips: Inventory) -> List<Bool> {
     if denials.is_tied(name, at) { result[at] }
   }
 
-  var held = List.filled_by(name.size, at => at > 0 and are_bound(name[at - 1], name[at]))
-  for at in 0..name.size {
-    invariant every denial in 0..at {
-      if denials.denies_the_rest(name, denial) {
-        every later in denial + 1..name.size { held[later] }
-      }
-    }
-
-    invariant every later in 1..name.size {
-      if name[later - 1].words == ["no"] or name[later - 1].words == ["added"] { held[later] }
-    }
-
-    invariant every later in 1..name.size {
-      if denials.is_written_zero(name[later - 1]) { held[later] }
-    }
-
-    if denies_what_follows(name, at) {
-      for later in at + 1..name.size { held[later] = true }
-    }
-  }
-
-  if last_backward_denial(name) is some(denial) {
-    for earlier in 1..=denial { held[earlier] = true }
+  var held = denial_bonds(name)
+  for at in 1..name.size {
+    if name[at].is_kept or are_bound(name[at - 1], name[at]) { held[at] = true }
   }
 
   // A recorded phrase is one idea, and its words may have no clips of their own.

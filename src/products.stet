@@ -1,5 +1,6 @@
 // The product list.
 import ./glossary { Column, Glossary }
+import ./keeping
 import ./matching
 import ./rewording
 import ./sheet { Mistake }
@@ -65,17 +66,17 @@ fn Product.apply(edit self, wordings: Glossary, column: Column) {
   if matches.is_empty() { return }
   match column {
     :brand => {
-      spoken = rewording.reword(written, matches)
+      spoken = rewording.reword(written, matches).spoken
       @reworded.brand = spoken.text()
       @wording.brand = wording.terms_of(spoken.tokens, :name)
     }
     :name => {
-      spoken = rewording.reword(written, matches)
-      @reworded.name = spoken.text()
-      @wording.name = wording.terms_of(spoken.tokens, :name)
+      reworded = rewording.reword(written, matches)
+      @reworded.name = reworded.spoken.text()
+      @wording.name = keeping.name_terms(written.tokens, matches, reworded)
     }
     :quantity => {
-      spoken = rewording.reword(written, matches)
+      spoken = rewording.reword(written, matches).spoken
       if wording.are_ambiguous(spoken.tokens) {
         fail Mistake { line: @line, message: ambiguous_quantity }
       }

@@ -2,27 +2,50 @@
 import ./matching { Match }
 import ./tokens { Spelled, Token }
 
-fn is_word_or_figure(token: Token) -> Bool { token is :word(_) or tokens.is_figure(token) }
+// The positions of a run of tokens or terms.
+pub data Span { start: Int, end: Int }
 
-// This works on tokens, and not on text, so that "o j" for the OJ in w/OJ doesn't make a w/o. It
-// adds no space beside a mark, since that would change how Choc-Chip and Fr: are heard.
-pub fn reword(written: Spelled, matches: [Match]) -> Spelled {
-  var spoken = Spelled {}, done = 0
-  for found in matches {
-    if found.entry.spoken.is_empty() { continue }
-    spoken.extend(written, done, found.start)
-    for word in found.entry.spoken {
-      if spoken.tokens.last() is some(last) and is_word_or_figure(last) { spoken.push(:space, " ") }
-      spoken.push(:word(word), tokens.spelling(word.char_list()))
-    }
+pub type Reworded {
+  pub readonly spoken: Spelled = Spelled {},
+  places: List<Span> = [],  // For each written token, the spoken ones that stand for it.
+}
 
-    if written.tokens.get(found.end) is some(next) and is_word_or_figure(next) {
-      spoken.push(:space, " ")
-    }
+// The spoken tokens that stand for a run of written ones.
+pub fn Reworded.place_of(self, start: Int, end: Int) -> Span {
+  Span { start: @places[start].start, end: @places[end - 1].end }
+}
 
-    done = found.end
+fn Reworded.copy_until(edit self, written: Spelled, end: Int) {
+  for at in @places.size..end {
+    @places.push(Span { start: @spoken.tokens.size, end: @spoken.tokens.size + 1 })
+    @spoken.push(written.tokens[at], written.spellings[at])
+  }
+}
+
+// A mark needs none, and one would change how Choc-Chip and Fr: are heard.
+fn needs_space(neighbor: Token) -> Bool { neighbor is :word(_) or tokens.is_figure(neighbor) }
+
+// This adds tokens, and not text, so that "o j" for the OJ in w/OJ doesn't make a w/o.
+fn Reworded.say(edit self, written: Spelled, found: Match) {
+  if @spoken.tokens.last() is some(last) and needs_space(last) { @spoken.push(:space, " ") }
+  start = @spoken.tokens.size
+  for at, word in found.entry.spoken {
+    if at > 0 { @spoken.push(:space, " ") }
+    @spoken.push(:word(word), tokens.spelling(word.char_list()))
   }
 
-  spoken.extend(written, done, written.tokens.size)
-  spoken
+  @places.grow_to(found.end, Span { start, end: @spoken.tokens.size })
+  if written.tokens.get(found.end) is some(next) and needs_space(next) { @spoken.push(:space, " ") }
+}
+
+pub fn reword(written: Spelled, matches: [Match]) -> Reworded {
+  var reworded = Reworded {}
+  for found in matches {
+    if found.entry.spoken.is_empty() { continue }
+    reworded.copy_until(written, found.start)
+    reworded.say(written, found)
+  }
+
+  reworded.copy_until(written, written.tokens.size)
+  reworded
 }

@@ -151,11 +151,6 @@ pub fn Spelled.push(edit self, take token: Token, take text: Text) {
   @spellings.push(text)
 }
 
-pub fn Spelled.extend(edit self, other: Spelled, start: Int, end: Int) {
-  @tokens.extend(other.tokens[start..end])
-  @spellings.extend(other.spellings[start..end])
-}
-
 // Splits a phrase that's already in its spoken form.
 pub fn words(phrase: Str) -> List<Text> { phrase.split(' ').map(word => "{word}") }
 

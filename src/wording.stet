@@ -23,6 +23,7 @@ pub data Term {
   is_number: Bool = false,
   is_dash: Bool = false,  // It's the "dash" between the numbers of 80-20, and not a written word.
   is_punctuated_denial: Bool = false,  // It starts w.o., with-out or free:.
+  is_kept: Bool = false,  // A glossary ties it to the term before it.
 }
 
 table symbol_name(mark: Char) -> Str? {
@@ -104,11 +105,12 @@ fn widened(gap: Gap, token: Token) -> Gap {
   }
 }
 
-// A cell's tokens and its terms, with the position of the token at which each term starts.
-pub data Cell { written: List<Token>, terms: List<Term>, starts: List<Int> }
+// A cell's tokens and its terms, with the positions of the tokens at which each term starts and
+// ends.
+pub data Cell { written: List<Token>, terms: List<Term>, starts: List<Int>, ends: List<Int> }
 
 pub fn Cell.new(take all: List<Token>, context: Context) -> Cell {
-  var found = List<Term>(), starts = List<Int>(), gap = Gap.space, at = 0
+  var found = List<Term>(), starts = List<Int>(), ends = List<Int>(), gap = Gap.space, at = 0
   while at < all.size {
     follows_number = found.last() is some(last) and last.is_number
     if term_at(all, at, follows_number, context) is some((term, end)) {
@@ -120,6 +122,7 @@ pub fn Cell.new(take all: List<Token>, context: Context) -> Cell {
 
       found.push(Term { ..term, gap })
       starts.push(at)
+      ends.push(end)
       gap = :joined
       at = end
     } else {
@@ -128,7 +131,7 @@ pub fn Cell.new(take all: List<Token>, context: Context) -> Cell {
     }
   }
 
-  Cell { written: all, terms: found, starts }
+  Cell { written: all, terms: found, starts, ends }
 }
 
 // Whether a term is a certain word that stands for a mark, and so wasn't written as a word.
@@ -149,7 +152,7 @@ fn Cell.is_false_sign(self, index: Int) -> Bool {
 }
 
 // A name isn't refused for a dash that a quantity couldn't have as a range. It's called what it is.
-fn name_terms(take all: List<Token>) -> List<Term> {
+pub fn name_cell(take all: List<Token>) -> Cell {
   doubtful = pairs.dashes(all, :doubtful)
   var cell = Cell(all, :name)
   for index in 0..cell.terms.size {
@@ -158,7 +161,7 @@ fn name_terms(take all: List<Token>) -> List<Term> {
     }
   }
 
-  cell.terms
+  cell
 }
 
 pub fn terms(text: Str, context: Context = :name) -> List<Term> {
@@ -167,7 +170,7 @@ pub fn terms(text: Str, context: Context = :name) -> List<Term> {
 
 pub fn terms_of(take all: List<Token>, context: Context) -> List<Term> {
   match context {
-    :name => name_terms(all)
+    :name => name_cell(all).terms
     :quantity => Cell(pairs.write_out_multipacks(all), context).terms
     :warning => Cell(all, context).terms
   }
@@ -181,7 +184,7 @@ pub fn is_ambiguous(quantity: Str) -> Bool { are_ambiguous(tokens.split(quantity
 pub fn are_ambiguous(take quantity: List<Token>) -> Bool {
   // A multipack keeps its dash here, since that may join a range to a third number, as in 4-6-4 oz.
   cell = Cell(quantity, :quantity)
-  Cell { written, terms: all, starts } = cell
+  Cell { written, terms: all, starts, .. } = cell
   multipacks = pairs.dashes(written, :multipack)
   quantities.has_stray_point(written)
     or ranges.has_dash_across_units(written)

@@ -1,0 +1,78 @@
+import ./ordering
+import ./samples { listed_with, recorded }
+import ./wording { words_of }
+
+// Shows the pieces that a name may be moved in. Bars separate them, and the entries too.
+fn shown(name: Str, entries: Str) -> Text {
+  all = listed_with(entries.split('|').map(entry => "name,{entry}\n").join(""), "1,,\"{name}\",,")
+  pieces.cut(all[0].wording.name, recorded("")).map(piece => words_of(piece).join(" ")).join("|")
+}
+
+test "a match's words move together" {
+  expect shown("Soft WG tree nuts pie", "WG,whole grain,|tree nuts,,")
+    == "soft|whole grain|tree nuts|pie"
+  expect shown("Pie zero tree nuts lime", "tree nuts,,") == "pie|zero tree nuts|lime"
+}
+
+test "keep ties a match to a word of the spoken name, if there is one, across punctuation" {
+  expect shown("Hot Vegan. (Chkn) pie, vegan", "Vegan,,next|Chkn,roast chicken,")
+    == "hot|vegan roast chicken|pie|vegan"
+  expect shown("Sub. oat milk - sub. drink", "sub.,substitute,previous")
+    == "substitute|oat|milk substitute|drink"
+}
+
+test "a number and its unit are each other's neighbors" {
+  expect shown("Cola, 12 oz, lime", each("oz,,previous", "12,,next")) == "cola|twelve ounces|lime"
+  expect shown("Cola, 12z, lime", "z,oz,next") == "cola|twelve ounces lime"
+}
+
+test "a spoken denial is a denial" {
+  expect shown("Nut, Soy Fr oat pie", "Fr,free,") == "nut soy free|oat|pie"
+  expect shown("Pie Fr: nut, soy", "Fr,free,") == "pie free nut soy"
+}
+
+test "what a denial keeps together as written stays together" {
+  expect shown("Soy, Nut Free", "Nut Free,no nuts,") == "soy no nuts"
+  expect shown("Pie w/o soy lime egg", "w/o,zero,") == "pie|zero soy lime egg"
+  expect shown("Pie zero TN, soy", "TN,tree nuts,") == "pie|zero tree nuts soy"
+  expect shown("Pie zero soy n egg lime", "n,also,") == "pie|zero soy also egg lime"
+
+  // The dash is a word as written, and a pause as spoken.
+  expect shown("Pie sans soy 6–12 egg", "sans,zero,|12,dozen,") == "pie|zero soy six dozen egg"
+}
+
+// How many words before it and after it each has to be heard with.
+table Part   | written: Str | spoken: Str   | before: Int | after: Int {
+  nut        | "Nut"        | "nut"         | 0           | 0
+  milk       | "Milk"       | "milk"        | 0           | 0
+  grain      | "Grain"      | "grain"       | 0           | 0
+  whole      | "Whl Grn"    | "whole grain" | 0           | 0
+  vegan      | "Vegan"      | "vegan"       | 0           | 1
+  mock       | "MS"         | "mock style"  | 0           | 1
+  substitute | "Subst."     | "substitute"  | 1           | 0
+}
+
+const separators: List<Text> = [" ", ", ", ". ", " - ", " (", "\n"]
+
+test "a match is heard with the neighbor that it keeps, whatever else is listed" (
+  names: List<List<(Part, u8)>>,
+) {
+  var rows = ""
+  for at, name in names {
+    written = name.map(((part, pick)) => "{part.written}{separators[Int(pick) % separators.size]}")
+    rows.add("{at},Acme,\"{written.join("")}Pie\",,\n")
+  }
+
+  entries = "name,Whl Grn,whole grain,\nname,Vegan,,next\nname,MS,mock style,next\n"
+    + "name,Subst.,substitute,previous"
+  for at, sentences in ordering.scripts(listed_with(entries, rows), recorded("")) {
+    words = names[at].flat_map(((part, _)) => tokens.words(part.spoken)) + ["pie"]
+    var start = 0
+    for (part, _) in names[at] {
+      end = start + tokens.words(part.spoken).size
+      kept = words[max(start - part.before, 0)..end + part.after].join(" ")
+      expect sentences.any(sentence => words_of(sentence).join(" ").contains(kept))
+      start = end
+    }
+  }
+}
