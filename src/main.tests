@@ -539,3 +539,18 @@ test "a glossary has to exist, and is never overwritten" with scenarios {
     expect read_file("to-record.csv") == glossary_header
   })
 }
+
+test "a warning's explanations move with it, and are spelled and listed as its words"
+    with scenarios {
+  with_tool(() => {
+    result = write_with_glossary(
+      ["warning,whey,milk,"],
+      ["1,,Pie,,Whey", "2,,Pie,,"],
+      "pie, allergy warning, whey, whey whey",
+    )
+    expect result.exit_code == 0
+    expect transcripts()[0] == "0000000000001 allergy warning, whey. whey, m e a n s, m i l k. pie"
+    expect read_file("o/to-record.csv")
+      == "\u{feff}word,products,warnings,letters\nmeans,1,1,5\nmilk,1,1,4\n"
+  })
+}

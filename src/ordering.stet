@@ -78,7 +78,7 @@ fn mark_twins(all: [Product], brand: [Int], edit leads: [Lead]) {
   for twins in grouped(all, brand, product => words_of(product.name)) {
     sizes = grouped(all, twins, product => words_of(product.quantity))
     for size in sizes {
-      warnings = grouped(all, size, product => words_of(product.warning))
+      warnings = grouped(all, size, product => words_of(product.explained_warning()))
       for at in size {
         leads[at].quantity = sizes.size > 1
         leads[at].warning = warnings.size > 1

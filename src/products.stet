@@ -1,4 +1,5 @@
 // The product list.
+import ./explaining
 import ./glossary { Column, Glossary }
 import ./keeping
 import ./matching
@@ -14,7 +15,15 @@ pub type Barcode = Int where 0 <= it < 100_000_000_000_000
 pub data Description { brand: Text, name: Text, quantity: Text, warning: Text }
 
 // The same, as it's spoken.
-pub data Wording { brand: List<Term>, name: List<Term>, quantity: List<Term>, warning: List<Term> }
+pub data Wording {
+  brand: List<Term>,
+  name: List<Term>,
+  quantity: List<Term>,
+  warning: List<Term>,
+  explanations: List<Term> = [],  // What a glossary adds after the warning.
+}
+
+pub fn Wording.explained_warning(self) -> List<Term> { @warning + @explanations }
 
 pub data Product {
   barcode: Barcode,
@@ -84,7 +93,7 @@ fn Product.apply(edit self, wordings: Glossary, column: Column) {
       @reworded.quantity = spoken.text()
       @wording.quantity = wording.terms_of(spoken.tokens, :quantity)
     }
-    :warning => {}
+    :warning => @wording.explanations = explaining.sentences(matches)
   }
 }
 

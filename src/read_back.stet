@@ -30,7 +30,7 @@ fn is_true_to(product: Product, announcement: Announcement, transcript: Transcri
     and heard == announcement.script.map(letters_of).join("")
     and heard.bytes.sorted()
       == script.plain(product.wording).map(letters_of).join("").bytes.sorted()
-    and heard.contains(letters_of(product.wording.warning))
+    and heard.contains(letters_of(product.wording.explained_warning()))
     and heard.contains(letters_of(product.wording.quantity))
 }
 

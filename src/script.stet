@@ -23,7 +23,9 @@ pub spec fn is_safe(sentences: Script, product: Wording) -> Bool {
 
   has_every_word(sentences, product)
     and sentences.has(product.quantity)
-    and (any sentence in sentences { gives_warning(sentence, product.warning) })
+    and (any sentence in sentences {
+      gives_warning(sentence, product.warning + product.explanations)
+    })
     and denials.are_kept(product.name, sentences)
 }
 
@@ -31,7 +33,10 @@ pub spec fn is_safe(sentences: Script, product: Wording) -> Bool {
 spec fn has_every_word(sentences: Script, product: Wording) -> Bool {
   is_permutation(
     sentences.flat_map(sentence => said(sentence)),
-    said(product.brand) + said(product.name) + said(product.quantity) + introduced(product.warning),
+    said(product.brand)
+      + said(product.name)
+      + said(product.quantity)
+      + introduced(product.warning + product.explanations),
   )
 }
 
@@ -54,10 +59,10 @@ pub fn warning_sentence(warning: [Term]) -> List<Term> {
 
 // The order of the list: brand, name, quantity and warning.
 pub fn plain(product: Wording) -> Script {
-  claim result.has(product.quantity) and result.has(warning_sentence(product.warning))
+  claim result.has(product.quantity) and result.has(warning_sentence(product.explained_warning()))
   claim is_safe(result, product)
 
-  [product.brand, product.name, product.quantity, warning_sentence(product.warning)]
+  [product.brand, product.name, product.quantity, warning_sentence(product.explained_warning())]
 }
 
 // A piece of a name, and whether it's said before the brand.
@@ -100,7 +105,7 @@ fn gather(name: [Piece], leads: Bool) -> List<Term> {
 // Says what tells the product apart, and then the rest in the order of the list.
 pub fn reordered(product: Wording, lead: Lead) -> Script {
   // The quantity and the warning are only ever moved whole.
-  claim result.has(product.quantity) and result.has(warning_sentence(product.warning))
+  claim result.has(product.quantity) and result.has(warning_sentence(product.explained_warning()))
   claim if is_safe_cut(lead.name, product.name) { is_safe(result, product) }
 
   var front: Script = [gather(lead.name, true)]
@@ -108,7 +113,7 @@ pub fn reordered(product: Wording, lead: Lead) -> Script {
   spec leading = front[0]
   spec trailing = back[1]
   if lead.quantity { front.push(product.quantity) } else { back.push(product.quantity) }
-  warning = warning_sentence(product.warning)
+  warning = warning_sentence(product.explained_warning())
   if lead.warning { front.push(warning) } else { back.push(warning) }
   sentences = front + back
   prove if is_safe_cut(lead.name, product.name) { has_every_word(sentences, product) } by {

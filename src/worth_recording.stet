@@ -14,7 +14,7 @@ fn Word.letters(self) -> Int { @products * @text.char_count() }
 pub fn rank(all: [Product], announcements: [Announcement]) -> List<Word> {
   var words = Map<Text, Word>()
   for at, announcement in announcements {
-    warning = wording.words_of(script.warning_sentence(all[at].wording.warning))
+    warning = wording.words_of(script.warning_sentence(all[at].wording.explained_warning()))
     for text in Set.of(announcement.speech.spelled) {
       edit word = words.get_or_insert(text, Word { text })
       word.products += 1
