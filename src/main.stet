@@ -10,6 +10,7 @@ import ./legacy { Legacy, Refused }
 import ./outputs { Outputs }
 import ./phrase_file { TooLarge }
 import ./products
+import ./reports
 import ./sheet { Mistake }
 
 // Writes and reads the product file of a talking shopping scanner.
@@ -111,6 +112,7 @@ fn write(list_path: Path, clips_path: Path, glossary_path: Path?, folder: Path) 
   }
 
   Console.print(made.summary)
+  if wordings is some(given) { Console.print(reports.glossary_use(all, given)) }
   if made.clash_count == 0 { return 0 }
   complain(
     "{made.clash_count} products sound the same as a different one: see {folder}/{same_sound_name}"

@@ -554,3 +554,165 @@ test "a warning's explanations move with it, and are spelled and listed as its w
       == "\u{feff}word,products,warnings,letters\nmeans,1,1,5\nmilk,1,1,4\n"
   })
 }
+
+test "a glossary writes out abbreviations in each column" with scenarios {
+  with_tool(() => {
+    result = write_with_glossary(
+      [
+        "brand,Dr.,doctor,",
+        "name,Chkn,chicken,",
+        "name,Whl,whole,",
+        "name,Grn,green,",
+        "name,Whl Grn,whole grain,",
+        "name,green,unripe,",
+        "name,1st,first,",
+        "name,Choc,cocoa,",
+        "name,Hill,mountain,",
+        "quantity,doz,dozen,",
+      ],
+      [
+        "1,Dr. Brook,CHKN Soup,,",
+        "2,Acme,Whl Grn Bread,,",
+        "3,Acme,Whl Wheat Bread,,",
+        "4,Acme,Grn Tea,,",
+        "5,Hill,1st Choice Eggs,1doz,",
+        "6,Hill,Chocolate,,",
+      ],
+      "doctor, brook, chicken, soup, acme, whole, grain, wheat, bread, green, tea, hill, "
+        + "first, choice, eggs, one, dozen, chocolate",
+    )
+    expect result.exit_code == 0
+    expect result.stdout == """
+      Products: 6, of which 5 changed
+      Warnings not said word for word: old 0, new 0
+      Products that sound like a different one: old 0, new 0
+      Words worth recording: 0
+      Glossary entries used: 7 of 10
+
+      """
+    expect transcripts() == [
+      "0000000000001 doctor brook. chicken soup",
+      "0000000000002 whole grain. acme. bread",
+      "0000000000003 wheat. acme. whole, bread",
+      "0000000000004 acme. green tea",
+      "0000000000005 hill. first choice eggs. one dozen",
+      "0000000000006 hill. chocolate",
+    ]
+  })
+}
+
+test "a glossary's matches lead with what they keep" with scenarios {
+  with_tool(() => {
+    result = write_with_glossary(
+      [
+        "name,Vegan,,next",
+        "name,Chkn,chicken,",
+        "name,substitute,,previous",
+        "name,Pnut,peanut,",
+        "name,Fr,free,",
+        "name,tree nuts,,",
+        "name,tree fruit,,",
+      ],
+      [
+        "1,Acme,Vegan Chkn Pieces,,",
+        "2,Acme,Vegan Beef Pieces,,",
+        "3,Brook,Milk Substitute Drink,,",
+        "4,Brook,Cream Substitute Drink,,",
+        `5,Hill,"Pnut, Soy Fr Cookies",,`,
+        `6,Hill,"Milk, Soy Fr Cookies",,`,
+        "7,Dale,Cookies zero tree nuts,,",
+        "8,Dale,Cookies zero tree fruit,,",
+      ],
+      "acme, vegan, chicken, beef, pieces, brook, milk, cream, substitute, drink, hill, "
+        + "peanut, soy, free, cookies, dale, zero, tree, nuts, fruit",
+    )
+    expect result.exit_code == 0
+    expect result.stdout == """
+      Products: 8, of which 8 changed
+      Warnings not said word for word: old 0, new 0
+      Products that sound like a different one: old 0, new 0
+      Words worth recording: 0
+      Glossary entries used: 7 of 7
+
+      """
+    expect transcripts() == [
+      "0000000000001 vegan chicken. acme. pieces",
+      "0000000000002 vegan beef. acme. pieces",
+      "0000000000003 milk substitute. brook. drink",
+      "0000000000004 cream substitute. brook. drink",
+      "0000000000005 peanut, soy free. hill. cookies",
+      "0000000000006 milk, soy free. hill. cookies",
+      "0000000000007 zero tree nuts. dale. cookies",
+      "0000000000008 zero tree fruit. dale. cookies",
+    ]
+  })
+}
+
+test "a glossary explains warnings, and the reports show what was written" with scenarios {
+  with_tool(() => {
+    result = write_with_glossary(
+      [
+        "warning,pnuts,peanuts,",
+        "warning,whey,milk,",
+        "name,Chkn,chicken,",
+      ],
+      [
+        `1,Acme,Cookies,,"Contains whey, pnuts and whey powder"`,
+        "2,Acme,Cookies,,Contains soy",
+        "3,Hill,Whey Powder,,Contains whey",
+        "4,Brook,Chkn Soup,,",
+        "5,Brook,Chicken Soup,,",
+      ],
+      "acme, cookies, allergy, warning, contains, whey, and, powder, means, milk, peanuts, "
+        + "soy, hill, brook, chicken, soup",
+    )
+    expect result.exit_code == 1
+    expect result.stdout == """
+      Products: 5, of which 4 changed
+      Warnings not said word for word: old 1, new 0
+      Products that sound like a different one: old 0, new 2
+      Words worth recording: 1
+      Glossary entries used: 3 of 3
+
+      """
+    expect transcripts() == [
+      "0000000000001 allergy warning, contains whey, p n u t s, and whey powder. whey means milk. p n u t s, means peanuts. acme. cookies",
+      "0000000000002 allergy warning, contains soy. acme. cookies",
+      "0000000000003 hill. whey powder. allergy warning, contains whey. whey means milk",
+      "0000000000004 brook. chicken soup",
+      "0000000000005 brook. chicken soup",
+    ]
+    expect read_file("o/to-record.csv") == "\u{feff}word,products,warnings,letters\npnuts,1,1,5\n"
+    expect read_file("o/comparison.txt") == """
+      0000000000001 Acme | Cookies | | Contains whey, pnuts and whey powder
+        old: acme cookies contains whey and whey powder
+        new: allergy warning, contains whey, p n u t s, and whey powder. whey means milk. p n u t s, means peanuts. acme. cookies
+        The old one doesn't say the warning word for word.
+        Glossary lines: 2, 3
+      0000000000002 Acme | Cookies | | Contains soy
+        old: acme cookies contains soy
+        new: allergy warning, contains soy. acme. cookies
+      0000000000003 Hill | Whey Powder | | Contains whey
+        old: hill whey powder contains whey
+        new: hill. whey powder. allergy warning, contains whey. whey means milk
+        Glossary lines: 3
+      0000000000004 Brook | Chkn Soup | |
+        old: brook soup
+        new: brook. chicken soup
+        Glossary lines: 4
+      0000000000005 Brook | Chicken Soup | |
+        old: brook chicken soup
+        new: brook. chicken soup
+
+      """
+  })
+}
+
+test "an empty glossary only adds its line to the summary" with scenarios {
+  with_tool(() => {
+    write_file("empty", glossary_header)
+    expect run_command("write soup clips --out a --glossary empty").stdout
+      == run_command("write soup clips --out b").stdout + "Glossary entries used: 0 of 0\n"
+    expect read_file("a/comparison.txt") == read_file("b/comparison.txt")
+  })
+}

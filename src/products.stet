@@ -31,6 +31,7 @@ pub data Product {
   description: Description,
   reworded: Description,  // It has a glossary's spoken words, except in the warning.
   wording: Wording,
+  glossary_lines: List<Int> = [],  // Those of the entries that matched, rising and with no repeats.
 }
 
 fn Description.cell(self, column: Column) -> Str {
@@ -73,6 +74,9 @@ fn Product.apply(edit self, wordings: Glossary, column: Column) {
   written = Spelled(@description.cell(column))
   matches = matching.find(wordings, column, written)
   if matches.is_empty() { return }
+  @glossary_lines.append(matches.map(found => found.entry.line))
+  @glossary_lines.sort()
+  @glossary_lines.dedup()
   match column {
     :brand => {
       spoken = rewording.reword(written, matches).spoken

@@ -1,5 +1,6 @@
 // The reports that are saved beside the product file.
 import ./clashes
+import ./glossary { Glossary }
 import ./legacy { Transcript }
 import ./products { Product }
 import ./wording
@@ -61,7 +62,18 @@ pub fn compare(all: [Product], before: [Transcript], after: [Transcript]) -> Com
     if alike.has(at) {
       comparison.text.add("  The old one sounds the same as a different product.\n")
     }
+
+    if not product.glossary_lines.is_empty() {
+      lines = product.glossary_lines.map(line => "{line}").join(", ")
+      comparison.text.add("  Glossary lines: {lines}\n")
+    }
   }
 
   comparison
+}
+
+// The last line of the summary, if there's a glossary.
+pub fn glossary_use(all: [Product], wordings: Glossary) -> Text {
+  used = Set.of(all.flat_map(product => product.glossary_lines))
+  "Glossary entries used: {used.size} of {wordings.entries.size}"
 }
