@@ -305,3 +305,15 @@ pub fn is_said_in_full(text: Str, terms: [Term], context: Context) -> Bool {
 
   done == terms.size
 }
+
+// Each run of figures in a text, with the points, commas, slashes and dashes that lead to one.
+pub fn numbers_in(text: Str) -> List<Text> {
+  chars = text.char_list().filter(c => not unicode.is_default_ignorable(c))
+  var figures = ""
+  for at, c in chars {
+    leads_on = c is '.' | ',' | '/' | '-' | '–' and chars.get(at + 1) is some('0'..='9')
+    figures.push_char(if leads_on or c is '0'..='9' | '¼'..='¾' | '⅐'..='⅞' { c } else { ' ' })
+  }
+
+  figures.words().map(number => "{number}")
+}

@@ -41,6 +41,8 @@ fn is_worded_in_full(product: Product) -> Bool {
     and proofreading.is_said_in_full(reworded.name, product.wording.name, :name)
     and proofreading.is_said_in_full(written.warning, product.wording.warning, :warning)
     and proofreading.is_said_in_full(reworded.quantity, product.wording.quantity, :quantity)
+    and (reworded.quantity == written.quantity
+      or proofreading.numbers_in(reworded.quantity) == proofreading.numbers_in(written.quantity))
 }
 
 // Whether each product is heard just as it was composed, with all that was written of it.

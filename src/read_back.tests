@@ -36,3 +36,10 @@ test "a transcript with the right letters in the wrong order, or none at all, is
   all = listed("1,,Tea,,\n")
   expect not is_faithful(all, announce.compose(all, recorded("")), [])
 }
+
+test "a number that's changed as a quantity is reworded is caught" {
+  spoken = each("1.5 dozen", "15 dozen", "1 dozen 5", "5.1 dozen", "dozen")
+  description = listed("1,,Eggs,1.5doz,")[0].description
+  product = Product { ..listed("1,,Eggs,{spoken},")[0], description }
+  expect is_worded_in_full(product) == (spoken == "1.5 dozen")
+}
