@@ -109,3 +109,7 @@ test "a warning and a quantity's numbers are unchanged, whatever is matched" (
   written = "a{drawn(inside)}x"
   expect_safe_rewording(written, "no oz", ["{drawn(before)}{written}{drawn(after)}"])
 }
+
+test "a spoken unit doesn't take in an apostrophe and a word after it" {
+  expect_safe_rewording("pnd.", "lb", ["2 pnd.'s", "2 pnd.’s"])
+}

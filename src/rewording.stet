@@ -35,7 +35,10 @@ fn Reworded.say(edit self, written: Spelled, found: Match) {
   }
 
   @places.grow_to(found.end, Span { start, end: @spoken.tokens.size })
-  if written.tokens.get(found.end) is some(next) and needs_space(next) { @spoken.push(:space, " ") }
+  rest = written.tokens[found.end..]
+  if (rest is [next, ..] and needs_space(next)) or rest is [:mark('\'' | '’'), :word(_), ..] {
+    @spoken.push(:space, " ")
+  }
 }
 
 pub fn reword(written: Spelled, matches: [Match]) -> Reworded {
