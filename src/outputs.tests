@@ -113,3 +113,7 @@ test "a warning and a quantity's numbers are unchanged, whatever is matched" (
 test "a spoken unit doesn't take in an apostrophe and a word after it" {
   expect_safe_rewording("pnd.", "lb", ["2 pnd.'s", "2 pnd.’s"])
 }
+
+test "a spoken word doesn't go on from w/o and an apostrophe" {
+  expect_safe_rewording("1", "one", ["w/o'1", "w/o’1"])
+}

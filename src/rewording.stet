@@ -22,12 +22,19 @@ fn Reworded.copy_until(edit self, written: Spelled, end: Int) {
   }
 }
 
-// A mark needs none, and one would change how Choc-Chip and Fr: are heard.
-fn needs_space(neighbor: Token) -> Bool { neighbor is :word(_) or tokens.is_figure(neighbor) }
+// Whether a word would run into the tokens on one side of it, given nearest first. A space beside
+// any other mark would change how Choc-Chip and Fr: are heard.
+fn needs_space(side: [Token]) -> Bool {
+  match side {
+    [:word(_), ..] | [:mark('\'' | '’'), :word(_), ..] => true
+    [nearest, ..] => tokens.is_figure(nearest)
+    [] => false
+  }
+}
 
 // This adds tokens, and not text, so that "o j" for the OJ in w/OJ doesn't make a w/o.
 fn Reworded.say(edit self, written: Spelled, found: Match) {
-  if @spoken.tokens.last() is some(last) and needs_space(last) { @spoken.push(:space, " ") }
+  if needs_space(@spoken.tokens.last_items(2).reversed()) { @spoken.push(:space, " ") }
   start = @spoken.tokens.size
   for at, word in found.entry.spoken {
     if at > 0 { @spoken.push(:space, " ") }
@@ -35,10 +42,7 @@ fn Reworded.say(edit self, written: Spelled, found: Match) {
   }
 
   @places.grow_to(found.end, Span { start, end: @spoken.tokens.size })
-  rest = written.tokens[found.end..]
-  if (rest is [next, ..] and needs_space(next)) or rest is [:mark('\'' | '’'), :word(_), ..] {
-    @spoken.push(:space, " ")
-  }
+  if needs_space(written.tokens[found.end..]) { @spoken.push(:space, " ") }
 }
 
 pub fn reword(written: Spelled, matches: [Match]) -> Reworded {
