@@ -84,13 +84,10 @@
   not `6-12` or `5/16`. Its unit isn't part of it. `w/` and `80's` are each one word, and `Choc-Chip`
   is two. With a pause between them, "free" and "from" may be matched apart.
 - Spoken words never merge with what's beside them, so with "o j" for `OJ`, `w/OJ` isn't "without j".
-- What a denial keeps together as written stays together, whatever is spoken in its place.
 - In a quantity's `written`, a known unit is any that a pair or a range may have, short or in full,
   and also `fl` and `fluid`. The words used for numbers are those that the program says numbers with,
   apart from "and".
-- A quantity is refused if it would be either as written or as spoken.
-- A warning is never reworded. Each entry that matches adds one sentence after it, so a period inside
-  `written` isn't heard there: "veg oil means soy".
+- An explanation is one sentence, so a period inside `written` isn't heard there: "veg oil means soy".
 
 **Similar products**
 - Two products are similar if they have the same brand, and share at least half of the words of the

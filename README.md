@@ -17,12 +17,13 @@ From tmp/scanner/comparison.txt, where a comma is a short pause and a period a l
 
 ## Files
 
-Both inputs are CSV in UTF-8, with a header.
+The inputs are CSV in UTF-8, with a header.
 
 - **Products** has the columns `barcode`, `brand`, `name`, `quantity` and `warning`. The brand, the
   quantity and the warning may be empty.
 - **Clips** has `number`, from 1 to 65535, and `text`, which is the words that the clip says. A clip
   of one letter says that letter's name, and is used for spelling.
+- **A glossary** is optional, and is described below.
 
 | `write` saves | which holds |
 |-|-|
@@ -38,6 +39,44 @@ bad input (nothing is saved), and 3 if saving failed.
 square of the number of similar names in a brand: 20,000 that are all similar take about 15.
 Products with no brand all count as one brand.
 
+## A shop's own wordings
+
+`write` takes `--glossary FILE`:
+
+    column,written,spoken,keep
+    name,Whl Grn,whole grain,
+    name,Vegan,,next
+    quantity,doz,dozen,
+    warning,whey,milk,
+
+- **Matching.** `written` matches the same text in the entry's column (brand, name, quantity or
+  warning), ignoring case, repeated spaces and whether an apostrophe is straight or curly. It never
+  takes just part of a word, a number or a listed denial: `doz` matches in `1doz`, but not `1st` in
+  `21st`, `w` in `w.o.` or `free` in `free from`. From left to right, the longest match wins, and
+  spoken words aren't looked up again.
+- **A brand, a name or a quantity** is heard as if `spoken` had been written there, as separate words.
+  A quantity is refused if it would be in either form.
+- **In a name,** a match's words move together, and so does whatever a denial keeps together as
+  written. An empty `spoken` leaves the words as they are. A `keep` of `next` or `previous` also ties
+  them to that neighboring word, even across punctuation.
+- **A warning** is explained, never reworded: "allergy warning, contains whey. whey means milk". Each
+  entry adds its sentence once, and its words count as a warning's in to-record.csv.
+- **Reports** show descriptions as written, and the old writer is judged on those. comparison.txt
+  gives each product's glossary lines, and the summary counts the entries that won a match.
+
+A bad entry stops the run, even if it matches nothing. It's one with:
+
+- an unknown `column` or `keep`, or a `written` that its column already has;
+- a `written` that doesn't start with a letter or a digit, or doesn't end with one or a period;
+- a `spoken` with anything but letters, spaces and apostrophes inside words;
+- an empty `spoken`, or a `keep`, outside the name;
+- a listed denial in `written`, unless `spoken` is empty or has one too; or
+- for the quantity, a known unit in `written`, or on either side a figure or a word used for numbers,
+  such as "two", "half", "point" or "minus", but not "dozen".
+
+Otherwise the glossary is taken at its word, so nothing notices `doz` spoken as "grams". With 5,000
+entries and a match in every cell, 100,000 products take about half as long again.
+
 ## Wording and its limits
 
 - Everything from the start of a name through its last "free" stays together, in the written order,
@@ -47,13 +86,15 @@ Products with no brand all count as one brand.
   or before a pause, as in `Nuts: No`, though not in `No. 5`.
 - "Without" stays with all the words that follow it in the name. Only the denials that are listed
   under "Proved" are known, so "nuts" may be moved away from "omits" or "lacks".
+- "Zero" keeps just one word, unless a list goes on from that word, so "nuts" can lead `Cookies zero
+  tree nuts`. A glossary entry for `tree nuts` keeps both words, but not a list that follows them.
 - In any column and either case, `w/o` and `w/out` are the word "without", and `w/` before a space
   is "with". That doesn't apply if a letter, a digit or a slash comes directly before the `w`, or
   directly after `w/o` or `w/out`, so `w/oats` and `5% w/w` are said with "slash". Nor does it if an
   apostrophe, straight or curly, and then a letter directly follow `w/o` or `w/out`, so `w/O'Brien`
   is "w slash obrien". The reports show each description as it was written.
 - In a warning, the dash in `Contains: -2% milk` is a bullet, and is heard as a pause. The one in
-  `Keep at -18°C` is "minus".
+  `Keep at -18°C` is "minus", and so is the first in `-2-3% milk`.
 - Speech is American English.
 - Words that are spelled differently count as different sounds, so products that differ only by
   "flour" and "flower" aren't reported as sounding the same.
@@ -106,8 +147,11 @@ and nothing is refused. The amounts on both sides move together.
   exactly at any length. Reading them and their units is only tested, and so is that a dash is then
   "to", "dash" or refused.
 - **The order of an announcement.** Whatever else is on the list, the sentences composed for a
-  product have each of its words as often as it's listed, and add only "allergy warning". The
-  quantity and the warning are each whole and in order.
+  product have each of its words as often as it's listed, and add only "allergy warning" and a
+  glossary's explanations. The quantity and the warning are each whole and in order, and the
+  explanations come directly after the warning.
+- **A glossary's ties.** Words of a name that have been tied stay together and in order in those
+  sentences. Finding the matches, and choosing the words to tie, is only tested.
 - **Denials.** In those sentences, these stay together and in order: a name from its start through
   any "free", "dairyfree" or closing "no"; a name to its end from any "no", "not", "doesn't",
   "never", "without", "sans", "excludes", "excluding", "may", "free from" or "free of"; and "no added
@@ -139,10 +183,14 @@ panic.
   - outside the quantity, whether a point is a decimal one, after anything but a space, a digit, an
     opening bracket, a separator or a sign;
   - whether a quote mark is inches or feet, and whether `m` or `x` is "meters" or "times".
+
+  With a glossary, it follows the warning as it was written, and the other three as they were
+  reworded. A reworded quantity has to have the same figures as the written one.
 - The old C reader reads the new file, and each transcript has to match the sentences letter for
   letter. Accents, spaces and pauses aren't compared.
 
 **Only tested:** the C code, which runs in a sandbox; reading the command line and the CSV files;
+which glossary entries are refused, where they match, and what words they put in or add;
 which quantities are refused as ambiguous or negative; which words are moved forward; the pauses that
 are played; that the phrases are the fewest; the layout of same-sound.txt, and the other reports; that
 the check above raises no false alarm; and that a crash or a second run at the same time never leaves
