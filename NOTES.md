@@ -1,12 +1,9 @@
 # Notes
 
 ## Open questions
-- Should a list go on from a match that "zero" keeps? "Zero" stays as built, and looks for a list
-  only after its one word. So with an entry for `tree nuts`, "soy" can still lead
-  `Cookies zero tree nuts, soy`.
-- Are `free:`, "free from", "free of", "no added sugar" and "no added salt" each one listed denial?
-  They're taken to be, so `Nut Free` doesn't match in `Nut Free: Cookies`, nor `sugar` in
-  `no added sugar`, even in a warning.
+- May a repeated brand be parted from a later "free"? Rule 7 says no, and `Almond, Soy Free Bar` by
+  `Almond` needs that. So `Hillside Nut Free Bar` is "hillside nut free bar", and "nut free" can't
+  come before the brand, as it can for that brand's `Nut Free Bar`.
 
 ## Rules that must always hold
 1. I hear every word of a product's allergy warning, in the order that it was written.
@@ -30,6 +27,8 @@
     keep, whatever else is on the list.
 15. Whatever the glossary says, I hear the whole written warning unbroken, and every number of the
     quantity unchanged.
+16. I hear every product's whole brand, with its words together and in order.
+17. If no name on a list repeats its brand, the rules about repeats change none of its files.
 
 ## Other rules
 **Input**
@@ -88,6 +87,20 @@
   and also `fl` and `fluid`. The words used for numbers are those that the program says numbers with,
   apart from "and".
 - An explanation is one sentence, so a period inside `written` isn't heard there: "veg oil means soy".
+
+**A name that repeats its brand**
+- A name repeats its brand if, as spoken, it starts with all of the brand's words. Just one copy is
+  heard, and the repeat doesn't count when names are compared. A name that's only its brand is similar
+  to every other name of that brand.
+- The brand column's copy is the one that's heard, with its pauses, unless a denial or a glossary ties
+  words of the name's copy. Then the name's is heard.
+- If that copy is tied to the next word, it stays at the start of the name, and moves with that word.
+  So it does if it ends in "non", or in a number that a unit, or "to", "dash", "times" or "slash" and
+  another number, goes on from: `100% Juice` by `100` is "one hundred percent juice".
+- A whole number counts as one in words too, so `Twenty-One Grain` doesn't repeat `20`. Nor does `80's`
+  or `80s` repeat `80`, or `-18` repeat `Minus`. `7Up` does repeat `7`.
+- `Hillside Ketchup` and that brand's `Ketchup` are reported as sounding the same, unless a quantity or
+  a warning tells them apart.
 
 **Similar products**
 - Two products are similar if they have the same brand, and share at least half of the words of the
