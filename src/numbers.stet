@@ -206,3 +206,10 @@ pub fn say_whole(digits: Str) -> List<Text> {
 }
 
 pub fn is_number_word(word: Str) -> Bool { Word.from_name(word) is not none }
+
+// Whether two words are heard as parts of one number, as "twenty one" are but not "seven eleven".
+pub fn are_one_number(first: Str, second: Str) -> Bool {
+  before = Word.from_name(first) else return false
+  after = Word.from_name(second) else return false
+  (before.value, after.value) is (20..=90, 1..=9) or max(before.value, after.value) >= 100
+}
