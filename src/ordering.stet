@@ -53,8 +53,8 @@ fn mark_names(all: [Product], brand: [Int], clips: Inventory, edit leads: [Lead]
     if brand.has(at) or is_marked(all, old leads, at) { is_marked(all, leads, at) }
   }
 
-  groups = grouped(all, brand, product => product.name)
-  names = groups.map(group => pieces.cut(all[group[0]].wording.name, clips))
+  groups = grouped(all, brand, product => product.title().name)
+  names = groups.map(group => pieces.cut(all[group[0]].wording.title().name, clips))
   for index, chosen in similar.leading_pieces(names) {
     invariant every at in 0..all.size {
       if is_marked(all, old leads, at) { is_marked(all, leads, at) }

@@ -1,19 +1,11 @@
-import ./samples { listed, recorded }
-import ./voice
+import ./samples { listed, punctuated, recorded }
 
 // Each row is a brand, a name, a quantity and a warning.
 fn ordered(rows: [Text]) -> List<Script> {
   scripts(listed(List.filled_by(rows.size, at => "{at},{rows[at]}\n").join("")), recorded(""))
 }
 
-fn said(rows: [Text]) -> List<Text> {
-  ordered(rows).map(sentences => {
-    sentences
-      .filter(sentence => not sentence.is_empty())
-      .map(sentence => voice.clauses(sentence).map(clause => clause.words.join(" ")).join(", "))
-      .join(". ")
-  })
-}
+fn said(rows: [Text]) -> List<Text> { ordered(rows).map(punctuated) }
 
 test "the flavor leads, and the size too if there are several" {
   expect said(["Acme,Soup tomato,1 l,", "Acme,Soup tomato,2 l,", "Acme,Soup leek,3 l,Milk"]) == [

@@ -3,6 +3,7 @@ import ./explaining
 import ./glossary { Column, Glossary }
 import ./keeping
 import ./matching
+import ./repeats { Title }
 import ./rewording
 import ./sheet { Mistake }
 import ./tokens { Spelled }
@@ -23,6 +24,7 @@ pub data Wording {
   explanations: List<Term> = [],  // What a glossary adds after the warning.
 }
 
+pub fn Wording.title(self) -> Title { Title(@brand, @name) }
 pub fn Wording.explained_warning(self) -> List<Term> { @warning + @explanations }
 
 pub data Product {

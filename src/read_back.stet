@@ -32,6 +32,7 @@ fn is_true_to(product: Product, announcement: Announcement, transcript: Transcri
       == script.plain(product.wording).map(letters_of).join("").bytes.sorted()
     and heard.contains(letters_of(product.wording.explained_warning()))
     and heard.contains(letters_of(product.wording.quantity))
+    and heard.contains(letters_of(product.wording.brand))
 }
 
 fn is_worded_in_full(product: Product) -> Bool {

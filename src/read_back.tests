@@ -43,3 +43,12 @@ test "a number that's changed as a quantity is reworded is caught" {
   product = Product { ..listed("1,,Eggs,{spoken},")[0], description }
   expect is_worded_in_full(product) == (spoken == "1.5 dozen")
 }
+
+test "a brand whose words are parted is caught" {
+  all = listed("1,Brook Farm,Brook Farm Eggs,,\n")
+  text = each("brook farm eggs", "brook eggs farm")
+  composed = announce.compose(all, recorded(""))[0]
+  announcement = Announcement { ..composed, script: [wording.terms(text)] }
+  expect is_faithful(all, [announcement], [Transcript { barcode: 1, text }])
+    == (text == "brook farm eggs")
+}

@@ -1,5 +1,6 @@
-// Finds a brand that's repeated at the start of its product's name.
+// Finds a brand that's repeated at the start of its product's name, and chooses the copy to say.
 import ./numbers
+import ./pieces
 import ./quantities
 import ./wording { Term }
 
@@ -38,3 +39,34 @@ fn find(brand: [Term], name: [Term]) -> Repeat? {
 }
 
 pub fn is_repeated(brand: [Term], name: [Term]) -> Bool { find(brand, name) is not none }
+
+// Whether the rest of a name would mislead on its own, as that of Non-Dairy and 6-12 Months would.
+fn needs_term_before(before: Term, rest: [Term]) -> Bool {
+  if rest is [sign, next, ..] and before.is_number and next.is_number {
+    return sign.words is ["to" | "dash" | "times" | "slash"]
+  }
+
+  before.words == ["non"]
+}
+
+// What's said of a product's brand and name.
+pub data Title {
+  brand: List<Term>,  // It's empty if the brand is said as the start of the name.
+  name: List<Term>,
+}
+
+// Leaves out one copy of a repeated brand. The name's can't go if any of it is tied to a neighbor,
+// since Nut Free Bar by Nut would then be "nut. free bar".
+pub fn Title.new(brand: [Term], name: [Term]) -> Title {
+  Repeat { size, ends_inside_term } = find(brand, name) else return Title { brand, name }
+  denied = pieces.denial_bonds(name)
+  is_tied = List.filled_by(name.size, at => denied[at] or name[at].is_kept)
+  if size < name.size
+      and (ends_inside_term or is_tied[size] or needs_term_before(name[size - 1], name[size..])) {
+    var whole = copy name
+    for at in 1..=size { whole[at].is_kept = true }
+    return Title { brand: [], name: whole }
+  }
+
+  Title { brand: if is_tied[..size].has(true) { name[..size] } else { brand }, name: name[size..] }
+}

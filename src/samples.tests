@@ -2,6 +2,8 @@
 import ./glossary { Glossary }
 import ./inventory { Inventory }
 import ./products { Product }
+import ./script { Script }
+import ./voice
 
 // The letters are clips 1 to 26, and the phrases, which commas separate, start at 100.
 pub fn clip_sheet(phrases: Str) -> Text {
@@ -24,4 +26,12 @@ pub fn listed(rows: Str) -> List<Product> {
 
 pub fn listed_with(entries: Str, rows: Str) -> List<Product> {
   products.parse("barcode,brand,name,quantity,warning\n{rows}", glossary_of(entries))
+}
+
+// Shows a script, with a period between its sentences and a comma for any other pause.
+pub fn punctuated(sentences: Script) -> Text {
+  sentences
+    .filter(sentence => not sentence.is_empty())
+    .map(sentence => voice.clauses(sentence).map(clause => clause.words.join(" ")).join(", "))
+    .join(". ")
 }

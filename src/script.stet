@@ -1,6 +1,7 @@
 // Puts a product's words in the order in which they're announced.
 import ./denials
 import ./products { Wording }
+import ./repeats { Title }
 import ./wording { Term }
 
 // The sentences of an announcement. Some may be empty.
@@ -62,7 +63,8 @@ pub fn plain(product: Wording) -> Script {
   claim result.has(product.quantity) and result.has(warning_sentence(product.explained_warning()))
   claim is_safe(result, product)
 
-  [product.brand, product.name, product.quantity, warning_sentence(product.explained_warning())]
+  Title { brand, name } = product.title()
+  [brand, name, product.quantity, warning_sentence(product.explained_warning())]
 }
 
 // A piece of a name, and whether it's said before the brand.
@@ -109,7 +111,7 @@ pub fn reordered(product: Wording, lead: Lead) -> Script {
   claim if is_safe_cut(lead.name, product.name) { is_safe(result, product) }
 
   var front: Script = [gather(lead.name, true)]
-  var back: Script = [product.brand, gather(lead.name, false)]
+  var back: Script = [product.title().brand, gather(lead.name, false)]
   spec leading = front[0]
   spec trailing = back[1]
   if lead.quantity { front.push(product.quantity) } else { back.push(product.quantity) }
