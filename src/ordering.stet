@@ -3,6 +3,7 @@ import ./clashes
 import ./inventory { Inventory }
 import ./pieces
 import ./products { Product, Wording }
+import ./repeats { Title }
 import ./script { Lead, Piece, Script }
 import ./similar
 import ./wording { words_of }
@@ -53,9 +54,11 @@ fn mark_names(all: [Product], brand: [Int], clips: Inventory, edit leads: [Lead]
     if brand.has(at) or is_marked(all, old leads, at) { is_marked(all, leads, at) }
   }
 
-  groups = grouped(all, brand, product => product.title().name)
-  names = groups.map(group => pieces.cut(all[group[0]].wording.title().name, clips))
-  for index, chosen in similar.leading_pieces(names) {
+  groups = grouped(all, brand, product => Title { ..product.title(), brand: [] })
+  titles = groups.map(group => all[group[0]].wording.title())
+  names = titles.map(title => pieces.cut(title.name, clips))
+  compared = List.filled_by(names.size, at => titles[at].own_pieces(names[at]))
+  for index, chosen in similar.leading_pieces(compared) {
     invariant every at in 0..all.size {
       if is_marked(all, old leads, at) { is_marked(all, leads, at) }
     }
@@ -75,7 +78,7 @@ fn mark_names(all: [Product], brand: [Int], clips: Inventory, edit leads: [Lead]
 fn mark_twins(all: [Product], brand: [Int], edit leads: [Lead]) {
   claim every at, lead in leads { lead.name == (old leads)[at].name }
 
-  for twins in grouped(all, brand, product => words_of(product.name)) {
+  for twins in grouped(all, brand, product => product.title().own_words()) {
     sizes = grouped(all, twins, product => words_of(product.quantity))
     for size in sizes {
       warnings = grouped(all, size, product => words_of(product.explained_warning()))

@@ -206,3 +206,10 @@ test "zero keeps the next word, and the rest of the name just if a list goes on 
     expect is_heard_whole("{start}{link}tree nuts")
   }
 }
+
+test "a name is the same with its brand and without, whichever copy is heard" {
+  expect said(["Acme,Acme Nut Free Bar,1 l,", "Acme,Nut Free Bar,2 l,"])
+    == ["one liter. acme nut free bar", "two liters. acme. nut free bar"]
+  expect said(["Acme,Acme: Pie,,Milk", "Acme,Pie,,"])
+    == ["allergy warning, milk. acme. pie", "acme. pie"]
+}

@@ -49,10 +49,17 @@ fn needs_term_before(before: Term, rest: [Term]) -> Bool {
   before.words == ["non"]
 }
 
+// The rest of a name, as it would be if it had been listed with no repeat.
+fn after_repeat(name: [Term], size: Int) -> List<Term> {
+  if size == 0 or size == name.size { return name[size..] }
+  [Term { ..name[size], gap: :space, is_kept: false }] + name[size + 1..]
+}
+
 // What's said of a product's brand and name.
 pub data Title {
   brand: List<Term>,  // It's empty if the brand is said as the start of the name.
   name: List<Term>,
+  repeat_size: Int = 0,  // How many of that name's terms are the brand's.
 }
 
 // Leaves out one copy of a repeated brand. The name's can't go if any of it is tied to a neighbor,
@@ -65,8 +72,18 @@ pub fn Title.new(brand: [Term], name: [Term]) -> Title {
       and (ends_inside_term or is_tied[size] or needs_term_before(name[size - 1], name[size..])) {
     var whole = copy name
     for at in 1..=size { whole[at].is_kept = true }
-    return Title { brand: [], name: whole }
+    return Title { brand: [], name: whole, repeat_size: size }
   }
 
-  Title { brand: if is_tied[..size].has(true) { name[..size] } else { brand }, name: name[size..] }
+  chosen = if is_tied[..size].has(true) { name[..size] } else { brand }
+  Title { brand: chosen, name: after_repeat(name, size) }
+}
+
+// The words that decide whether two names are the same.
+pub fn Title.own_words(self) -> List<Text> { wording.words_of(@name[@repeat_size..]) }
+
+// The pieces of the name, as they're compared with other names.
+pub fn Title.own_pieces(self, take all: List<List<Term>>) -> List<List<Term>> {
+  if @repeat_size > 0 { all[0] = after_repeat(all[0], @repeat_size) }
+  all
 }

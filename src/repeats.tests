@@ -85,3 +85,18 @@ test "a brand that's said in the name moves whole" {
   expect heard("Acme", ["Acme Nut Free Oat Bar", "Acme Nut Free Rye Bar"])
     == ["oat. acme nut free, bar", "rye. acme nut free, bar"]
 }
+
+test "a repeat doesn't make names similar, or tell them apart" {
+  expect heard("Acme", ["Acme Mustard", "Acme Baked Beans"])
+    == ["acme. mustard", "acme. baked beans"]
+  expect heard("Acme", ["Acme Sugarfree Mint Gum", "Acme Sugarfree Plum Jam"])
+    == ["acme sugarfree mint gum", "acme sugarfree plum jam"]
+  expect heard("Acme", ["Acme Nut Free Oat Bar", "Nut Free Rye Bar"])
+    == ["oat. acme nut free, bar", "rye. acme. nut free, bar"]
+}
+
+test "a name that's listed with its brand and without is only one rival" {
+  start = each("Soft", "Nutfree")
+  names = ["Red Oat Pie", "Red", "Oat", "Red Pie"].map(end => "{start} {end}")
+  expect heard("Acme", names + ["Acme - {start} Oat"])[..4] == heard("Acme", names)
+}

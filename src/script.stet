@@ -63,7 +63,7 @@ pub fn plain(product: Wording) -> Script {
   claim result.has(product.quantity) and result.has(warning_sentence(product.explained_warning()))
   claim is_safe(result, product)
 
-  Title { brand, name } = product.title()
+  Title { brand, name, .. } = product.title()
   [brand, name, product.quantity, warning_sentence(product.explained_warning())]
 }
 

@@ -66,8 +66,10 @@ pub fn leading_pieces(names: [List<List<Term>>]) -> List<List<Bool>> {
   var numbers = Map<List<Text>, Int>(), all = List<Name>()
   for name in names { all.push(numbered(name, edit numbers)) }
 
-  var users = List.filled(numbers.size, List<Int>())
+  // A name that's listed both with its brand and without is only one rival.
+  var users = List.filled(numbers.size, List<Int>()), seen = Set<List<Term>>()
   for at, name in all {
+    if not seen.add(names[at].flat_map(piece => piece)) { continue }
     for term in name.telling { users[term].push(at) }
   }
 
