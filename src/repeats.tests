@@ -100,3 +100,10 @@ test "a name that's listed with its brand and without is only one rival" {
   names = ["Red Oat Pie", "Red", "Oat", "Red Pie"].map(end => "{start} {end}")
   expect heard("Acme", names + ["Acme - {start} Oat"])[..4] == heard("Acme", names)
 }
+
+test "a name that's only its brand is similar to every other" {
+  expect heard("Acme", ["Acme", "Acme Cherry", "Baked Beans", "Acme Plus"])
+    == ["acme", "cherry. acme", "baked beans. acme", "plus. acme"]
+  expect heard("Acme", ["Acme", "Acme Pea Soup", "Leek Soup"])
+    == ["acme", "pea. acme. soup", "leek. acme. soup"]
+}

@@ -73,6 +73,9 @@ pub fn leading_pieces(names: [List<List<Term>>]) -> List<List<Bool>> {
     for term in name.telling { users[term].push(at) }
   }
 
+  // A name that was only its brand is similar to every other.
+  only_brand = all.find_where(name => name.terms.is_empty())
+
   // A name only meets those that it shares a word with. `shared` is all zeros between names.
   var shared = List.filled(all.size, 0), leads = List<List<Bool>>()
   for name in all {
@@ -84,7 +87,9 @@ pub fn leading_pieces(names: [List<List<Term>>]) -> List<List<Bool>> {
       }
     }
 
-    leads.push(choose(name, all, met.filter(other => are_similar(name, all[other], shared[other]))))
+    var rivals = met.filter(other => are_similar(name, all[other], shared[other]))
+    if only_brand is some(other) { rivals.push(other) }
+    leads.push(choose(name, all, rivals))
     for other in met { shared[other] = 0 }
   }
 
