@@ -213,3 +213,29 @@ test "a name is the same with its brand and without, whichever copy is heard" {
   expect said(["Acme,Acme: Pie,,Milk", "Acme,Pie,,"])
     == ["allergy warning, milk. acme. pie", "acme. pie"]
 }
+
+test "a repeated brand is heard once and whole, and so is each denial" (
+  first: (LabelWord, Separator),
+  second: (LabelWord, Separator)?,
+  ends: List<Label>,
+) {
+  var start: List<(LabelWord, Separator)> = [first]
+  if second is some(part) { start.push(part) }
+  brand = start.map(((word, _)) => word.spoken).join(" ")
+  labels = ends.map(end => Label { parts: start + end.parts })
+  for index, sentences in ordered(labels.map(label => label.row().replace("Acme", brand))) {
+    name = labels[index].words()
+    heard = sentences.map(words_of)
+    expect script.words_of(sentences).sorted() == name.sorted()
+    expect heard.any(sentence => sentence.starts_with(name[..start.size]))
+    for at, word in name {
+      if word == "free" {
+        expect heard.any(sentence => sentence.starts_with(name[..=at]))
+      }
+
+      if word is "no" | "not" | "without" {
+        expect heard.any(sentence => sentence.ends_with(name[at..]))
+      }
+    }
+  }
+}
