@@ -93,7 +93,7 @@
   heard, and the repeat doesn't count when names are compared. A name that's only its brand is similar
   to every other name of that brand.
 - The brand column's copy is the one that's heard, with its pauses, unless a denial or a glossary ties
-  words of the name's copy. Then the name's is heard.
+  words of the name's copy, or they differ as `21` and `Twenty, One` do. Then the name's is heard.
 - If that copy is tied to the next word, it stays at the start of the name, and moves with that word.
   So it does if it ends in "non", or in a number that a unit, or "to", "dash", "times" or "slash" and
   another number, goes on from: `100% Juice` by `100` is "one hundred percent juice".

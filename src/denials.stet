@@ -67,7 +67,7 @@ pub spec fn is_tied_by_denial(name: [Term], at: Int) -> Bool {
   (any later in 0..name.size { later >= at and denies_the_start(name, later) })
     or (any earlier in 0..at { denies_the_rest(name, earlier) })
     or (name.get(at - 1) is some(term) and is_written_zero(term))
-    or (starts_no_added(name, at - 1) and name[at - 1].words == ["no"])
+    or starts_no_added(name, at - 1)
     or (starts_no_added(name, at - 2) and name[at - 1].words == ["added"])
 }
 
@@ -132,6 +132,80 @@ pub proof fn whole_pieces_keep_them(name: [Term], pieces: [List<Term>], sentence
     if pieces.first_where(each => says_unbroken(each, name[start..end])) is some(piece) {
       if sentences.first_where(each => says_unbroken(each, piece)) is some(sentence) {
         unbroken_within(sentence, piece, name[start..end])
+      }
+    }
+  }
+}
+
+// Whether some terms are the end of a name, with the same pauses between them and no fewer ties.
+pub spec fn is_end_of(name: [Term], rest: [Term]) -> Bool {
+  rest.size <= name.size and every at, term in rest {
+    listed = name[name.size - rest.size + at]
+    term.words == listed.words
+      and term.is_number == listed.is_number
+      and term.is_punctuated_denial == listed.is_punctuated_denial
+      and (at == 0 or (term.gap == listed.gap and (term.is_kept or not listed.is_kept)))
+  }
+}
+
+// Whether a name is split where nothing is tied, and a sentence has the runs before that place.
+pub spec fn is_safe_split(name: [Term], sentence: [Term], rest: [Term]) -> Bool {
+  from = name.size - rest.size
+  is_end_of(name, rest)
+    and (from == 0 or from == name.size or not is_tied(name, from))
+    and every start in 0..from {
+      every end in 0..=from {
+        if is_tied_run(name, start, end) { says_at(sentence, name[start..end], start) }
+      }
+    }
+}
+
+proof fn end_has_same_denial(name: [Term], rest: [Term], at: Int) {
+  require is_end_of(name, rest), 0 <= at < rest.size
+  claim denies_the_rest(rest, at) == denies_the_rest(name, name.size - rest.size + at)
+  claim denies_the_start(rest, at) == denies_the_start(name, name.size - rest.size + at)
+}
+
+proof fn end_has_its_tie(name: [Term], rest: [Term], from: Int, at: Int) {
+  require is_end_of(name, rest), from == name.size - rest.size, from < at < name.size
+  require from == 0 or not is_tied(name, from), is_tied(name, at)
+  claim is_tied(rest, at - from)
+
+  prove every other in from..name.size {
+    denies_the_rest(rest, other - from) == denies_the_rest(name, other)
+      and denies_the_start(rest, other - from) == denies_the_start(name, other)
+  } by {
+    end_has_same_denial(name, rest, other - from)
+  }
+}
+
+pub proof fn safe_split_keeps_them(
+  name: [Term],
+  sentence: List<Term>,
+  rest: [Term],
+  sentences: [List<Term>],
+) {
+  require is_safe_split(name, sentence, rest), sentences.has(sentence), are_kept(rest, sentences)
+  claim are_kept(name, sentences)
+
+  from = name.size - rest.size
+  prove every start in 0..name.size {
+    every end in 0..=name.size {
+      if is_tied_run(name, start, end) { has_unbroken(sentences, name[start..end]) }
+    }
+  } by {
+    if start < from {
+      prove says_at(sentence, name[start..end], start)
+    } else {
+      prove every at in start - from + 1..end - from { is_tied(rest, at) } by {
+        end_has_its_tie(name, rest, from, from + at)
+      }
+
+      run = rest[start - from..end - from]
+      prove is_tied_run(rest, start - from, end - from)
+      prove says_at(run, name[start..end], 0)
+      if sentences.first_where(each => says_unbroken(each, run)) is some(found) {
+        unbroken_within(found, run, name[start..end])
       }
     }
   }

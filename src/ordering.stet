@@ -46,7 +46,8 @@ fn grouped<K: Key + Owned + Copy>(
 
 // Whether a product has been given the pieces of its own name.
 spec fn is_marked(all: [Product], leads: [Lead], at: Int) -> Bool {
-  0 <= at < min(all.size, leads.size) and script.is_safe_cut(leads[at].name, all[at].wording.name)
+  0 <= at < min(all.size, leads.size)
+    and script.is_safe_cut(leads[at].name, all[at].wording.title().name)
 }
 
 fn mark_names(all: [Product], brand: [Int], clips: Inventory, edit leads: [Lead]) {
@@ -69,7 +70,7 @@ fn mark_names(all: [Product], brand: [Int], clips: Inventory, edit leads: [Lead]
 
     name = List.filled_by(chosen.size, at => Piece { terms: names[index][at], leads: chosen[at] })
     proof flat_map_same(name, piece => piece.terms, names[index], piece => piece)
-    prove script.is_safe_cut(name, all[groups[index][0]].wording.name)
+    prove script.is_safe_cut(name, all[groups[index][0]].wording.title().name)
     for at in groups[index] { leads[at].name = name }
   }
 }
@@ -92,7 +93,7 @@ fn mark_twins(all: [Product], brand: [Int], edit leads: [Lead]) {
 
 // If the leading words were first already, more pauses wouldn't help.
 fn script_for(product: Wording, lead: Lead) -> Script {
-  claim if script.is_safe_cut(lead.name, product.name) { script.is_safe(result, product) }
+  claim if script.is_safe_cut(lead.name, product.title().name) { script.is_safe(result, product) }
 
   listed = script.plain(product)
   moved = script.reordered(product, lead)

@@ -46,7 +46,7 @@ fn are_bound(first: Term, second: Term) -> Bool {
 }
 
 fn denies_next_word(term: Term) -> Bool {
-  term.words == ["no"] or (term.words == ["zero"] and not term.is_number)
+  starts(term) == "no" or (term.words == ["zero"] and not term.is_number)
 }
 
 fn list_goes_on(name: [Term], at: Int) -> Bool {

@@ -1,8 +1,9 @@
 // Finds a brand that's repeated at the start of its product's name, and chooses the copy to say.
+import ./denials
 import ./numbers
 import ./pieces
 import ./quantities
-import ./wording { Term }
+import ./wording { Term, said, says_first }
 
 // Whether two terms are heard as one word or number, as those of 80's, -18 and "twenty one" are.
 fn are_heard_as_one(first: Term, second: Term) -> Bool {
@@ -16,29 +17,43 @@ fn are_heard_as_one(first: Term, second: Term) -> Bool {
 data Repeat { size: Int, ends_inside_term: Bool }
 
 fn find(brand: [Term], name: [Term]) -> Repeat? {
-  var at = 0, said = 0
-  for term in brand {
-    for word in term.words {
-      if (try name.get(at)).words[said] != word { return none }
-      said += 1
-      if said == name[at].words.size {
-        at += 1
-        said = 0
+  claim if result is some(found) {
+    0 <= found.size <= name.size
+      and says_first(name, brand)
+      and (found.size == name.size or says_first(name[..=found.size], brand))
+      and if found.ends_inside_term {
+        found.size < name.size
+      } else {
+        said(name[..found.size]) == said(brand)
       }
-    }
   }
 
-  if said > 0 {
-    next = name[at].words[said]
+  words = wording.words_of(brand)
+  var size = 0, left = words[..]
+  while name.get(size) is some(term) and left.starts_with(term.words) {
+    invariant 0 <= size <= name.size and said(name[..size]) + left == words
+
+    left = left[term.words.size..]
+    size += 1
+  }
+
+  if not left.is_empty() {
+    partial = (try name.get(size)).words
+    if not partial.starts_with(left) { return none }
+    next = partial[left.size]
     if next == "and" or quantities.is_used_for_numbers(next) { return none }
-  } else if at == 0 or (at < name.size and are_heard_as_one(name[at - 1], name[at])) {
+  } else if size == 0 or (size < name.size and are_heard_as_one(name[size - 1], name[size])) {
     return none
   }
 
-  Repeat { size: at, ends_inside_term: said > 0 }
+  Repeat { size, ends_inside_term: not left.is_empty() }
 }
 
-pub fn is_repeated(brand: [Term], name: [Term]) -> Bool { find(brand, name) is not none }
+pub fn is_repeated(brand: [Term], name: [Term]) -> Bool {
+  claim if result { says_first(name, brand) }
+
+  find(brand, name) is not none
+}
 
 // Whether the rest of a name would mislead on its own, as that of Non-Dairy and 6-12 Months would.
 fn needs_term_before(before: Term, rest: [Term]) -> Bool {
@@ -62,9 +77,22 @@ pub data Title {
   repeat_size: Int = 0,  // How many of that name's terms are the brand's.
 }
 
+// Whether a title has the whole brand, and parts no tied words, of the product that was listed.
+pub spec fn Title.is_true_to(self, brand: [Term], name: [Term]) -> Bool {
+  denials.is_safe_split(name, @brand, @name)
+    and (said(@brand) == said(brand)
+      or (denials.is_tied_run(@name, 0, @repeat_size + 1)
+        and says_first(@name[..=@repeat_size], brand)))
+}
+
 // Leaves out one copy of a repeated brand. The name's can't go if any of it is tied to a neighbor,
 // since Nut Free Bar by Nut would then be "nut. free bar".
 pub fn Title.new(brand: [Term], name: [Term]) -> Title {
+  claim result.is_true_to(brand, name)
+  claim said(result.brand) + said(result.name)
+    == if is_repeated(brand, name) { said(name) } else { said(brand) + said(name) }
+  claim if not says_first(name, brand) { result == Title { brand, name } }
+
   Repeat { size, ends_inside_term } = find(brand, name) else return Title { brand, name }
   denied = pieces.denial_bonds(name)
   is_tied = List.filled_by(name.size, at => denied[at] or name[at].is_kept)
@@ -75,7 +103,9 @@ pub fn Title.new(brand: [Term], name: [Term]) -> Title {
     return Title { brand: [], name: whole, repeat_size: size }
   }
 
-  chosen = if is_tied[..size].has(true) { name[..size] } else { brand }
+  // The brand's own pauses mustn't come between tied words, or inside a number.
+  is_alike = brand.size == size and every at in 0..size { brand[at].words == name[at].words }
+  chosen = if is_alike and not is_tied[..size].has(true) { brand } else { name[..size] }
   Title { brand: chosen, name: after_repeat(name, size) }
 }
 

@@ -43,11 +43,12 @@ fn heard(brand: Str, names: [Text], entries: Str = "") -> List<Text> {
   ordering.scripts(listed_with(sheet, rows), recorded("")).map(punctuated)
 }
 
-test "just one copy is left out, and the brand keeps its own pauses" {
+test "just one copy is left out, and the brand keeps its own pauses outside a number" {
   expect heard("Bon", ["Bon Bon Mix"]) == ["bon. bon mix"]
   expect heard("Brook Farm", ["Brook, Farm-Eggs"]) == ["brook farm. eggs"]
   expect heard("Fizz-Up", ["Fizz Up"]) == ["fizz up"]
   expect heard("365", ["365 Milk"]) == ["three hundred sixty five. milk"]
+  expect heard("Twenty, One", ["21 Grain"]) == ["twenty one. grain"]
 }
 
 test "the name's copy is the one that's heard if a denial may be about it, or starts in it" {

@@ -2,12 +2,10 @@
 import ./denials
 import ./products { Wording }
 import ./repeats { Title }
-import ./wording { Term }
+import ./wording { Term, said, says_first }
 
 // The sentences of an announcement. Some may be empty.
 pub type Script = List<List<Term>>
-
-spec fn said(terms: [Term]) -> [Text] { terms.flat_map(term => term.words) }
 
 spec fn introduced(warning: [Term]) -> [Text] {
   if warning.is_empty() { [] } else { ["allergy", "warning"] + said(warning) }
@@ -18,11 +16,13 @@ spec fn gives_warning(sentence: [Term], warning: [Term]) -> Bool {
     and denials.says_at(sentence, warning, sentence.size - warning.size)
 }
 
-// All that's asked of the order of an announcement (rules 1, 2, 5, 7, 8, 13 and 14 in NOTES.md).
+// All that's asked of the order of an announcement (rules 1, 2, 5, 7, 8, 13, 14 and 16 in
+// NOTES.md).
 pub spec fn is_safe(sentences: Script, product: Wording) -> Bool {
   opaque
 
   has_every_word(sentences, product)
+    and has_whole_brand(sentences, product.brand)
     and sentences.has(product.quantity)
     and (any sentence in sentences {
       gives_warning(sentence, product.warning + product.explanations)
@@ -30,11 +30,17 @@ pub spec fn is_safe(sentences: Script, product: Wording) -> Bool {
     and denials.are_kept(product.name, sentences)
 }
 
-// Each word is said as often as it's listed, and no other word is.
+spec fn has_whole_brand(sentences: Script, brand: [Term]) -> Bool {
+  any sentence in sentences {
+    any start in 0..=sentence.size { says_first(sentence[start..], brand) }
+  }
+}
+
+// Each word is said as often as it's listed, less one copy of a repeated brand, and no other is.
 spec fn has_every_word(sentences: Script, product: Wording) -> Bool {
   is_permutation(
     sentences.flat_map(sentence => said(sentence)),
-    said(product.brand)
+    (if repeats.is_repeated(product.brand, product.name) { [] } else { said(product.brand) })
       + said(product.name)
       + said(product.quantity)
       + introduced(product.warning + product.explanations),
@@ -63,8 +69,16 @@ pub fn plain(product: Wording) -> Script {
   claim result.has(product.quantity) and result.has(warning_sentence(product.explained_warning()))
   claim is_safe(result, product)
 
-  Title { brand, name, .. } = product.title()
-  [brand, name, product.quantity, warning_sentence(product.explained_warning())]
+  title = product.title()
+  spec listed = title
+  sentences: Script = [
+    title.brand,
+    title.name,
+    product.quantity,
+    warning_sentence(product.explained_warning()),
+  ]
+  proof kept_title_is_enough(product, listed, sentences)
+  sentences
 }
 
 // A piece of a name, and whether it's said before the brand.
@@ -108,25 +122,29 @@ fn gather(name: [Piece], leads: Bool) -> List<Term> {
 pub fn reordered(product: Wording, lead: Lead) -> Script {
   // The quantity and the warning are only ever moved whole.
   claim result.has(product.quantity) and result.has(warning_sentence(product.explained_warning()))
-  claim if is_safe_cut(lead.name, product.name) { is_safe(result, product) }
+  claim if is_safe_cut(lead.name, product.title().name) { is_safe(result, product) }
 
   var front: Script = [gather(lead.name, true)]
   var back: Script = [product.title().brand, gather(lead.name, false)]
+  spec title = product.title()
   spec leading = front[0]
   spec trailing = back[1]
   if lead.quantity { front.push(product.quantity) } else { back.push(product.quantity) }
   warning = warning_sentence(product.explained_warning())
   if lead.warning { front.push(warning) } else { back.push(warning) }
   sentences = front + back
-  prove if is_safe_cut(lead.name, product.name) { has_every_word(sentences, product) } by {
+  prove if is_safe_cut(lead.name, title.name) { has_every_word(sentences, product) } by {
     sorting_pieces_keeps_words(lead.name)
-    prove is_permutation(said(leading) + said(trailing), said(product.name))
+    prove is_permutation(said(leading) + said(trailing), said(title.name))
   }
 
-  prove if is_safe_cut(lead.name, product.name) { denials.are_kept(product.name, sentences) } by {
+  prove if is_safe_cut(lead.name, title.name) {
+    denials.are_kept(product.name, sentences) and has_whole_brand(sentences, product.brand)
+  } by {
     prove sentences.has(leading) and sentences.has(trailing)
     prove every piece in lead.name { denials.has_unbroken(sentences, piece.terms) }
-    denials.whole_pieces_keep_them(product.name, lead.name.map(piece => piece.terms), sentences)
+    denials.whole_pieces_keep_them(title.name, lead.name.map(piece => piece.terms), sentences)
+    kept_title_is_enough(product, title, sentences)
   }
 
   sentences
@@ -140,4 +158,27 @@ proof fn sorting_pieces_keeps_words(name: [Piece]) {
       + name.filter(piece => piece.leads == false).flat_map(piece => said(piece.terms)),
     said(name.flat_map(piece => piece.terms)),
   )
+}
+
+proof fn kept_title_is_enough(product: Wording, title: Title, sentences: Script) {
+  require title.is_true_to(product.brand, product.name)
+  require sentences.has(title.brand), denials.are_kept(title.name, sentences)
+  claim denials.are_kept(product.name, sentences)
+  claim has_whole_brand(sentences, product.brand)
+
+  denials.safe_split_keeps_them(product.name, title.brand, title.name, sentences)
+  if said(title.brand) == said(product.brand) {
+    prove says_first(title.brand[0..], product.brand)
+  } else {
+    run = title.name[0..title.repeat_size + 1]
+    prove denials.has_unbroken(sentences, run)
+    prove every sentence in sentences {
+      every start in 0..=sentence.size {
+        if denials.says_at(sentence, run, start) { says_first(sentence[start..], product.brand) }
+      }
+    } by {
+      flat_map_same(sentence[start..start + run.size], term => term.words, run, term => term.words)
+      prove sentence[start..] == sentence[start..start + run.size] + sentence[start + run.size..]
+    }
+  }
 }

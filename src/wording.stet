@@ -176,6 +176,13 @@ pub fn terms_of(take all: List<Token>, context: Context) -> List<Term> {
   }
 }
 
+pub spec fn said(all: [Term]) -> [Text] { all.flat_map(term => term.words) }
+
+// Whether some terms start with all the words of others.
+pub spec fn says_first(all: [Term], start: [Term]) -> Bool {
+  said(start).size <= said(all).size and said(all)[..said(start).size] == said(start)
+}
+
 pub fn words_of(all: [Term]) -> List<Text> { all.flat_map(term => term.words) }
 
 // Whether a quantity could be read as two different amounts, as 1,5 l and 1 500 g could.
