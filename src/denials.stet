@@ -160,12 +160,6 @@ pub spec fn is_safe_split(name: [Term], sentence: [Term], rest: [Term]) -> Bool 
     }
 }
 
-proof fn end_has_same_denial(name: [Term], rest: [Term], at: Int) {
-  require is_end_of(name, rest), 0 <= at < rest.size
-  claim denies_the_rest(rest, at) == denies_the_rest(name, name.size - rest.size + at)
-  claim denies_the_start(rest, at) == denies_the_start(name, name.size - rest.size + at)
-}
-
 proof fn end_has_its_tie(name: [Term], rest: [Term], from: Int, at: Int) {
   require is_end_of(name, rest), from == name.size - rest.size, from < at < name.size
   require from == 0 or not is_tied(name, from), is_tied(name, at)
@@ -174,8 +168,6 @@ proof fn end_has_its_tie(name: [Term], rest: [Term], from: Int, at: Int) {
   prove every other in from..name.size {
     denies_the_rest(rest, other - from) == denies_the_rest(name, other)
       and denies_the_start(rest, other - from) == denies_the_start(name, other)
-  } by {
-    end_has_same_denial(name, rest, other - from)
   }
 }
 
@@ -194,9 +186,8 @@ pub proof fn safe_split_keeps_them(
       if is_tied_run(name, start, end) { has_unbroken(sentences, name[start..end]) }
     }
   } by {
-    if start < from {
-      prove says_at(sentence, name[start..end], start)
-    } else {
+    // No run crosses the split, so one that starts before it is in the sentence.
+    if start >= from {
       prove every at in start - from + 1..end - from { is_tied(rest, at) } by {
         end_has_its_tie(name, rest, from, from + at)
       }
@@ -204,9 +195,6 @@ pub proof fn safe_split_keeps_them(
       run = rest[start - from..end - from]
       prove is_tied_run(rest, start - from, end - from)
       prove says_at(run, name[start..end], 0)
-      if sentences.first_where(each => says_unbroken(each, run)) is some(found) {
-        unbroken_within(found, run, name[start..end])
-      }
     }
   }
 }

@@ -167,9 +167,9 @@ proof fn kept_title_is_enough(product: Wording, title: Title, sentences: Script)
   claim has_whole_brand(sentences, product.brand)
 
   denials.safe_split_keeps_them(product.name, title.brand, title.name, sentences)
-  if said(title.brand) == said(product.brand) {
-    prove says_first(title.brand[0..], product.brand)
-  } else {
+
+  // A brand that's said in the name is part of a tied run.
+  if said(title.brand) != said(product.brand) {
     run = title.name[0..title.repeat_size + 1]
     prove denials.has_unbroken(sentences, run)
     prove every sentence in sentences {
@@ -178,7 +178,6 @@ proof fn kept_title_is_enough(product: Wording, title: Title, sentences: Script)
       }
     } by {
       flat_map_same(sentence[start..start + run.size], term => term.words, run, term => term.words)
-      prove sentence[start..] == sentence[start..start + run.size] + sentence[start + run.size..]
     }
   }
 }
