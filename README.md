@@ -77,6 +77,22 @@ A bad entry stops the run, even if it matches nothing. It's one with:
 Otherwise the glossary is taken at its word, so nothing notices `doz` spoken as "grams". With 5,000
 entries and a match in every cell, 100,000 products take about half as long again.
 
+## A name that repeats its brand
+
+A name *repeats its brand* if it starts with all of the brand's words, as they're spoken after any
+glossary, ignoring pauses. Part of a word or a number doesn't count, so `Oatmeal` doesn't repeat `Oat`,
+nor `21 Grain Bread` `20`.
+
+- **The brand is heard once.** `Hillside Mustard` by `Hillside` is "hillside. mustard", and
+  `Bon Bon Mix` by `Bon` is "bon. bon mix".
+- **It stays in the name** if a denial or a glossary ties it to the next word. `Nut Free Bar` by `Nut`
+  is "nut free bar". Any later "free" ties it, as in "oat. hillside nut free, bar".
+- **The repeat doesn't count** in whether names are similar or the same, or in what tells them apart.
+  A name that's only its brand is similar to every other name of that brand, so "cherry" leads
+  `Fizz Up Cherry` beside `Fizz Up`.
+- **Reports** show descriptions as written, and a glossary entry counts as used in either copy.
+  to-record.csv only counts what's spelled in the new announcements.
+
 ## Wording and its limits
 
 - Everything from the start of a name through its last "free" stays together, in the written order,
@@ -87,7 +103,11 @@ entries and a match in every cell, 100,000 products take about half as long agai
 - "Without" stays with all the words that follow it in the name. Only the denials that are listed
   under "Proved" are known, so "nuts" may be moved away from "omits" or "lacks".
 - "Zero" keeps just one word, unless a list goes on from that word, so "nuts" can lead `Cookies zero
-  tree nuts`. A glossary entry for `tree nuts` keeps both words, but not a list that follows them.
+  tree nuts`. A glossary entry for `tree nuts` keeps both words, but not a list that follows them,
+  so "soy" can still lead `Cookies zero tree nuts, soy`.
+- A glossary can't match part of `free:`, "free from", "free of", "no added sugar" or "no added salt".
+  So `Nut Free` doesn't match in `Nut Free: Cookies`, nor `sugar` in `no added sugar`, even in a
+  warning.
 - In any column and either case, `w/o` and `w/out` are the word "without", and `w/` before a space
   is "with". That doesn't apply if a letter, a digit or a slash comes directly before the `w`, or
   directly after `w/o` or `w/out`, so `w/oats` and `5% w/w` are said with "slash". Nor does it if an
@@ -147,9 +167,12 @@ and nothing is refused. The amounts on both sides move together.
   exactly at any length. Reading them and their units is only tested, and so is that a dash is then
   "to", "dash" or refused.
 - **The order of an announcement.** Whatever else is on the list, the sentences composed for a
-  product have each of its words as often as it's listed, and add only "allergy warning" and a
-  glossary's explanations. The quantity and the warning are each whole and in order, and the
-  explanations come directly after the warning.
+  product have each of its words as often as it's listed, less one copy of a repeated brand, and add
+  only "allergy warning" and a glossary's explanations. The brand, the quantity and the warning are
+  each whole and in order, and the explanations come directly after the warning.
+- **A repeated brand.** A copy is only left out if the name starts with all of the brand's words. The
+  ties and denials below hold for the whole name, repeat included. That every repeat is found, and
+  that part of a number or of `80's` isn't taken for one, is only tested.
 - **A glossary's ties.** Words of a name that have been tied stay together and in order in those
   sentences. Finding the matches, and choosing the words to tie, is only tested.
 - **Denials.** In those sentences, these stay together and in order: a name from its start through
@@ -185,9 +208,10 @@ panic.
   - whether a quote mark is inches or feet, and whether `m` or `x` is "meters" or "times".
 
   With a glossary, it follows the warning as it was written, and the other three as they were
-  reworded. A reworded quantity has to have the same figures as the written one.
+  reworded. A reworded quantity has to have the same figures as the written one. It follows both
+  copies of a repeated brand, before one is left out.
 - The old C reader reads the new file, and each transcript has to match the sentences letter for
-  letter. Accents, spaces and pauses aren't compared.
+  letter, and have the whole brand. Accents, spaces and pauses aren't compared.
 
 **Only tested:** the C code, which runs in a sandbox; reading the command line and the CSV files;
 which glossary entries are refused, where they match, and what words they put in or add;
