@@ -164,34 +164,42 @@ and nothing is refused. The amounts on both sides move together.
   multipack changes no digit, point or comma. Finding the pairs, their units and words such as "cans"
   is only tested, and so is that each is then said or refused as it was classed.
 - **Other ranges.** Two numbers that have been read, with any decimals or fraction, are compared
-  exactly at any length. Reading them and their units is only tested, and so is that a dash is then
-  "to", "dash" or refused.
+  exactly at any length. Units aren't converted, so `24oz-1lb` passes for a range. Reading the numbers
+  and their units is only tested, and so is that a dash is then "to", "dash" or refused.
 - **The order of an announcement.** Whatever else is on the list, the sentences composed for a
   product have each of its words as often as it's listed, less one copy of a repeated brand, and add
   only "allergy warning" and a glossary's explanations. The brand, the quantity and the warning are
   each whole and in order, and the explanations come directly after the warning.
 - **A repeated brand.** A copy is only left out if the name starts with all of the brand's words. The
-  ties and denials below hold for the whole name, repeat included. That every repeat is found, and
-  that part of a number or of `80's` isn't taken for one, is only tested.
+  ties and denials below hold for the whole name, repeat included. It's only tested that every repeat is
+  found, and that part of a word or a number isn't taken for one. The `21` in `21st` wrongly counts as
+  a repeat of the brand `21`.
 - **A glossary's ties.** Words of a name that have been tied stay together and in order in those
   sentences. Finding the matches, and choosing the words to tie, is only tested.
-- **Denials.** In those sentences, these stay together and in order: a name from its start through
-  any "free", "dairyfree" or closing "no"; a name to its end from any "no", "not", "doesn't",
-  "never", "without", "sans", "excludes", "excluding", "may", "free from" or "free of"; and "no added
-  sugar", "no added salt" or the written word "zero" and its next word, which keep the rest of the
-  name only if a list goes on from them. `w.o.`, `with-out` and `free:` keep the rest once they've
-  been found, and finding them is only tested. src/denials.stet has the exact rule.
-- **Phrases.** Those chosen for a run of words cover each word once, in order, and a phrase is left
-  to be spelled only if looking it up finds no clip.
+- **Denials.** In those sentences, each of these parts of a name stays together and in order.
+  src/denials.stet has the exact rule.
+  - From the start through any "free", "freefrom" or word such as "dairyfree".
+  - From the start through a "no" that comes last or before a pause. **The proof leaves out a "no"
+    whose next word is a number,** and "nuts" can still lead `Cookies (Nuts: No) 12 pk`.
+  - To the end from any "no", "not", "never", "without", "sans", "excludes", "excluding", "may", "free
+    from", "freefrom", "free of", "cannot", "can't", "don't", "doesn't", "isn't", "aren't" or "won't".
+    The same goes for `w.o.`, `with-out` and `free:`, but finding those three is only tested. Earlier
+    words aren't kept, so "nuts" can lead `Cookies, Nuts Not Included`.
+  - "No added sugar", "no added salt", or the written word "zero" and its next word. These needn't
+    keep the rest of the name, unless a list goes on with a pause, "and", "or", "nor" or a slash.
+- **Phrases.** The phrases chosen for some words have each word once, in order, and each phrase gets
+  its clip if it has one. That a word with a recording is never spelled is only tested.
 - **Products that sound the same.** If two descriptions differ, and the old reader's transcripts of
   the new file match apart from pauses, same-sound.txt gives the line and the barcode of each, and
   `write` doesn't exit with 0. If no two do, the report is empty and a run that doesn't fail exits
   with 0. The proof takes the old reader's word for what the file says.
-- **Saving.** The product file is only saved after that report has been, and it's the very file that
-  passed the check below.
+- **Saving.** The product file is only saved after same-sound.txt has been, and it's the very file
+  that passed the check below.
 
-The proofs of order and denials start from a product's words and end at its sentences. The steps on
-either side, from written text to words and from sentences to the file, are covered by this check.
+The proofs of order and denials start from a product's words and pauses, and end at its sentences. The
+check below covers the words on either side: from the written text, and into the file. Finding the
+pauses, and where each word ends, is only tested, though denials depend on both. For instance,
+`doesn´t` typed with an accent for its apostrophe is read as two words, and denies nothing.
 
 **Checked on every run,** before anything is saved. If either part fails, the program stops with a
 panic.
@@ -205,6 +213,8 @@ panic.
     said as a range;
   - outside the quantity, whether a point is a decimal one, after anything but a space, a digit, an
     opening bracket, a separator or a sign;
+  - whether a fraction belongs to the figure before it, so it doesn't notice that `A2 1/2 Gal` is said
+    as "a two and one half gallons";
   - whether a quote mark is inches or feet, and whether `m` or `x` is "meters" or "times".
 
   With a glossary, it follows the warning as it was written, and the other three as they were
