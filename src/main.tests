@@ -860,3 +860,32 @@ test "a name with its brand is reported as sounding like the same one without" w
       """
   })
 }
+
+test "a no that answers an allergen is heard with it, unlike that of No. 5" with scenarios {
+  with_tool(() => {
+    expect write_and_read(
+      [
+        "1,Acme,Cookies (Nuts: No) 12 pk,,",
+        "2,Acme,Cookies (Milk: No) 12 pk,,",
+        "3,Brook,Cookies Nuts: No Milk: Yes,,",
+        "4,Brook,Cookies Soy - No / Milk - Yes,,",
+        "5,Cole,Pasta Spinach No. 5,,",
+        "6,Cole,Pasta Tomato No. 5,,",
+      ],
+      "acme, brook, cole, cookies, five, milk, no, nuts, pack, pasta, slash, soy, spinach, tomato, "
+        + "twelve, yes",
+    ) == """
+      Products: 6, of which 6 changed
+      Warnings not said word for word: old 0, new 0
+      Products that sound like a different one: old 0, new 0
+      Words worth recording: 0
+      0000000000001 cookies, nuts, no, twelve pack. acme
+      0000000000002 cookies, milk, no, twelve pack. acme
+      0000000000003 cookies nuts, no milk, yes. brook
+      0000000000004 cookies soy, no slash milk, yes. brook
+      0000000000005 spinach. cole. pasta, no. five
+      0000000000006 tomato. cole. pasta, no. five
+
+      """
+  })
+}
