@@ -1,9 +1,11 @@
 // Inputs that several modules' tests share.
 import ./glossary { Glossary }
 import ./inventory { Inventory }
+import ./pieces
 import ./products { Product }
 import ./script { Script }
 import ./voice
+import ./wording { words_of }
 
 // The letters are clips 1 to 26, and the phrases, which commas separate, start at 100.
 pub fn clip_sheet(phrases: Str) -> Text {
@@ -34,4 +36,16 @@ pub fn punctuated(sentences: Script) -> Text {
     .filter(sentence => not sentence.is_empty())
     .map(sentence => voice.clauses(sentence).map(clause => clause.words.join(" ")).join(", "))
     .join(". ")
+}
+
+// The words of each piece that a name may be moved in.
+pub fn pieces_of(name: Str) -> List<Text> {
+  terms = listed("1,,\"{name.replace("\"", "\"\"")}\",,")[0].wording.name
+  pieces.cut(terms, recorded("")).map(piece => words_of(piece).join(" "))
+}
+
+// Whether some of a name's text is heard unbroken, whatever else is on the list.
+pub fn is_never_parted(name: Str, part: Str) -> Bool {
+  words = words_of(wording.terms(part)).join(" ")
+  pieces_of(name).any(piece => " {piece} ".contains(" {words} "))
 }
