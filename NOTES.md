@@ -112,6 +112,8 @@
   name with them (apart from "no added sugar" and "no added salt"). So do "never", "free of",
   "freefrom", "cannot", "can't", "don't", "doesn't", "isn't", "aren't", "won't", "sans", "excludes",
   "excluding", `w.o.`, `with-out`, and the word "free" directly before a colon.
+- A colon is before a "no" if only spaces and punctuation come between them, so `Jam: No Added Sugar`
+  stays whole too. `No. 5` is "no", a period and a digit, with at most a space before the digit.
 - The written word "zero" keeps the next word. Like "no added sugar", it keeps the rest only if a list
   goes on from there, with a pause or a word such as "and". So `zero soy, nuts` stays whole, while
   "cherry" can lead `Cola Zero Sugar Cherry`.

@@ -98,8 +98,10 @@ nor `21 Grain Bread` `20`.
 - Everything from the start of a name through its last "free" stays together, in the written order,
   whatever punctuation is in it, since a name doesn't show where a list such as `Nut, Dairy, Soy
   Free` starts. So less can be moved: `Oat Bar (Nut Free)` moves whole or not at all. The same goes
-  for a word that ends in "free", such as `Dairyfree`, for `FreeFrom`, and for a "no" that comes last
-  or before a pause, as in `Nuts: No`, though not in `No. 5`.
+  for a word that ends in "free", such as `Dairyfree`, for `FreeFrom`, and for a "no" that comes
+  last, after a colon, or before a slash or a pause. Only `No. 5` with no colon before it is exempt.
+- Any other "no" keeps just what follows it. So **`Nuts - No Milk - Yes` can still be parted,** and so
+  can `Nuts - No. 12 pk`.
 - "Without" stays with all the words that follow it in the name. Only the denials that are listed
   under "Proved" are known, so "nuts" may be moved away from "omits" or "lacks".
 - "Zero" keeps just one word, unless a list goes on from that word, so "nuts" can lead `Cookies zero
@@ -179,8 +181,8 @@ and nothing is refused. The amounts on both sides move together.
 - **Denials.** In those sentences, each of these parts of a name stays together and in order.
   src/denials.stet has the exact rule.
   - From the start through any "free", "freefrom" or word such as "dairyfree".
-  - From the start through a "no" that comes last or before a pause. **The proof leaves out a "no"
-    whose next word is a number,** and "nuts" can still lead `Cookies (Nuts: No) 12 pk`.
+  - From the start through a "no" that comes last, after a colon, or before a slash or a pause, apart
+    from `No. 5` with no colon. Finding the colon, and the form `No. 5`, is only tested.
   - To the end from any "no", "not", "never", "without", "sans", "excludes", "excluding", "may", "free
     from", "freefrom", "free of", "cannot", "can't", "don't", "doesn't", "isn't", "aren't" or "won't".
     The same goes for `w.o.`, `with-out` and `free:`, but finding those three is only tested. Earlier

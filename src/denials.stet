@@ -59,8 +59,11 @@ pub spec fn denies_the_start(name: [Term], at: Int) -> Bool {
   (name.get(at) is some(term) and any word in term.words { word.ends_with("free") })
     or is_word(name, at, "freefrom")
     or (is_word(name, at, "no")
-      and (at == name.size - 1
-        or (name.get(at + 1) is some(next) and next.gap is :pause | :stop and not next.is_number)))
+      and (name[at].is_answer
+        or at == name.size - 1
+        or is_word(name, at + 1, "slash")
+        or (name[at + 1].gap is :pause | :stop
+          and not (name[at].is_numbering and name[at + 1].is_number))))
 }
 
 pub spec fn is_tied_by_denial(name: [Term], at: Int) -> Bool {
@@ -144,7 +147,11 @@ pub spec fn is_end_of(name: [Term], rest: [Term]) -> Bool {
     term.words == listed.words
       and term.is_number == listed.is_number
       and term.is_punctuated_denial == listed.is_punctuated_denial
-      and (at == 0 or (term.gap == listed.gap and (term.is_kept or not listed.is_kept)))
+      and term.is_numbering == listed.is_numbering
+      and (at == 0
+        or (term.gap == listed.gap
+          and term.is_answer == listed.is_answer
+          and (term.is_kept or not listed.is_kept)))
   }
 }
 
@@ -167,7 +174,7 @@ proof fn end_has_its_tie(name: [Term], rest: [Term], from: Int, at: Int) {
 
   prove every other in from..name.size {
     denies_the_rest(rest, other - from) == denies_the_rest(name, other)
-      and denies_the_start(rest, other - from) == denies_the_start(name, other)
+      and (other == from or denies_the_start(rest, other - from) == denies_the_start(name, other))
   }
 }
 

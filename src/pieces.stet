@@ -77,9 +77,9 @@ fn denies_what_precedes(name: [Term], at: Int) -> Bool {
   claim if denials.denies_the_start(name, at) { result }
 
   if starts(name[at]) == "no" {
-    // No. 5 is a number.
     next = name.get(at + 1) else return true
-    if next.gap.is_heard() and not next.is_number { return true }
+    if name[at].is_answer or starts(next) == "slash" { return true }
+    if next.gap.is_heard() and not (name[at].is_numbering and next.is_number) { return true }
   }
 
   name[at].words.any(word => word.ends_with("free") or word == "freefrom")

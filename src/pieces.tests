@@ -54,7 +54,7 @@ test "each short form of not keeps the rest of the name" {
   expect shown("Fruit cake, {word} have nuts. Milk").ends_with("t have nuts milk")
 }
 
-test "a no that ends a clause keeps the start of the name, unless a number follows" {
+test "a no that ends a clause keeps the start of the name, except in No. 5" {
   expect shown("Fruit cake, nuts: no. Milk: yes") == "fruit cake nuts no milk yes"
   expect shown("Whole wheat pasta No. 5") == "whole|wheat|pasta|no five"
 }

@@ -67,7 +67,7 @@ fn needs_term_before(before: Term, rest: [Term]) -> Bool {
 // The rest of a name, as it would be if it had been listed with no repeat.
 fn after_repeat(name: [Term], size: Int) -> List<Term> {
   if size == 0 or size == name.size { return name[size..] }
-  [Term { ..name[size], gap: :space, is_kept: false }] + name[size + 1..]
+  [Term { ..name[size], gap: :space, is_answer: false, is_kept: false }] + name[size + 1..]
 }
 
 // What's said of a product's brand and name.

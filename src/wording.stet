@@ -23,6 +23,8 @@ pub data Term {
   is_number: Bool = false,
   is_dash: Bool = false,  // It's the "dash" between the numbers of 80-20, and not a written word.
   is_punctuated_denial: Bool = false,  // It starts w.o., with-out or free:.
+  is_answer: Bool = false,  // It's a "no" after a colon, as in Nuts: No.
+  is_numbering: Bool = false,  // It's a "no" that's written as in No. 5.
   is_kept: Bool = false,  // A glossary ties it to the term before it.
 }
 
@@ -54,6 +56,22 @@ fn is_stop(mark: Char) -> Bool { ".;!?|•\n".char_list().has(mark) }
 fn is_pause(mark: Char) -> Bool { is_stop(mark) or ",:()[]\{}…–—".char_list().has(mark) }
 fn is_silent(mark: Char) -> Bool { "'\"`´‘’“”«»_®™©℮".char_list().has(mark) }
 
+fn is_punctuation(mark: Char) -> Bool { mark == '-' or is_pause(mark) or is_silent(mark) }
+
+// Whether there's a colon in the punctuation before a token.
+fn follows_colon(all: [Token], at: Int) -> Bool {
+  for token in reverse all[..at] {
+    match token {
+      :mark(':') => return true
+      :mark(mark) if is_punctuation(mark) => {}
+      :space => {}
+      else => break
+    }
+  }
+
+  false
+}
+
 // The words of these don't show that they mean "without". Returns how many tokens one has.
 pub fn punctuated_denial_size(all: [Token]) -> Int? {
   match all {
@@ -75,13 +93,18 @@ fn term_at(all: [Token], at: Int, follows_number: Bool, context: Context) -> (Te
   }
 
   match all[at] {
+    :word("no") => {
+      is_numbering =
+        all[at + 1..] is [:mark('.'), :digits(_), ..] | [:mark('.'), :space, :digits(_), ..]
+      (Term { words: ["no"], is_answer: follows_colon(all, at), is_numbering }, at + 1)
+    }
     :word(word) => {
       is_punctuated_denial = punctuated_denial_size(all[at..]) is not none
       (Term { words: [word], is_punctuated_denial }, at + 1)
     }
     :digits(_) => panic("digits always start an amount")
     :space => none
-    :mark(mark) if mark == '-' or is_pause(mark) or is_silent(mark) => none
+    :mark(mark) if is_punctuation(mark) => none
     // A symbol with no name is a word of its own, so that it can't go unsaid.
     :mark(mark) => (Term { words: tokens.words(symbol_name(mark) else "{mark}") }, at + 1)
   }
