@@ -889,3 +889,36 @@ test "a no that answers an allergen is heard with it, unlike that of No. 5" with
       """
   })
 }
+
+test "a footnote's star is said, and parts no denial" with scenarios {
+  with_tool(() => {
+    expect write_and_read(
+      [
+        "7,Dale,Cookies Zero* Nuts,,",
+        "8,Dale,Cookies Zero* Milk,,",
+        "9,Elm,Cookies Free* From Nuts,,",
+        "10,Elm,Cookies Free* From Milk,,",
+        `11,Fern,"Cookies No Added Sugar*, Nuts",,`,
+        `12,Fern,"Cookies No Added Sugar*, Milk",,`,
+        "13,Glen,Cola Zero Sugar* Cherry,,",
+        "14,Glen,Cola Zero Sugar* Lime,,",
+      ],
+      "added, cherry, cola, cookies, dale, elm, fern, free, from, glen, lime, milk, no, nuts, "
+        + "star, sugar, zero",
+    ) == """
+      Products: 8, of which 8 changed
+      Warnings not said word for word: old 0, new 0
+      Products that sound like a different one: old 0, new 0
+      Words worth recording: 0
+      0000000000007 zero star nuts. dale. cookies
+      0000000000008 zero star milk. dale. cookies
+      0000000000009 cookies free star from nuts. elm
+      0000000000010 cookies free star from milk. elm
+      0000000000011 no added sugar star, nuts. fern. cookies
+      0000000000012 no added sugar star, milk. fern. cookies
+      0000000000013 cherry. glen. cola zero sugar star
+      0000000000014 lime. glen. cola zero sugar star
+
+      """
+  })
+}
