@@ -41,6 +41,11 @@ test "what a denial keeps together as written stays together" {
   expect shown("Pie sans soy 6–12 egg", "sans,zero,|12,dozen,") == "pie|zero soy six dozen egg"
 }
 
+test "a star parts no denial, as it's written or as it's spoken" {
+  expect shown("Pie Fr* from nut, soy", "Fr,free,") == "pie free star from nut soy"
+  expect shown("Pie zero* TN*, soy", "TN,tree nuts,") == "pie|zero star tree nuts star soy"
+}
+
 // How many words before it and after it each has to be heard with.
 table Part   | written: Str | spoken: Str   | before: Int | after: Int {
   nut        | "Nut"        | "nut"         | 0           | 0

@@ -37,6 +37,7 @@ test "a match may end where a word meets a number or a mark" {
 }
 
 const wholes: List<Text> = ["1 1/2", "free from", "free-of", "no added sugar", "no added salt"]
+  + ["free* from", "free*:", "no* added** sugar"]
   + tokens.words(
     "choc ben's 80's 21 1.5 .5 1,500 1/2 1-1/2 1½ -18 −18 w/ w/o w/out w.o. with-out free:"
   )
