@@ -22,7 +22,8 @@
 11. In a quantity, brand or name, I never hear a dash as "to" unless the second number is larger or
     has a larger unit, whether or not the two are a pair.
 12. I never hear a negative quantity.
-13. I never hear a listed denial parted from what it denies, whatever else is on the list.
+13. I never hear a listed denial parted from what it denies, with or without stars, whatever else is
+    on the list.
 14. I never hear a glossary match's words parted from each other, or from the neighbor that they
     keep, whatever else is on the list.
 15. Whatever the glossary says, I hear the whole written warning unbroken, and every number of the
@@ -117,6 +118,9 @@
 - The written word "zero" keeps the next word. Like "no added sugar", it keeps the rest only if a list
   goes on from there, with a pause or a word such as "and". So `zero soy, nuts` stays whole, while
   "cherry" can lead `Cola Zero Sugar Cherry`.
+- A denial keeps both what it would without its stars and what it would if each were a word, so
+  `No* Added Sugar` keeps the rest of the name. "Non" keeps its word across a star too. A star still
+  ends a word, and one that's heard as "times" isn't passed over.
 - Words aren't moved if that would give two products the same words in the same order.
 - Products sound the same if their transcripts match once pauses are left out. Any difference in the
   four columns, even of case, counts as a different description.

@@ -107,9 +107,11 @@ nor `21 Grain Bread` `20`.
 - "Zero" keeps just one word, unless a list goes on from that word, so "nuts" can lead `Cookies zero
   tree nuts`. A glossary entry for `tree nuts` keeps both words, but not a list that follows them,
   so "soy" can still lead `Cookies zero tree nuts, soy`.
-- A glossary can't match part of `free:`, "free from", "free of", "no added sugar" or "no added salt".
-  So `Nut Free` doesn't match in `Nut Free: Cookies`, nor `sugar` in `no added sugar`, even in a
-  warning.
+- A footnote's star is said, but a denial keeps all that it would without it, as in `Zero* Nuts` and
+  `Free* From Nuts`.
+- A glossary can't match part of `free:`, "free from", "free of", "no added sugar" or "no added salt",
+  with or without stars. So `Nut Free` doesn't match in `Nut Free: Cookies`, nor `sugar` in `no added
+  sugar`, even in a warning.
 - In any column and either case, `w/o` and `w/out` are the word "without", and `w/` before a space
   is "with". That doesn't apply if a letter, a digit or a slash comes directly before the `w`, or
   directly after `w/o` or `w/out`, so `w/oats` and `5% w/w` are said with "slash". Nor does it if an
@@ -176,8 +178,8 @@ and nothing is refused. The amounts on both sides move together.
   ties and denials below hold for the whole name, repeat included. It's only tested that every repeat is
   found, and that part of a word or a number isn't taken for one. The `21` in `21st` wrongly counts as
   a repeat of the brand `21`.
-- **A glossary's ties.** Words of a name that have been tied stay together and in order in those
-  sentences. Finding the matches, and choosing the words to tie, is only tested.
+- **Ties.** Words of a name that have been tied stay together and in order in those sentences.
+  Choosing the words to tie, for a glossary's match or a denial with stars, is only tested.
 - **Denials.** In those sentences, each of these parts of a name stays together and in order.
   src/denials.stet has the exact rule.
   - From the start through any "free", "freefrom" or word such as "dairyfree".

@@ -1,7 +1,8 @@
-// Ties together the terms of a reworded name that a glossary mustn't let be parted.
+// Ties together the terms of a name that a glossary or a star mustn't let be parted.
 import ./matching { Match }
 import ./pieces
 import ./rewording { Reworded, Span }
+import ./stars
 import ./tokens { Token }
 import ./wording { Cell, Term }
 
@@ -30,9 +31,8 @@ fn kept_by(found: Match, reworded: Reworded, spoken: Cell) -> Span {
   }
 }
 
-// Each run of tokens that a denial keeps together.
-fn denied_runs(name: Cell) -> List<Span> {
-  held = pieces.denial_bonds(name.terms)
+// Each run of tokens that's kept together, given whether each term is held to the one before it.
+fn held_runs(name: Cell, held: [Bool]) -> List<Span> {
   var runs = List<Span>(), first = 0
   for last in 0..held.size {
     if held.get(last + 1) == true { continue }
@@ -50,11 +50,26 @@ fn tie(edit name: List<Term>, run: Span) {
   for at in run.start + 1..run.end { name[at].is_kept = true }
 }
 
+// A name, with the ties that its terms alone don't show.
+pub fn tied_name(take all: List<Token>) -> Cell {
+  var name = wording.name_cell(all)
+  if stars.left_out(name) is some(starless) {
+    plain = wording.name_cell(starless.tokens)
+    for run in held_runs(plain, pieces.denial_reach(plain.terms)) {
+      tie(edit name.terms, terms_over(name, starless.place_of(run.start, run.end)))
+    }
+  }
+
+  name
+}
+
+// A reworded name keeps together all that the written one would.
 pub fn name_terms(written: [Token], matches: [Match], reworded: Reworded) -> List<Term> {
-  var spoken = wording.name_cell(reworded.spoken.tokens)
-  denied = denied_runs(wording.name_cell(written))
+  var spoken = tied_name(reworded.spoken.tokens)
+  listed = tied_name(written)
   runs = matches.map(found => kept_by(found, reworded, spoken))
-    + denied.map(run => terms_over(spoken, reworded.place_of(run.start, run.end)))
+    + held_runs(listed, pieces.ties(listed.terms))
+      .map(run => terms_over(spoken, reworded.place_of(run.start, run.end)))
   for run in runs { tie(edit spoken.terms, run) }
   spoken.terms
 }

@@ -1,6 +1,8 @@
 // Finds where a glossary's entries match in a cell of the product list.
 import ./glossary { Column, Entry, Glossary }
 import ./quantities { Context }
+import ./rewording { Span }
+import ./stars
 import ./tokens { Spelled, Token }
 import ./wording { Cell, Term }
 
@@ -35,12 +37,24 @@ fn end_of_whole(cell: Cell, index: Int) -> Int {
   cell.starts[index + (denying_phrase_size(cell.terms[index..]) else 1) - 1] + 1
 }
 
+fn unsplit_runs(cell: Cell) -> List<Span> {
+  List.filled_by(cell.terms.size, at => Span {
+    start: cell.starts[at],
+    end: end_of_whole(cell, at),
+  })
+}
+
 // For each token, and for the end of the text, whether a match may start or end just before it.
 fn edges(all: [Token], context: Context) -> List<Bool> {
   cell = Cell(all, context)
-  var is_edge = List.filled(all.size + 1, true)
-  for index, start in cell.starts {
-    for at in start + 1..end_of_whole(cell, index) { is_edge[at] = false }
+  var runs = unsplit_runs(cell), is_edge = List.filled(all.size + 1, true)
+  if stars.left_out(cell) is some(starless) {
+    runs += unsplit_runs(Cell(starless.tokens, context))
+      .map(run => starless.place_of(run.start, run.end))
+  }
+
+  for run in runs {
+    for at in run.start + 1..run.end { is_edge[at] = false }
   }
 
   is_edge

@@ -147,6 +147,24 @@ pub fn denial_bonds(name: [Term]) -> List<Bool> {
   held
 }
 
+// The same, along with the words that go on from a denied one, as in "zero added nuts". "Non"
+// counts as a denial here.
+pub fn denial_reach(name: [Term]) -> List<Bool> {
+  var held = denial_bonds(name)
+  for at in 1..name.size {
+    follows_denial = held[at - 1] or name[at - 1].words == ["non"]
+    if follows_denial and are_bound(name[at - 1], name[at]) { held[at] = true }
+  }
+
+  held
+}
+
+// For each term, whether a denial or another tie keeps it with the one before it.
+pub fn ties(name: [Term]) -> List<Bool> {
+  denied = denial_bonds(name)
+  List.filled_by(name.size, at => denied[at] or name[at].is_kept)
+}
+
 // For each term, whether it has to stay with the one before it.
 fn bonds(name: [Term], clips: Inventory) -> List<Bool> {
   claim every at in 1..name.size {

@@ -48,7 +48,7 @@ fn Description.cell(self, column: Column) -> Str {
 pub fn Description.wording(self) -> Wording {
   Wording {
     brand: wording.terms(@brand),
-    name: wording.terms(@name),
+    name: keeping.tied_name(tokens.split(@name)).terms,
     quantity: wording.terms(@quantity, :quantity),
     warning: wording.terms(@warning, :warning),
   }

@@ -94,8 +94,7 @@ pub fn Title.new(brand: [Term], name: [Term]) -> Title {
   claim if not says_first(name, brand) { result == Title { brand, name } }
 
   Repeat { size, ends_inside_term } = find(brand, name) else return Title { brand, name }
-  denied = pieces.denial_bonds(name)
-  is_tied = List.filled_by(name.size, at => denied[at] or name[at].is_kept)
+  is_tied = pieces.ties(name)
   if size < name.size
       and (ends_inside_term or is_tied[size] or needs_term_before(name[size - 1], name[size..])) {
     var whole = copy name

@@ -25,7 +25,7 @@ pub data Term {
   is_punctuated_denial: Bool = false,  // It starts w.o., with-out or free:.
   is_answer: Bool = false,  // It's a "no" after a colon, as in Nuts: No.
   is_numbering: Bool = false,  // It's a "no" that's written as in No. 5.
-  is_kept: Bool = false,  // A glossary ties it to the term before it.
+  is_kept: Bool = false,  // keeping.stet has tied it to the term before it.
 }
 
 table symbol_name(mark: Char) -> Str? {
