@@ -922,3 +922,29 @@ test "a footnote's star is said, and parts no denial" with scenarios {
       """
   })
 }
+
+test "a warning's list of additives isn't heard as one number" with scenarios {
+  with_tool(() => {
+    expect write_and_read(
+      [
+        `1,Acme,Apricots,,"Contains preservatives (220,223)"`,
+        `3,Cole,Soda,6 pk - 330ml,"Contains E102,110,1422"`,
+        `4,Dale,Coffee,1 pound-4 ounces,"Contains 1,500 mg caffeine"`,
+        `5,Elm,Tonic,,"Affects 1 in 100,000"`,
+      ],
+      "acme, affects, allergy, apricots, caffeine, coffee, cole, contains, dale, elm, five, four, "
+        + "hundred, in, milligrams, milliliters, one, ounces, pack, pound, preservatives, six, "
+        + "soda, ten, thirty, thousand, three, tonic, twenty, two, warning",
+    ) == """
+      Products: 4, of which 4 changed
+      Warnings not said word for word: old 4, new 0
+      Products that sound like a different one: old 0, new 0
+      Words worth recording: 0
+      0000000000001 acme. apricots. allergy warning, contains preservatives, two hundred twenty, two hundred twenty three
+      0000000000003 cole. soda. six pack, three hundred thirty milliliters. allergy warning, contains e one hundred two, one hundred ten, one thousand four hundred twenty two
+      0000000000004 dale. coffee. one pound four ounces. allergy warning, contains one thousand five hundred milligrams caffeine
+      0000000000005 elm. tonic. allergy warning, affects one in one hundred thousand
+
+      """
+  })
+}
