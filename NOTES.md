@@ -81,8 +81,8 @@
 - An apostrophe's style is ignored, but not the apostrophe, so `Bens` doesn't match `Ben's`. Nor does
   `without` match `w/o`. A tab or a no-break space matches a space, and a line break doesn't.
 - A number, which no match may split, is what's heard as one: `1,500`, `.5`, `1 1/2` or `-18`, but
-  not `6-12` or `5/16`. Its unit isn't part of it. `w/` and `80's` are each one word, and `Choc-Chip`
-  is two. With a pause between them, "free" and "from" may be matched apart.
+  not `6-12`, `5/16` or a warning's `220,223`. Its unit isn't part of it. `w/` and `80's` are each one
+  word, and `Choc-Chip` is two. With a pause between them, "free" and "from" may be matched apart.
 - Spoken words never merge with what's beside them, so with "o j" for `OJ`, `w/OJ` isn't "without j".
 - In a quantity's `written`, a known unit is any that a pair or a range may have, short or in full,
   and also `fl` and `fluid`. The words used for numbers are those that the program says numbers with,

@@ -119,6 +119,9 @@ nor `21 Grain Bread` `20`.
   is "w slash obrien". The reports show each description as it was written.
 - In a warning, the dash in `Contains: -2% milk` is a bullet, and is heard as a pause. The one in
   `Keep at -18°C` is "minus", and so is the first in `-2-3% milk`.
+- In a warning, figures joined by commas are heard as if a space followed each comma, if every group
+  has three or four digits and none starts with 0. That covers `220,223` and `E102,110`, but not
+  `1,500` or `100,000`. So **a warning's `250,500 mg` is two numbers.**
 - Speech is American English.
 - Words that are spelled differently count as different sounds, so products that differ only by
   "flour" and "flower" aren't reported as sounding the same.

@@ -23,13 +23,14 @@ fn denying_phrase_size(terms: [Term]) -> Int? {
 // The position after the word, number or listed denial that starts with a term.
 fn end_of_whole(cell: Cell, index: Int) -> Int {
   start = cell.starts[index]
-  if quantities.fraction_or_number_at(cell.written, start) is some(number) {
+  if cell.number(index) is some(number) {
     is_plural = cell.written[number.end..] is [:mark('\'' | '’'), :word("s"), ..]
     return if is_plural { number.end + 2 } else { number.end }
   }
 
   if cell.says_mark_as(index, "minus")
-      and quantities.fraction_or_number_at(cell.written, start + 1) is some(number) {
+      and cell.starts.get(index + 1) == start + 1
+      and cell.number(index + 1) is some(number) {
     return number.end
   }
 

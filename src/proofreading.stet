@@ -286,12 +286,34 @@ fn Written.past_term(self, start: Int, term: Term) -> Int? {
   if end == start or @is_inside_word_or_number(end) { none } else { end }
 }
 
+// Puts a space after each comma in a list of codes, such as 220,223.
+fn Written.with_codes_apart(self) -> Written {
+  var chars = List<Char>(), start = 0
+  while start < @chars.size {
+    var end = start + 1
+    while @has_digit(start) and @has_digit(if @chars.get(end) == ',' { end + 1 } else { end }) {
+      end += 1
+    }
+
+    is_list = @has_digit(start)
+      and @text(start, end).split(',').all(group => 3 <= group.size <= 4 and group[0] != '0')
+    for c in @chars[start..end] {
+      chars.push(c)
+      if is_list and c == ',' { chars.push(' ') }
+    }
+
+    start = end
+  }
+
+  Written { chars, context: @context }
+}
+
 // Whether the terms say every word, digit and symbol of a text, in order, and nothing else.
 pub fn is_said_in_full(text: Str, terms: [Term], context: Context) -> Bool {
   var chars = unicode.lower_simple(unicode.nfc(text)).char_list()
   chars.retain(c => not unicode.is_default_ignorable(c))
-  written = Written { chars, context }
-  var at = 0, done = 0
+  var written = Written { chars, context }, at = 0, done = 0
+  if context is :warning { written = written.with_codes_apart() }
   while at < written.chars.size {
     if terms.get(done) is some(term) and written.past_term(at, term) is some(end) {
       at = end

@@ -1,7 +1,8 @@
 // Works out the words that a person would say for a piece of text.
+import ./code_lists
 import ./numbers
 import ./pairs
-import ./quantities { Context }
+import ./quantities { Context, Reading }
 import ./quotes
 import ./ranges
 import ./tokens { Token }
@@ -134,9 +135,11 @@ pub data Cell { written: List<Token>, terms: List<Term>, starts: List<Int>, ends
 
 pub fn Cell.new(take all: List<Token>, context: Context) -> Cell {
   var found = List<Term>(), starts = List<Int>(), ends = List<Int>(), gap = Gap.space, at = 0
+  commas = if context is :warning { code_lists.commas(all) } else { [] }
   while at < all.size {
     follows_number = found.last() is some(last) and last.is_number
-    if term_at(all, at, follows_number, context) is some((term, end)) {
+    limit = commas.get(commas.partition_point(comma => comma <= at)) else all.size
+    if term_at(all[..limit], at, follows_number, context) is some((term, end)) {
       if (follows_number or term.is_number)
           and found.last() is some(last)
           and runs_together(last, term) {
@@ -155,6 +158,11 @@ pub fn Cell.new(take all: List<Token>, context: Context) -> Cell {
   }
 
   Cell { written: all, terms: found, starts, ends }
+}
+
+// The number that a term starts with, if it's one.
+pub fn Cell.number(self, index: Int) -> Reading? {
+  quantities.fraction_or_number_at(@written[..@ends[index]], @starts[index])
 }
 
 // Whether a term is a certain word that stands for a mark, and so wasn't written as a word.
