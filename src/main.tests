@@ -948,3 +948,20 @@ test "a warning's list of additives isn't heard as one number" with scenarios {
       """
   })
 }
+
+test "a figure that ends a word isn't added to the fraction after it" with scenarios {
+  with_tool(() => {
+    expect write_and_read(
+      ["1,A2,A2 1/2 Gal Whole Milk,,", "10,Elm,Milk 2x1 1/2 Gal,,"],
+      "and, elm, gallon, gallons, half, milk, one, times, two, whole",
+    ) == """
+      Products: 2, of which 2 changed
+      Warnings not said word for word: old 0, new 0
+      Products that sound like a different one: old 0, new 0
+      Words worth recording: 0
+      0000000000001 a two. one half gallon whole milk
+      0000000000010 elm. milk two times one and one half gallons
+
+      """
+  })
+}
