@@ -52,3 +52,13 @@ test "an empty spoken leaves a name's words as they are" {
   expect words_of(listed_with("name,12 fl,,\nname,w.o. 1.5,,", row)[0].wording.name)
     == words_of(listed(row)[0].wording.name)
 }
+
+test "rewording the letters before a figure neither makes a mixed number nor parts one" {
+  (written, heard) = each(
+    ("Vit D3 1/2 Gal", "vitamin d three one half gallon"),
+    ("A2 1/2 Gal", "a two one half gallon"),
+    ("2x1 1/2 Gal", "two by one and one half gallons"),
+  )
+  all = listed_with("name,Vit D,vitamin d,\nname,A2,a two,\nname,x,by,", "1,,{written},,")
+  expect words_of(all[0].wording.name).join(" ") == heard
+}

@@ -253,6 +253,24 @@ test "two numbers in a row don't merge into one" {
   expect said("twenty five") == "twenty five"
 }
 
+test "in a name, a word that ends in figures and a fraction are each said as they would be alone" {
+  word = each("A2", "Vitamin B12", "CoQ10", "É1,000", "X1", "Pack x1", "2 Max1", "2 Times1", "1lb4")
+  for link in ["", " "] {
+    for fraction in [" 1/2 Gal", "½ gal", "¾", " 3/8-1/2 lb"] {
+      text = "{word}{link}{fraction}"
+      expect (text, said(text)) == (text, "{said(word)}, {said(fraction)}")
+      expect proofreading.is_said_in_full(text, terms(text), :name)
+    }
+  }
+
+  expect said("{word}-1/2 Gal") == "{said(word)} dash one half gallon"
+}
+
+test "a mixed number may follow times, or any letter outside a name" {
+  expect said("{each("2x", "2 X", "2 pk x", "A ", "A-")}1 1/2").ends_with(" one and one half")
+  expect shown(terms("wt1 1/2", each(Context.quantity, Context.warning))) == "wt one and one half"
+}
+
 test "a quantity with two possible values is ambiguous" {
   expect is_ambiguous(each("1,5 l", "0,330 l", "1 500 g", "1'500 g", "1.000,5 g", ",5 l", "ca.5 l"))
 }
