@@ -122,6 +122,8 @@ nor `21 Grain Bread` `20`.
 - In a warning, figures joined by commas are heard as if a space followed each comma, if every group
   has three or four digits and none starts with 0. That covers `220,223` and `E102,110`, but not
   `1,500` or `100,000`. So **a warning's `250,500 mg` is two numbers.**
+- In a brand or a name, figures directly after a letter never start a mixed number, so `A2 1/2 Gal` is
+  half a gallon. The exception is an `x` that's heard as "times", as in `2x1 1/2 Gal`.
 - Speech is American English.
 - Words that are spelled differently count as different sounds, so products that differ only by
   "flour" and "flower" aren't reported as sounding the same.
@@ -220,8 +222,7 @@ panic.
     said as a range;
   - outside the quantity, whether a point is a decimal one, after anything but a space, a digit, an
     opening bracket, a separator or a sign;
-  - whether a fraction belongs to the figure before it, so it doesn't notice that `A2 1/2 Gal` is said
-    as "a two and one half gallons";
+  - whether a fraction belongs to the figure before it;
   - whether a quote mark is inches or feet, and whether `m` or `x` is "meters" or "times".
 
   With a glossary, it follows the warning as it was written, and the other three as they were

@@ -7,7 +7,12 @@ import ./tokens { Spelled, Token }
 import ./wording { Cell, Term }
 
 // An entry, and the positions of the tokens that it takes.
-pub data Match { entry: Entry, start: Int, end: Int }
+pub data Match {
+  entry: Entry,
+  start: Int,
+  end: Int,
+  stays_joined: Bool,  // A space after it would make a mixed number, as after the D of D3 1/2.
+}
 
 // How many terms there are in the listed denial of several words that some terms start with.
 fn denying_phrase_size(terms: [Term]) -> Int? {
@@ -46,9 +51,8 @@ fn unsplit_runs(cell: Cell) -> List<Span> {
 }
 
 // For each token, and for the end of the text, whether a match may start or end just before it.
-fn edges(all: [Token], context: Context) -> List<Bool> {
-  cell = Cell(all, context)
-  var runs = unsplit_runs(cell), is_edge = List.filled(all.size + 1, true)
+fn edges(cell: Cell, context: Context) -> List<Bool> {
+  var runs = unsplit_runs(cell), is_edge = List.filled(cell.written.size + 1, true)
   if stars.left_out(cell) is some(starless) {
     runs += unsplit_runs(Cell(starless.tokens, context))
       .map(run => starless.place_of(run.start, run.end))
@@ -63,13 +67,15 @@ fn edges(all: [Token], context: Context) -> List<Bool> {
 
 // Goes from left to right, and takes the longest match each time.
 pub fn find(wordings: Glossary, column: Column, text: Spelled) -> List<Match> {
-  is_edge = edges(text.tokens, column.context)
+  cell = Cell(text.tokens, column.context)
+  is_edge = edges(cell, column.context)
   var found = List<Match>(), at = 0
   while at < text.tokens.size {
     candidates = wordings.look_up(column, text.spellings[at..])
     if is_edge[at]
         and candidates.last_where(((_, size)) => is_edge[at + size]) is some((entry, size)) {
-      found.push(Match { entry: wordings.entries[entry], start: at, end: at + size })
+      stays_joined = column.context is :name and cell.false_whole_end(at + size) is not none
+      found.push(Match { entry: wordings.entries[entry], start: at, end: at + size, stays_joined })
       at += size
     } else {
       at += 1

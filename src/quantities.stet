@@ -169,6 +169,12 @@ pub fn numeral_at(all: [Token], at: Int) -> Numeral? {
   Numeral { ..numeral, places, end: numeral.end + 2 }
 }
 
+// If a mixed number starts at a token, the position after its whole part.
+pub fn mixed_whole_end(all: [Token], at: Int) -> Int? {
+  end = (try whole_at(all, at)).end
+  if fraction_at(all, past_separator(all, end)) is none { none } else { end }
+}
+
 fn number_at(all: [Token], at: Int) -> Reading? {
   Numeral { whole: whole_digits, end: whole_end, .. } = try whole_at(all, at)
   whole = numbers.say_whole(if whole_digits.is_empty() { "0" } else { whole_digits[..] })

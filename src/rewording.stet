@@ -42,7 +42,9 @@ fn Reworded.say(edit self, written: Spelled, found: Match) {
   }
 
   @places.grow_to(found.end, Span { start, end: @spoken.tokens.size })
-  if needs_space(written.tokens[found.end..]) { @spoken.push(:space, " ") }
+  if needs_space(written.tokens[found.end..]) and not found.stays_joined {
+    @spoken.push(:space, " ")
+  }
 }
 
 pub fn reword(written: Spelled, matches: [Match]) -> Reworded {

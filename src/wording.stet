@@ -134,30 +134,45 @@ fn widened(gap: Gap, token: Token) -> Gap {
 pub data Cell { written: List<Token>, terms: List<Term>, starts: List<Int>, ends: List<Int> }
 
 pub fn Cell.new(take all: List<Token>, context: Context) -> Cell {
-  var found = List<Term>(), starts = List<Int>(), ends = List<Int>(), gap = Gap.space, at = 0
   commas = if context is :warning { code_lists.commas(all) } else { [] }
-  while at < all.size {
-    follows_number = found.last() is some(last) and last.is_number
-    limit = commas.get(commas.partition_point(comma => comma <= at)) else all.size
-    if term_at(all[..limit], at, follows_number, context) is some((term, end)) {
+  var cell = Cell { written: all, terms: [], starts: [], ends: [] }, gap = Gap.space, at = 0
+  while at < cell.written.size {
+    // A number stops at the next comma of a list, or before a fraction that isn't its own.
+    var limit = commas.get(commas.partition_point(comma => comma <= at)) else cell.written.size
+    if context is :name and cell.false_whole_end(at) is some(end) { limit = end }
+
+    follows_number = cell.terms.last() is some(last) and last.is_number
+    if term_at(cell.written[..limit], at, follows_number, context) is some((term, end)) {
       if (follows_number or term.is_number)
-          and found.last() is some(last)
+          and cell.terms.last() is some(last)
           and runs_together(last, term) {
         gap = gap.at_least(:pause)
       }
 
-      found.push(Term { ..term, gap })
-      starts.push(at)
-      ends.push(end)
+      cell.terms.push(Term { ..term, gap })
+      cell.starts.push(at)
+      cell.ends.push(end)
       gap = :joined
       at = end
     } else {
-      gap = widened(gap, all[at])
+      gap = widened(gap, cell.written[at])
       at += 1
     }
   }
 
-  Cell { written: all, terms: found, starts, ends }
+  cell
+}
+
+// Whether a token is figures that end a word, as in A2, but not in 2x1.
+pub fn Cell.is_end_of_word(self, at: Int) -> Bool {
+  if at == 0 or @written[at - 1..] is not [:word(_), :digits(_), ..] { return false }
+  letters = @terms[@ends.partition_point(end => end < at)]
+  not (@written[at - 1] is :word("x") and letters.words == ["times"])
+}
+
+// If a token only looks like the start of a mixed number, as in A2 1/2, where its own number ends.
+pub fn Cell.false_whole_end(self, at: Int) -> Int? {
+  if @is_end_of_word(at) { quantities.mixed_whole_end(@written, at) } else { none }
 }
 
 // The number that a term starts with, if it's one.
