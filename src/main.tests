@@ -965,3 +965,15 @@ test "a figure that ends a word isn't added to the fraction after it" with scena
       """
   })
 }
+
+test "a warning's range of E numbers has its to" with scenarios {
+  with_tool(() => {
+    heard = write_and_read(
+      ["2,Brook,Raisins,,Contains sulphites (E220-E228)"],
+      "allergy, brook, contains, eight, hundred, raisins, sulphites, to, twenty, two, warning",
+    )
+    expect heard.ends_with(
+      " warning, contains sulphites, e two hundred twenty to e two hundred twenty eight\n"
+    )
+  })
+}
