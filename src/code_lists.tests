@@ -33,3 +33,24 @@ test "a glossary explains each code in a list" {
   expect words_of(all[0].wording.explanations)
     == words_of(terms("E102 means yellow. 220 means sulfite"))
 }
+
+test "a warning's dash between two E numbers is to just if the second is larger" {
+  rising = tokens.words("99 102 150 150a 150d 220 472e 999 1000 1422")
+  prefix = each("E", "e", "E ", "E-")
+  dash = each("-", "–")
+  for low, first in rising {
+    for high, second in rising {
+      text = "({prefix}{first}{dash}{prefix}{second})"
+      link = if low < high { " to " } else { ", " }
+      heard = terms(text, :warning)
+      expect (text, words_of(heard)) == (text, words_of(terms("E{first}{link}E{second}")))
+      expect proofreading.is_said_in_full(text, heard, :warning)
+    }
+  }
+}
+
+test "no other dash before a letter is to" {
+  other = each("E1 - E2", "E1- E2", "E1 -E2", "E1—E2", "B1-B2", "1-E2", "Dye1-E2", "E1-Egg", "E1-E")
+  expect not words_of(terms(other, :warning)).has("to")
+  expect not words_of(terms("E220-E228", each(Context.name, Context.quantity))).has("to")
+}
