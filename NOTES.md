@@ -69,6 +69,8 @@
   So is one beside a number whose value isn't known, as in `1,5-2 l`.
 - In a warning, a hyphen or an en dash is a bullet too if it starts the cell or follows a space, and
   is directly before a number with `%`, as in `Contains: -2% milk` or `-2 % milk`. It's a pause.
+- An E number may have a space or a hyphen after its E, and one letter after its figures. If two have
+  the same figures, the later letter is the larger, so a warning's `E150a-E150d` is a range.
 - `w/o`, `w/out` and `w/ ` are written out in a clip's text too. A tab or a no-break space after `w/`
   counts as a space, but a line break doesn't, and nor do spaces at the end of a cell.
 - A line break in a cell ends a sentence, whether it's an LF, a CR or one of Unicode's others.

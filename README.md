@@ -122,6 +122,8 @@ nor `21 Grain Bread` `20`.
 - In a warning, figures joined by commas are heard as if a space followed each comma, if every group
   has three or four digits and none starts with 0. That covers `220,223` and `E102,110`, but not
   `1,500` or `100,000`. So **a warning's `250,500 mg` is two numbers.**
+- In a warning, a hyphen or an en dash with no spaces around it is "to" if it leads from one E number
+  to a larger one, as in `E220-E228`. So **`E322-E471` is a range,** even if just two were meant.
 - In a brand or a name, figures directly after a letter never start a mixed number, so `A2 1/2 Gal` is
   half a gallon. The exception is an `x` that's heard as "times", as in `2x1 1/2 Gal`.
 - Speech is American English.

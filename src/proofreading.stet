@@ -120,6 +120,10 @@ fn Written.has_dash_before_number(self, at: Int) -> Bool {
   }
 }
 
+fn Written.has_dash_before_e_number(self, at: Int) -> Bool {
+  @chars[at..] is ['-' | '–', 'e', ..] and @has_digit(@skip_separators(at + 2))
+}
+
 // Whether there's a dash between a count from 1 to 99 and a size that's no larger, as in 24-16.9.
 fn Written.has_dash_after_count(self, at: Int) -> Bool {
   if @context is not :quantity or not @has_dash_before_number(at) { return false }
@@ -274,6 +278,8 @@ fn Written.past_term(self, start: Int, term: Term) -> Int? {
   end = if term.is_number {
     try @past_amount(start, term.words)
   } else if phrase is "to" | "minus" and @has_dash_before_number(start) {
+    start + 1
+  } else if phrase == "to" and @context is :warning and @has_dash_before_e_number(start) {
     start + 1
   } else if phrase == "dash" and @context is :name and @has_dash_before_number(start) {
     start + 1

@@ -111,7 +111,7 @@ test "a dash passes as times only between a count and a size, in a quantity" {
 // Every kind of thing that wording treats in a way of its own.
 const fragments: List<Text> = (
   "0 1 5 20 500 1/2 3/8 ½ ⅔ ⅕ nut to dash minus one half and s x w w/ w/o w/out É q\u{301} \u{301} 🥜 "
-    + "g kg fl oz . , - – − / \u{2044} ' ’ \" “ ” ( : * % < \u{ad}"
+    + "e1 e2 g kg fl oz . , - – − / \u{2044} ' ’ \" “ ” ( : * % < \u{ad}"
 ).split(' ').map(each => "{each}") + [" ", "\u{a0}", "\n", "\r"]
 
 // A false alarm would stop a run. A quantity such as ca.5 is refused before it's proofread.

@@ -1,5 +1,5 @@
 // Works out the words that a person would say for a piece of text.
-import ./code_lists
+import ./additives
 import ./numbers
 import ./pairs
 import ./quantities { Context, Reading }
@@ -105,6 +105,8 @@ fn term_at(all: [Token], at: Int, follows_number: Bool, context: Context) -> (Te
     }
     :digits(_) => panic("digits always start an amount")
     :space => none
+    :mark(_) if context is :warning and additives.is_range_dash(all, at) =>
+      (Term { words: ["to"] }, at + 1)
     :mark(mark) if is_punctuation(mark) => none
     // A symbol with no name is a word of its own, so that it can't go unsaid.
     :mark(mark) => (Term { words: tokens.words(symbol_name(mark) else "{mark}") }, at + 1)
@@ -134,7 +136,7 @@ fn widened(gap: Gap, token: Token) -> Gap {
 pub data Cell { written: List<Token>, terms: List<Term>, starts: List<Int>, ends: List<Int> }
 
 pub fn Cell.new(take all: List<Token>, context: Context) -> Cell {
-  commas = if context is :warning { code_lists.commas(all) } else { [] }
+  commas = if context is :warning { additives.list_commas(all) } else { [] }
   var cell = Cell { written: all, terms: [], starts: [], ends: [] }, gap = Gap.space, at = 0
   while at < cell.written.size {
     // A number stops at the next comma of a list, or before a fraction that isn't its own.
