@@ -977,3 +977,17 @@ test "a warning's range of E numbers has its to" with scenarios {
     )
   })
 }
+
+test "a range has its to if its units are in full" with scenarios {
+  with_tool(() => {
+    heard = write_and_read(
+      ["1,Acme,Apricots,8 ounces-1 pound,", "2,Brook,Raisins,500 grams-750 grams,"],
+      "acme, apricots, brook, eight, fifty, five, grams, hundred, one, ounces, pound, raisins, "
+        + "seven, to",
+    )
+    expect heard.lines()[4..] == [
+      "0000000000001 acme. apricots. eight ounces to one pound",
+      "0000000000002 brook. raisins. five hundred grams to seven hundred fifty grams",
+    ]
+  })
+}
