@@ -327,6 +327,34 @@ test "a range goes from a unit only to the same one, or to a larger one of its k
   }
 }
 
+fn has_to(text: Str, context: Context) -> Bool {
+  words_of(terms(text, context)).has("to") and not (context is :quantity and is_ambiguous(text))
+}
+
+test "a unit in full gives to just where its short form makes a range" {
+  context = each(Context.all)
+  link = each("-3", "–3", ")-3", "-1")
+  for first in SizedUnit.all {
+    for second in SizedUnit.all {
+      for end in ["{link} {second.short}", "{link} {second.in_full}"] {
+        text = "2 {first.in_full}{end}"
+
+        // A warning's range needn't rise.
+        is_range =
+          has_to("2{first.short}{end}", :quantity) or (context is :warning and first == second)
+        expect (text, has_to(text, context)) == (text, is_range)
+        expect not is_ambiguous(text) and not said(text).contains("dash")
+        expect proofreading.is_said_in_full(text, terms(text, context), context)
+      }
+    }
+  }
+}
+
+test "so does each other way to write a unit in full" {
+  unit = each("fl. ounces", "fluid oz", "litres", "metres", "centimetres", "microgrammes")
+  expect has_to("2 {unit}-3 {unit}", each(Context.all))
+}
+
 test "a quantity with several numbers needn't be ambiguous" {
   expect not is_ambiguous(each("", "1,500 g", "1 1/2 lb", "1 lb 4 oz", "6 x 25g", "4x.5l"))
   expect not is_ambiguous(each("1 lb to 20 oz", "12 pk - 12 oz", "12 oz can-6", "1 lb 4 oz-2 lb"))
