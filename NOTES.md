@@ -43,6 +43,8 @@
 - A dash after a short unit is a range if a larger number in the same unit follows, or any number in
   a larger unit of its kind, as in `500g-1kg`. Any other such quantity is refused, as `1 lb-4 oz` and
   `12 pk-12 oz` are.
+- After a unit in full, the dash of such a range is "to" in any column, and any other is silent, as in
+  `1 pound-4 ounces`. In a warning the number needn't be larger. `metres` is a unit, as `litres` is.
 - A unit between two numbers keeps them from being joined directly, so `6-8 ct/12 oz` is a range.
 - A pair's unit may be short or in full, singular or plural, as in `oz`, `ozs`, `ounce` and `litres`.
   The weights are mcg, mg, g, kg, oz and lb, and the volumes are ml, cc, cl, dl, l, fl oz, pt, qt and

@@ -154,6 +154,9 @@ Any other quantity with a dash that would be heard as "to" is refused if:
 - a dash or a slash joins either number directly to a third, as in `4/6-12 oz` and `4-6-4 oz`. What's
   heard as a fraction or a mixed number is one number, so `1/2-3/4 lb` is a range.
 
+A unit in full gives "to" as its short form does, in any column, so `8 ounces-1 pound` is a range. Where
+it isn't one, as in `1 pound-4 ounces`, the dash is silent and nothing is refused.
+
 A quantity is also refused if a dash or a minus sign would be heard as "minus", as in `24 -2 l`,
 except in `+/-`. So is one with a `#` that isn't directly before a digit: `5#`, but not `#10 can`.
 

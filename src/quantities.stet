@@ -63,6 +63,7 @@ const ladders: List<List<Unit>> = [
 
 // More spellings. These are said as they're written.
 table other_unit(word: Str) -> Unit? {
+  "microgramme"          => :microgram
   "milligramme"          => :milligram
   "gramme"               => :gram
   "kilo" or "kilogramme" => :kilogram
@@ -70,6 +71,9 @@ table other_unit(word: Str) -> Unit? {
   "centilitre"           => :centiliter
   "litre" or "lt"        => :liter
   "fz"                   => :fluid_ounce
+  "millimetre"           => :millimeter
+  "centimetre"           => :centimeter
+  "metre"                => :meter
   else                   => none
 }
 
@@ -232,17 +236,25 @@ fn unit_at(all: [Token], at: Int, context: Context) -> (Unit, Int)? {
   (try units.get(spelling), at + 1)
 }
 
-// The unit that starts at a token, whether it's written in short or in full.
-fn any_unit_at(all: [Token], at: Int) -> Unit? {
-  if unit_at(all, at, :quantity) is some((unit, _)) { return unit }
+// The unit that starts at a token, in short or in full, and the position after it.
+fn any_unit_at(all: [Token], at: Int) -> (Unit, Int)? {
+  if unit_at(all, at, :quantity) is some(found) { return found }
   some(:word(word)) = all.get(at) else return none
   if word is "fl" | "fluid" {
-    next = all.get(past_abbreviation(all, at))
-    return if next is some(:word("oz" | "ozs" | "ounce" | "ounces")) { :fluid_ounce } else { none }
+    next = past_abbreviation(all, at)
+    if all.get(next) is not some(:word("oz" | "ozs" | "ounce" | "ounces")) { return none }
+    return (:fluid_ounce, next + 1)
   }
 
   singular = word.trim_suffix("s")
-  (units_by_name.get(word) else units.get(singular)) else other_unit(singular)
+  (try ((units_by_name.get(word) else units.get(singular)) else other_unit(singular)), at + 1)
+}
+
+// The position after the unit that directly follows a number. A lone letter may mean anything.
+pub fn past_unit_in_words(all: [Token], number_end: Int) -> Int? {
+  at = past_separator(all, number_end)
+  (_, end) = try any_unit_at(all, at)
+  if all[at] is :word(word) and word.size > 1 { end } else { none }
 }
 
 fn is_deciliter(word: Str) -> Bool { word.trim_suffix("s") is "dl" | "deciliter" | "decilitre" }
@@ -283,7 +295,7 @@ pub fn measure_after(all: [Token], number_end: Int) -> Measure? {
   at = unit_start(all, number_end)
   some(:word(word)) = all.get(at) else return none
   if is_deciliter(word) { return :volume }
-  unit = try any_unit_at(all, at)
+  (unit, _) = try any_unit_at(all, at)
   is_fluid = unit is :ounce and all.get(past_abbreviation(all, at)) is some(:word("fl" | "fluid"))
   if is_fluid { :volume } else { unit.measure }
 }
@@ -293,8 +305,8 @@ pub fn measure_after(all: [Token], number_end: Int) -> Measure? {
 pub type UnitStep = same | larger | other
 
 pub fn unit_step(all: [Token], first: Reading, second: Reading) -> UnitStep {
-  (from, _) = unit_at(all, past_separator(all, first.end), :quantity) else return :same
-  to = any_unit_at(all, unit_start(all, second.end)) else return :other
+  (from, _) = any_unit_at(all, past_separator(all, first.end)) else return :same
+  (to, _) = any_unit_at(all, unit_start(all, second.end)) else return :other
   if to == from { return :same }
   climbs = ladders.any(ladder => ladder.find(from) is some(rung) and ladder[rung..].has(to))
   if climbs { :larger } else { :other }

@@ -1,5 +1,5 @@
 // Whether the dash between two numbers can mean "to". pairs.stet has more rules for 6-12 fl oz.
-import ./quantities { Reading }
+import ./quantities { Context, Reading }
 import ./tokens { Token, is_figure }
 
 fn number_at(all: [Token], at: Int) -> Reading {
@@ -36,6 +36,14 @@ pub fn is_possible(all: [Token], first_start: Int, second_start: Int) -> Bool {
   rises(all, number_at(all, first_start), second)
     and not has_link_before(all, first_start)
     and not has_link_after(all, second.end)
+}
+
+// Whether a token is the dash of a range, given where the amount before it starts. A warning's
+// range needn't rise.
+pub fn is_range_dash(all: [Token], first_start: Int, at: Int, context: Context) -> Bool {
+  if quantities.sign_at(all, at, true, context) != "to" { return false }
+  if context is not :warning { return is_possible(all, first_start, at + 1) }
+  quantities.unit_step(all, number_at(all, first_start), number_at(all, at + 1)) is not :other
 }
 
 // Whether a dash leads from a unit to another thing, as in 1 lb-4 oz. This counts one that a symbol

@@ -143,10 +143,9 @@ pub fn Cell.new(take all: List<Token>, context: Context) -> Cell {
     var limit = commas.get(commas.partition_point(comma => comma <= at)) else cell.written.size
     if context is :name and cell.false_whole_end(at) is some(end) { limit = end }
 
-    follows_number = cell.terms.last() is some(last) and last.is_number
-    if term_at(cell.written[..limit], at, follows_number, context) is some((term, end)) {
-      if (follows_number or term.is_number)
-          and cell.terms.last() is some(last)
+    if cell.next_term(at, limit, context) is some((term, end)) {
+      if cell.terms.last() is some(last)
+          and (last.is_number or term.is_number)
           and runs_together(last, term) {
         gap = gap.at_least(:pause)
       }
@@ -163,6 +162,34 @@ pub fn Cell.new(take all: List<Token>, context: Context) -> Cell {
   }
 
   cell
+}
+
+// Reads on from the terms so far, as far as a limit. After a unit in full, a dash that isn't a
+// range's is silent, as in 1 pound-4 ounces.
+fn Cell.next_term(self, at: Int, limit: Int, context: Context) -> (Term, Int)? {
+  all = @written[..limit]
+  follows_number = @terms.last() is some(last) and last.is_number
+  if not follows_number
+      and all[at] is :mark('-' | '–')
+      and @amount_before(@terms.size) is some(first_start)
+      and ranges.is_range_dash(all, first_start, at, context) {
+    return (Term { words: ["to"] }, at + 1)
+  }
+
+  term_at(all, at, follows_number, context)
+}
+
+// Where the amount just before a term starts. A unit in full is a term of its own, or two.
+fn Cell.amount_before(self, index: Int) -> Int? {
+  for first in reverse max(index - 3, 0)..index {
+    number = @number(first) else continue
+    if first == index - 1
+        or quantities.past_unit_in_words(@written, number.end) == @ends[index - 1] {
+      return @starts[first]
+    }
+  }
+
+  none
 }
 
 // Whether a token is figures that end a word, as in A2, but not in 2x1.
@@ -188,8 +215,9 @@ pub fn Cell.says_mark_as(self, index: Int, word: Str) -> Bool {
 }
 
 fn Cell.is_false_range(self, index: Int) -> Bool {
-  @says_mark_as(index, "to")
-    and not ranges.is_possible(@written, @starts[index - 1], @starts[index + 1])
+  if not @says_mark_as(index, "to") { return false }
+  first_start = @amount_before(index) else panic("\"to\" comes after an amount")
+  not ranges.is_possible(@written, first_start, @starts[index + 1])
 }
 
 // No quantity is negative, and the # in 5# doesn't mean "number".
