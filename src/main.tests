@@ -317,6 +317,10 @@ test "a quantity whose range doesn't rise, or has a third number, is refused" wi
   )
 }
 
+test "a quantity whose range has spaces around its dash is refused" with scenarios {
+  with_tool(() => expect_refusal(each("3 - 4 lb", "1/2 - 1 lb", "500g – 750g")))
+}
+
 test "a quantity with a minus sign, or a # for pounds, is refused" with scenarios {
   with_tool(() => expect_refusal(each("24 -2 l", "Net Wt -12 oz", "5#")))
 }
