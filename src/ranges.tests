@@ -145,3 +145,25 @@ test "a name's dash is to just where a quantity's is, and is dash otherwise" {
     }
   }
 }
+
+test "spaces around a dash get a quantity refused if it would be to without them" {
+  (dash, spaced) = each(("-", " - "), ("–", " – "), ("-", "- "), ("--", " -- "), (".-", ". - "))
+  start = each("", "6 pk - net ", "(")
+  all = amounts + ["3/4", "1 1/2", "500g", "1kg", "8 ounces", "2 pounds", "9 fluid ounces"]
+  for first in all {
+    for second in all {
+      closed = "{start}{first}{dash}{second}"
+      is_range =
+        not is_ambiguous(closed) and wording.words_of(wording.terms(closed, :quantity)).has("to")
+
+      // Any other is refused just if the two amounts would be with another pause between them.
+      text = "{start}{first}{spaced}{second}"
+      expect (text, is_ambiguous(text))
+        == (text, is_range or is_ambiguous("{start}{first}; {second}"))
+    }
+  }
+}
+
+test "a list of amounts with bullets isn't taken for a range" {
+  expect not is_ambiguous(each("- 500g\n- 750g", "500g: - 750g"))
+}
