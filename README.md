@@ -157,6 +157,9 @@ Any other quantity with a dash that would be heard as "to" is refused if:
 A unit in full gives "to" as its short form does, in any column, so `8 ounces-1 pound` is a range. Where
 it isn't one, as in `1 pound-4 ounces`, the dash is silent and nothing is refused.
 
+A quantity is refused if a dash in it would be "to" without its spaces, as in `1/2 - 1 lb` and
+`500g – 750g`. `6 pk - 330ml` is two amounts.
+
 A quantity is also refused if a dash or a minus sign would be heard as "minus", as in `24 -2 l`,
 except in `+/-`. So is one with a `#` that isn't directly before a digit: `5#`, but not `#10 can`.
 

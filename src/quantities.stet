@@ -329,6 +329,12 @@ fn is_bullet(all: [Token], at: Int) -> Bool {
     and has(all, past_separator(all, number.end), :mark('%'))
 }
 
+// Whether a dash goes on from the amount before it. The quote mark in 12 "-14 " belongs to that.
+pub fn links_back(all: [Token], at: Int) -> Bool {
+  all[at - 1] is not :mark('\n' | ':')
+    and (quotes.is_mark(all[at - 1]) or not starts_afresh(all, at))
+}
+
 // Names a sign by the numbers around it, as in 4 x 330, 6-12 and -18.
 pub fn sign_at(all: [Token], at: Int, follows_number: Bool, context: Context) -> Str? {
   match all[at] {
@@ -344,6 +350,7 @@ pub fn sign_at(all: [Token], at: Int, follows_number: Bool, context: Context) ->
     }
     :mark('-' | '–') => {
       amount = try amount_at(all, at + 1, context)
+      if follows_number and links_back(all, at) { return "to" }
 
       // Here a dash is often a bullet, and "minus two percent milk" would sound like a denial.
       if all.get(at - 1) is some(:mark('\n' | ':')) {
@@ -351,15 +358,7 @@ pub fn sign_at(all: [Token], at: Int, follows_number: Bool, context: Context) ->
       }
 
       if context is :warning and is_bullet(all, at) { return none }
-
-      // The quote mark in 12 "-14 " belongs to the first number.
-      if starts_afresh(all, at) and not (follows_number and quotes.is_mark(all[at - 1])) {
-        "minus"
-      } else if follows_number {
-        "to"
-      } else {
-        none
-      }
+      if starts_afresh(all, at) { "minus" } else { none }
     }
     else => none
   }

@@ -46,6 +46,15 @@ pub fn is_range_dash(all: [Token], first_start: Int, at: Int, context: Context) 
   quantities.unit_step(all, number_at(all, first_start), number_at(all, at + 1)) is not :other
 }
 
+// Whether two neighboring amounts of a quantity would be a range but for the spaces around a dash.
+// With no space after it, the dash is "to" or "minus".
+pub fn is_spaced_range(all: [Token], first_start: Int, second_start: Int) -> Bool {
+  if all[..second_start] is not [.., :mark('-' | '–'), :space] { return false }
+  closed_up = all[first_start..second_start].filter(token => token is not :space)
+  quantities.links_back(closed_up, closed_up.size - 1)
+    and is_possible(all, first_start, second_start)
+}
+
 // Whether a dash leads from a unit to another thing, as in 1 lb-4 oz. This counts one that a symbol
 // makes silent too, as in 10m²-6 rolls.
 pub fn has_dash_across_units(all: [Token]) -> Bool {

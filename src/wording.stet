@@ -220,6 +220,12 @@ fn Cell.is_false_range(self, index: Int) -> Bool {
   not ranges.is_possible(@written, first_start, @starts[index + 1])
 }
 
+fn Cell.ends_spaced_range(self, index: Int) -> Bool {
+  @terms[index].is_number
+    and @amount_before(index) is some(first_start)
+    and ranges.is_spaced_range(@written, first_start, @starts[index])
+}
+
 // No quantity is negative, and the # in 5# doesn't mean "number".
 fn Cell.is_false_sign(self, index: Int) -> Bool {
   at = @starts[index]
@@ -275,6 +281,6 @@ pub fn are_ambiguous(take quantity: List<Token>) -> Bool {
     or quotes.has_doubtful(written)
     or words_of(all).has("comma")
     or (any at in 0..all.size { cell.is_false_range(at) and not multipacks.has(starts[at]) })
-    or (any at in 0..all.size { cell.is_false_sign(at) })
+    or (any at in 0..all.size { cell.is_false_sign(at) or cell.ends_spaced_range(at) })
     or any at in 1..all.size { all[at].is_number and runs_together(all[at - 1], all[at]) }
 }
