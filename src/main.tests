@@ -321,6 +321,10 @@ test "a quantity whose range has spaces around its dash is refused" with scenari
   with_tool(() => expect_refusal(each("3 - 4 lb", "1/2 - 1 lb", "500g – 750g")))
 }
 
+test "a quantity with a dash from a fraction with no name to another is refused" with scenarios {
+  with_tool(() => expect_refusal("5/16-1/2 in"))
+}
+
 test "a quantity with a minus sign, or a # for pounds, is refused" with scenarios {
   with_tool(() => expect_refusal(each("24 -2 l", "Net Wt -12 oz", "5#")))
 }
