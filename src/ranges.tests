@@ -167,3 +167,24 @@ test "spaces around a dash get a quantity refused if it would be to without them
 test "a list of amounts with bullets isn't taken for a range" {
   expect not is_ambiguous(each("- 500g\n- 750g", "500g: - 750g"))
 }
+
+test "a hyphen after a fraction is read as an en dash is, and so makes no mixed number" {
+  slash = each("/", "\u{2044}")
+  end = each("1/2 in", "¾ oz", "7/8")
+  for bottom in 2..=32 {
+    for top in 1..bottom {
+      text = "{top}{slash}{bottom}-{end}"
+      dashed = text.replace("-", "–")
+      expect (text, is_ambiguous(text)) == (text, is_ambiguous(dashed))
+      for context in Context.all {
+        heard = wording.terms(text, context)
+        expect (text, heard) == (text, wording.terms(dashed, context))
+        expect proofreading.is_said_in_full(text, heard, context)
+      }
+    }
+  }
+}
+
+test "a mixed number may follow a slash that makes no fraction" {
+  expect not is_ambiguous(each("6/1-1/2 lb", "2 oz/5-1/2 in"))
+}
