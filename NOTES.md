@@ -69,6 +69,8 @@
   point is, as in `Alcohol:.5%`, but the dash is a bullet unless degrees follow, as in `Keep:-18°C`.
 - In a brand or a name, each dash in a chain such as `2-4-6 oz` is "dash", even if it ends in a pair.
   So is one beside a number whose value isn't known, as in `1,5-2 l`.
+- A hyphen after a fraction below one makes no mixed number. So `5/16-1/2` has "dash" in a name and
+  "to" in a warning, while `6/1-1/2 lb` is "six slash one and one half pounds".
 - In a warning, a hyphen or an en dash is a bullet too if it starts the cell or follows a space, and
   is directly before a number with `%`, as in `Contains: -2% milk` or `-2 % milk`. It's a pause.
 - An E number may have a space or a hyphen after its E, and one letter after its figures. If two have

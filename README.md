@@ -151,8 +151,8 @@ Any other quantity with a dash that would be heard as "to" is refused if:
 
 - the second number isn't larger than the first, compared exactly, as in `12-8 ct`, `24-1 1/2 oz` and
   `500g-250g`, unless it has a larger unit, as in `500g-1kg`; or
-- a dash or a slash joins either number directly to a third, as in `4/6-12 oz` and `4-6-4 oz`. What's
-  heard as a fraction or a mixed number is one number, so `1/2-3/4 lb` is a range.
+- a dash or a slash joins either number directly to a third, as in `4/6-12 oz`, `4-6-4 oz` and
+  `5/16-1/2 in`. What's heard as a fraction or a mixed number is one number, so `1/2-3/4 lb` is a range.
 
 A unit in full gives "to" as its short form does, in any column, so `8 ounces-1 pound` is a range. Where
 it isn't one, as in `1 pound-4 ounces`, the dash is silent and nothing is refused.

@@ -1,5 +1,5 @@
 // Says amounts such as 1,250.5 g and 1 1/2 lb. Nothing is rounded, and no unit is converted.
-import ./magnitudes { Magnitude, TwentyFourths }
+import ./magnitudes { Magnitude, TwentyFourths, is_less }
 import ./numbers
 import ./quotes
 import ./tokens { Token }
@@ -173,16 +173,25 @@ pub fn numeral_at(all: [Token], at: Int) -> Numeral? {
   Numeral { ..numeral, places, end: numeral.end + 2 }
 }
 
+// The fraction of the mixed number that starts at a token. The 16 in 5/16-1/2 starts none, since it
+// ends a fraction itself.
+fn mixed_fraction(all: [Token], at: Int, whole_end: Int) -> Reading? {
+  ends_fraction = all[..=at] is [.., :digits(top), :mark('/' | '\u{2044}'), :digits(bottom)]
+    and is_less(top, bottom)
+  if ends_fraction and has(all, whole_end, :mark('-')) { return none }
+  fraction_at(all, past_separator(all, whole_end))
+}
+
 // If a mixed number starts at a token, the position after its whole part.
 pub fn mixed_whole_end(all: [Token], at: Int) -> Int? {
   end = (try whole_at(all, at)).end
-  if fraction_at(all, past_separator(all, end)) is none { none } else { end }
+  if mixed_fraction(all, at, end) is none { none } else { end }
 }
 
 fn number_at(all: [Token], at: Int) -> Reading? {
   Numeral { whole: whole_digits, end: whole_end, .. } = try whole_at(all, at)
   whole = numbers.say_whole(if whole_digits.is_empty() { "0" } else { whole_digits[..] })
-  if fraction_at(all, past_separator(all, whole_end)) is some(fraction) {
+  if mixed_fraction(all, at, whole_end) is some(fraction) {
     magnitude = fraction.magnitude.map(part => Magnitude { ..part, digits: whole_digits })
     return Reading { words: whole + ["and"] + fraction.words, end: fraction.end, magnitude }
   }
