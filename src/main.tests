@@ -999,3 +999,36 @@ test "a range has its to if its units are in full" with scenarios {
     ]
   })
 }
+
+test "an amount in a name leads whole" with scenarios {
+  with_tool(() => {
+    expect write_and_read(
+      [
+        "2,Acme,Ham 1 lb. 4 oz,,",
+        "3,Acme,Ham 1 lb. 8 oz,,",
+        `4,Brook,"Probiotic, 10 Billion",,`,
+        `5,Brook,"Probiotic, 50 Billion",,`,
+        `6,Cole,"Formula, 6 - 12 Months",,`,
+        `7,Cole,"Formula, 0 - 6 Months",,`,
+        `8,Dale,"Cola, 12 Fluid Ounces",,`,
+        `9,Dale,"Cola, 20 Fluid Ounces",,`,
+      ],
+      "acme, billion, brook, cola, cole, dale, eight, fifty, fluid, formula, four, ham, months, "
+        + "one, ounces, pound, probiotic, six, ten, twelve, twenty, zero",
+    ) == """
+      Products: 8, of which 8 changed
+      Warnings not said word for word: old 0, new 0
+      Products that sound like a different one: old 0, new 0
+      Words worth recording: 0
+      0000000000002 one pound. four ounces. acme. ham
+      0000000000003 one pound. eight ounces. acme. ham
+      0000000000004 ten billion. brook. probiotic
+      0000000000005 fifty billion. brook. probiotic
+      0000000000006 six, twelve months. cole. formula
+      0000000000007 zero, six months. cole. formula
+      0000000000008 twelve fluid ounces. dale. cola
+      0000000000009 twenty fluid ounces. dale. cola
+
+      """
+  })
+}
