@@ -46,6 +46,11 @@ test "a star parts no denial, as it's written or as it's spoken" {
   expect shown("Pie zero* TN*, soy", "TN,tree nuts,") == "pie|zero star tree nuts star soy"
 }
 
+test "an amount stays whole, as it's written and as it's spoken" {
+  expect shown("Ham, 1 lb. 4 oz", "lb,pound,") == "ham|one pound four ounces"
+  expect shown("Ham, 1 pd, 4 oz", "pd,pound,") == "ham|one pound four ounces"
+}
+
 // How many words before it and after it each has to be heard with.
 table Part   | written: Str | spoken: Str   | before: Int | after: Int {
   nut        | "Nut"        | "nut"         | 0           | 0
