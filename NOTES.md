@@ -30,6 +30,7 @@
     quantity unchanged.
 16. I hear every product's whole brand, with its words together and in order.
 17. If no name on a list repeats its brand, the rules about repeats change none of its files.
+18. I never hear part of a name's amount moved away from the rest, whatever else is on the list.
 
 ## Other rules
 **Input**
@@ -99,8 +100,9 @@
 - A name repeats its brand if, as spoken, it starts with all of the brand's words. Just one copy is
   heard, and the repeat doesn't count when names are compared. A name that's only its brand is similar
   to every other name of that brand.
-- The brand column's copy is the one that's heard, with its pauses, unless a denial or a glossary ties
-  words of the name's copy, or they differ as `21` and `Twenty, One` do. Then the name's is heard.
+- The brand column's copy is the one that's heard, with its pauses, unless a denial, an amount or a
+  glossary ties words of the name's copy, or they differ as `21` and `Twenty, One` do. Then the name's
+  is heard.
 - If that copy is tied to the next word, it stays at the start of the name, and moves with that word.
   So it does if it ends in "non", or in a number that a unit, or "to", "dash", "times" or "slash" and
   another number, goes on from: `100% Juice` by `100` is "one hundred percent juice".
@@ -133,6 +135,15 @@
 - Words that are spelled differently count as different sounds, since the inventory doesn't say how
   a clip is pronounced.
 - Products that sound the same are reported with exit code 1, and the file is still written.
+
+**Amounts in a name**
+- `10 Billion` has no pause in a brand or a name, and keeps its next word as any number does. It's one
+  number, so it doesn't repeat the brand `10`.
+- An amount's unit is any that a pair or a range may have, written in any of their ways, or after sq,
+  square, cu or cubic. The `Pack` of `Pack of 6` isn't one. Days, weeks, months and years only link an
+  amount to a later one of their kind, as in `6 Months - 2 Years`.
+- A number in words is only an amount if it has a unit. So are figures that end a word, so "five
+  milligrams" can lead `B12 5 mg`.
 
 **Saving**
 - The product file has the format in legacy/phrasefile.h.

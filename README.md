@@ -56,9 +56,9 @@ Products with no brand all count as one brand.
   spoken words aren't looked up again.
 - **A brand, a name or a quantity** is heard as if `spoken` had been written there, as separate words.
   A quantity is refused if it would be in either form.
-- **In a name,** a match's words move together, and so does whatever a denial keeps together as
-  written. An empty `spoken` leaves the words as they are. A `keep` of `next` or `previous` also ties
-  them to that neighboring word, even across punctuation.
+- **In a name,** a match's words move together, and so does whatever a denial or an amount keeps
+  together as written. An empty `spoken` leaves the words as they are. A `keep` of `next` or
+  `previous` also ties them to that neighboring word, even across punctuation.
 - **A warning** is explained, never reworded: "allergy warning, contains whey. whey means milk". Each
   entry adds its sentence once, and its words count as a warning's in to-record.csv.
 - **Reports** show descriptions as written, and the old writer is judged on those. comparison.txt
@@ -85,8 +85,8 @@ nor `21 Grain Bread` `20`.
 
 - **The brand is heard once.** `Hillside Mustard` by `Hillside` is "hillside. mustard", and
   `Bon Bon Mix` by `Bon` is "bon. bon mix".
-- **It stays in the name** if a denial or a glossary ties it to the next word. `Nut Free Bar` by `Nut`
-  is "nut free bar". Any later "free" ties it, as in "oat. hillside nut free, bar".
+- **It stays in the name** if a denial, an amount or a glossary ties it to the next word. `Nut Free Bar`
+  by `Nut` is "nut free bar". Any later "free" ties it, as in "oat. hillside nut free, bar".
 - **The repeat doesn't count** in whether names are similar or the same, or in what tells them apart.
   A name that's only its brand is similar to every other name of that brand, so "cherry" leads
   `Fizz Up Cherry` beside `Fizz Up`.
@@ -112,6 +112,10 @@ nor `21 Grain Bread` `20`.
 - A glossary can't match part of `free:`, "free from", "free of", "no added sugar" or "no added salt",
   with or without stars. So `Nut Free` doesn't match in `Nut Free: Cookies`, nor `sugar` in `no added
   sugar`, even in a warning.
+- In a name, a number stays with a following hundred, thousand, million or billion, and with all of
+  its unit, short or in full. Two amounts stay together if only spaces, a dash or a short unit's period
+  come between them, as in `1 lb. 4 oz` and `6 - 12 Months`. So do pounds and ounces with a comma.
+  Cups and spoons aren't known as units, so `1 Cup 2 Tbsp` can be parted.
 - In any column and either case, `w/o` and `w/out` are the word "without", and `w/` before a space
   is "with". That doesn't apply if a letter, a digit or a slash comes directly before the `w`, or
   directly after `w/o` or `w/out`, so `w/oats` and `5% w/w` are said with "slash". Nor does it if an
@@ -192,7 +196,7 @@ and nothing is refused. The amounts on both sides move together.
   found, and that part of a word or a number isn't taken for one. The `21` in `21st` wrongly counts as
   a repeat of the brand `21`.
 - **Ties.** Words of a name that have been tied stay together and in order in those sentences.
-  Choosing the words to tie, for a glossary's match or a denial with stars, is only tested.
+  Choosing the words to tie, for an amount, a glossary's match or a denial with stars, is only tested.
 - **Denials.** In those sentences, each of these parts of a name stays together and in order.
   src/denials.stet has the exact rule.
   - From the start through any "free", "freefrom" or word such as "dairyfree".

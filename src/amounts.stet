@@ -1,1 +1,78 @@
 // Finds the amounts in a name, which only move whole (rule 18 in NOTES.md).
+import ./numbers
+import ./quantities { Unit }
+import ./rewording { Span }
+import ./tokens { Token }
+import ./wording { Cell }
+
+// The positions of the tokens of a number, any word such as "billion", and any unit.
+data Amount { start: Int, end: Int, unit: Unit? = none, is_age: Bool = false }
+
+fn past_scales(all: [Token], number_end: Int) -> Int {
+  var end = number_end
+  while quantities.past_scale(all, end) is some(next) { end = next }
+  end
+}
+
+// If a word such as "months" follows a number, the position after it and any period that it has.
+fn past_age(all: [Token], number_end: Int) -> Int? {
+  at = quantities.past_separator(all, number_end)
+  some(:word(word)) = all.get(at) else return none
+  match word.trim_suffix("s") {
+    "day" | "week" | "month" | "year" => at + 1
+    "wk" | "mo" | "yr" => quantities.past_period(all, at + 1)
+    else => none
+  }
+}
+
+// A number in words needs a unit to be an amount. So do the figures of A2, and they belong to their
+// word and not to the amount, since they may end a brand.
+fn amount_at(name: Cell, index: Int) -> Amount? {
+  term = name.terms[index]
+  if not numbers.is_number_word(term.words[0]) { return none }
+
+  number_end = name.number(index)?.end else name.ends[index]
+  end = past_scales(name.written, number_end)
+  is_in_word = name.is_end_of_word(name.starts[index]) and end == number_end
+  start = if is_in_word { end } else { name.starts[index] }
+  if quantities.whole_unit_after(name.written, end) is some((unit, unit_end)) {
+    return Amount { start, end: unit_end, unit }
+  }
+
+  if is_in_word or not term.is_number { return none }
+  age_end = past_age(name.written, end) else return Amount { start, end }
+  Amount { start, end: age_end, is_age: true }
+}
+
+fn are_linked(all: [Token], first: Amount, second: Amount) -> Bool {
+  if first.is_age and not second.is_age { return false }
+  allows_comma = first.unit == :pound and second.unit == :ounce
+  all[first.end..second.start].all(
+    token => token is :space | :mark('-' | '–' | '—' | '−')
+      or (allows_comma and token is :mark(','))
+  )
+}
+
+// The runs of tokens to keep together. They may overlap.
+pub fn runs(name: Cell) -> List<Span> {
+  var found = List<Span>(), last: Amount? = none
+  for index, start in name.starts {
+    if last is some(before) and start < before.end { continue }
+    amount = amount_at(name, index) else continue
+    if last is some(before) and are_linked(name.written, before, amount) {
+      found.push(Span { start: before.start, end: amount.end })
+    }
+
+    // Any other number keeps the word after it, so 10 Billion keeps its CFU.
+    keeps_word = name.written[amount.end - 1..] is [:word(word), :space, :word(_), ..]
+      and numbers.is_scale(word)
+    found.push(Span {
+      start: amount.start,
+      end: if keeps_word { amount.end + 2 } else { amount.end },
+    })
+
+    last = amount
+  }
+
+  found
+}

@@ -1,37 +1,37 @@
 import sim
 import ./ordering
-import ./samples { is_never_parted, listed, pieces_of, punctuated, recorded }
-import ./wording
+import ./samples { expect_never_parted, listed, pieces_of, punctuated, recorded }
 
 fn one_of(choices: Str) -> Text { "{sim.one_of(choices.split('|').list())}" }
 
-fn any_number() -> Text {
-  one_of("1|12|1,500|2.5|½|1 1/2")
-    + one_of("||| Hundred| thousand| Million|-Billion|billion| Hundred Thousand")
+fn any_number_of(unit: Str) -> Text {
+  scale = one_of("||| Hundred| thousand| Million|-Billion|billion| Hundred Thousand")
+  would_merge = not scale.is_empty() and unit.get(0) is some('a'..='z')
+  "{one_of("1|12|1,500|2.5|½|1 1/2")}{scale}{if would_merge { " " } else { "" }}{unit}"
 }
 
 fn any_amount() -> Text {
   short = one_of("g| L| lb| lbs|oz| ozs| fl. oz| Fluid Oz| oz. fl| cc| dl| ct| sq. ft| US gal")
   in_full = one_of(" Pounds|-Ounce| Fluid Ounces| Fl. Ounce| Litres| U.S. Dry Pint| Square Feet|%")
-  any_number() + sim.one_of(["", short, "{short}.", in_full])
+  any_number_of(sim.one_of(["", short, "{short}.", in_full]))
 }
 
 fn any_amounts() -> Text {
   link = one_of(" | - | – |—| -|- ")
-  pounds = any_number() + one_of(" lb|lbs.| Pounds")
+  pounds = any_number_of(one_of(" lb|lbs.| Pounds"))
   sim.one_of([
     List.filled_by(1 + Sim.below(3), _ => any_amount()).join(link),
-    "{pounds}{one_of(",|, ")}{any_number()}{one_of("oz| Ounces")}",
+    "{pounds}{one_of(",|, ")}{any_number_of(one_of("oz| Ounces"))}",
     "6{one_of("| Weeks| mo.")}{link}12 {one_of("Months|Years")}",
-    one_of("10 Billion CFU|12 (fl oz)|Twenty Four Fluid Ounces|One Pound, Four Ounces"),
+    one_of("10 Billion CFU|2x6 - 12|12 (fl oz)|Twenty Four Fluid Ounces|One Pound, Four Ounces"),
   ])
 }
 
 test "no part of a name's amount can be moved away from the rest" (_round: u8) {
   for _ in 0..10 {
     amount = any_amounts()
-    name = "{one_of("|Ham |Ham, |Ham (|Ham 2x|Ham B12 ")}{amount}{one_of("| Lime|, Lime|)")}"
-    expect (name, is_never_parted(name, amount)) == (name, true)
+    name = "{one_of("|Ham |Ham, |Ham (|Ham 2 x |Ham B12 ")}{amount}{one_of("| Lime|, Lime|)")}"
+    expect_never_parted(name, amount)
   }
 }
 

@@ -1,5 +1,6 @@
-// Which words of a name have to be heard together (rules 5, 7, 8, 13 and 14 in NOTES.md). Only
-// claims use this. It shares nothing with the code that cuts names, so one slip can't change both.
+// Which words of a name have to be heard together (rules 5, 7, 8, 13, 14 and 18 in NOTES.md).
+// Only claims use this. It shares nothing with the code that cuts names, so one slip can't change
+// both.
 import ./wording { Term }
 
 spec fn is_word(name: [Term], at: Int, word: Str) -> Bool {

@@ -1,6 +1,6 @@
 // The claims start from a name's terms. These tests start from its text.
 import sim
-import ./samples { is_never_parted, pieces_of }
+import ./samples { expect_never_parted, pieces_of }
 
 test "a no keeps all of a name if it follows a colon, or a slash or a pause follows it" (
   _round: u8,
@@ -14,7 +14,7 @@ test "a no keeps all of a name if it follows a colon, or a slash or a pause foll
   ])
   rest = sim.one_of(["", "Milk", "Milk: Yes", "5", "12 pk", "200g", "½ lb"])
   name = "Oat Pie, Tree Nuts{before}{sim.one_of(["No", "NO"])}{after}{rest}"
-  expect (name, is_never_parted(name, name)) == (name, true)
+  expect_never_parted(name, name)
 }
 
 test "any other no leaves the earlier words free to move, and so does No. 5" {
@@ -53,9 +53,7 @@ test "a denial keeps all that it would without its stars" (_round: u8) {
   for denial in denials_with_places {
     parts = denial.split('|').list()
     starred = parts[0] + parts[1..].map(part => "{sim.one_of(["", "*", "**"])}{part}").join("")
-    for text in [parts.join(""), starred] {
-      expect (text, is_never_parted("Oat {text}", text)) == (text, true)
-    }
+    for text in [parts.join(""), starred] { expect_never_parted("Oat {text}", text) }
   }
 }
 

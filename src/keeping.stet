@@ -1,4 +1,5 @@
-// Ties together the terms of a name that a glossary or a star mustn't let be parted.
+// Ties together the terms of a name's amounts, its denials with stars, and a glossary's matches.
+import ./amounts
 import ./matching { Match }
 import ./pieces
 import ./rewording { Reworded, Span }
@@ -53,6 +54,7 @@ fn tie(edit name: List<Term>, run: Span) {
 // A name, with the ties that its terms alone don't show.
 pub fn tied_name(take all: List<Token>) -> Cell {
   var name = wording.name_cell(all)
+  for run in amounts.runs(name) { tie(edit name.terms, terms_over(name, run)) }
   if stars.left_out(name) is some(starless) {
     plain = wording.name_cell(starless.tokens)
     for run in held_runs(plain, pieces.denial_reach(plain.terms)) {

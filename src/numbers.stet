@@ -207,6 +207,8 @@ pub fn say_whole(digits: Str) -> List<Text> {
 
 pub fn is_number_word(word: Str) -> Bool { Word.from_name(word) is not none }
 
+pub fn is_scale(word: Str) -> Bool { Word.from_name(word) is some(known) and known.value >= 100 }
+
 // Whether two words are heard as parts of one number, as "twenty one" are but not "seven eleven".
 pub fn are_one_number(first: Str, second: Str) -> Bool {
   before = Word.from_name(first) else return false

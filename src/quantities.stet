@@ -18,29 +18,29 @@ pub data Numeral { whole: Text, places: Text, end: Int }
 
 pub type Measure = weight | volume
 
-table Unit    | spellings: Str | singular: Str | plural: Str    | measure: Measure? {
-  microgram   | "mcg ug µg μg" | "microgram"   | "micrograms"   | :weight
-  milligram   | "mg"           | "milligram"   | "milligrams"   | :weight
-  gram        | "g gr gm"      | "gram"        | "grams"        | :weight
-  kilogram    | "kg kgs"       | "kilogram"    | "kilograms"    | :weight
-  milliliter  | "ml"           | "milliliter"  | "milliliters"  | :volume
-  centiliter  | "cl"           | "centiliter"  | "centiliters"  | :volume
-  liter       | "l ltr"        | "liter"       | "liters"       | :volume
-  ounce       | "oz"           | "ounce"       | "ounces"       | :weight
-  fluid_ounce | "floz"         | "fluid ounce" | "fluid ounces" | :volume
-  pound       | "lb lbs"       | "pound"       | "pounds"       | :weight
-  pint        | "pt"           | "pint"        | "pints"        | :volume
-  quart       | "qt"           | "quart"       | "quarts"       | :volume
-  gallon      | "gal"          | "gallon"      | "gallons"      | :volume
-  millimeter  | "mm"           | "millimeter"  | "millimeters"  | none
-  centimeter  | "cm"           | "centimeter"  | "centimeters"  | none
-  meter       | "m"            | "meter"       | "meters"       | none
-  inch        | "\" ”"         | "inch"        | "inches"       | none
-  foot        | "ft ' ’"       | "foot"        | "feet"         | none
-  piece       | "pc pcs"       | "piece"       | "pieces"       | none
-  pack        | "pk"           | "pack"        | "pack"         | none
-  count       | "ct"           | "count"       | "count"        | none
-  percent     | "%"            | "percent"     | "percent"      | none
+pub table Unit | spellings: Str | singular: Str | plural: Str    | measure: Measure? {
+  microgram    | "mcg ug µg μg" | "microgram"   | "micrograms"   | :weight
+  milligram    | "mg"           | "milligram"   | "milligrams"   | :weight
+  gram         | "g gr gm"      | "gram"        | "grams"        | :weight
+  kilogram     | "kg kgs"       | "kilogram"    | "kilograms"    | :weight
+  milliliter   | "ml"           | "milliliter"  | "milliliters"  | :volume
+  centiliter   | "cl"           | "centiliter"  | "centiliters"  | :volume
+  liter        | "l ltr"        | "liter"       | "liters"       | :volume
+  ounce        | "oz"           | "ounce"       | "ounces"       | :weight
+  fluid_ounce  | "floz"         | "fluid ounce" | "fluid ounces" | :volume
+  pound        | "lb lbs"       | "pound"       | "pounds"       | :weight
+  pint         | "pt"           | "pint"        | "pints"        | :volume
+  quart        | "qt"           | "quart"       | "quarts"       | :volume
+  gallon       | "gal"          | "gallon"      | "gallons"      | :volume
+  millimeter   | "mm"           | "millimeter"  | "millimeters"  | none
+  centimeter   | "cm"           | "centimeter"  | "centimeters"  | none
+  meter        | "m"            | "meter"       | "meters"       | none
+  inch         | "\" ”"         | "inch"        | "inches"       | none
+  foot         | "ft ' ’"       | "foot"        | "feet"         | none
+  piece        | "pc pcs"       | "piece"       | "pieces"       | none
+  pack         | "pk"           | "pack"        | "pack"         | none
+  count        | "ct"           | "count"       | "count"        | none
+  percent      | "%"            | "percent"     | "percent"      | none
 }
 
 const units: Map<Text, Unit> = Map.of_pairs(
@@ -102,12 +102,20 @@ fn digits_after(all: [Token], at: Int, mark: Char) -> Str? {
   if has(all, at, :mark(mark)) { digits_at(all, at + 1) } else { none }
 }
 
-fn past_separator(all: [Token], at: Int) -> Int {
+pub fn past_separator(all: [Token], at: Int) -> Int {
   if all.get(at) is some(:space | :mark('-')) { at + 1 } else { at }
 }
 
-fn past_abbreviation(all: [Token], at: Int) -> Int {
-  past_separator(all, if has(all, at + 1, :mark('.')) { at + 2 } else { at + 1 })
+pub fn past_period(all: [Token], at: Int) -> Int {
+  if has(all, at, :mark('.')) { at + 1 } else { at }
+}
+
+fn past_abbreviation(all: [Token], at: Int) -> Int { past_separator(all, past_period(all, at + 1)) }
+
+// If a word such as "billion" follows a number, the position after it.
+pub fn past_scale(all: [Token], number_end: Int) -> Int? {
+  at = past_separator(all, number_end)
+  if all.get(at) is some(:word(word)) and numbers.is_scale(word) { at + 1 } else { none }
 }
 
 fn read_fraction(written: Str, end: Int) -> Reading? {
@@ -307,6 +315,37 @@ pub fn measure_after(all: [Token], number_end: Int) -> Measure? {
   (unit, _) = try any_unit_at(all, at)
   is_fluid = unit is :ounce and all.get(past_abbreviation(all, at)) is some(:word("fl" | "fluid"))
   if is_fluid { :volume } else { unit.measure }
+}
+
+fn is_short(word: Str) -> Bool {
+  singular = word.trim_suffix("s")
+  units.has(singular) or singular is "cc" | "dl" | "fl" | "fz" | "lt"
+}
+
+// The unit after a number, and the position after all of it, with a short unit's period. A
+// deciliter has no Unit.
+pub fn whole_unit_after(all: [Token], number_end: Int) -> (Unit?, Int)? {
+  var at = unit_start(all, number_end)
+  if all.get(at) is some(:word("sq" | "square" | "cu" | "cubic")) {
+    at = past_abbreviation(all, at)
+  }
+
+  if all[at..] is [:word("pack"), :space, :word("of"), ..] { return none }
+
+  var unit: Unit? = none, end = at + 1
+  if not (all.get(at) is some(:word(word)) and is_deciliter(word)) {
+    found = try any_unit_at(all, at)
+    unit = found.0
+    end = found.1
+  }
+
+  next = past_abbreviation(all, at)
+  if unit == :ounce and all.get(next) is some(:word("fl" | "fluid")) {
+    unit = :fluid_ounce
+    end = next + 1
+  }
+
+  (unit, if all[end - 1] is :word(last) and is_short(last) { past_period(all, end) } else { end })
 }
 
 // How one number's unit compares with an earlier one's. If that has none, as in 3-4 lb, it's

@@ -8,7 +8,10 @@ import ./wording { Term, said, says_first }
 // Whether two terms are heard as one word or number, as those of 80's, -18 and "twenty one" are.
 fn are_heard_as_one(first: Term, second: Term) -> Bool {
   if second.gap.is_heard() { return false }
-  if first.is_number { return second.words == ["s"] }
+  if first.is_number {
+    return second.words == ["s"] or wording.runs_together(first, second)
+  }
+
   (first.words == ["minus"] and second.is_number)
     or numbers.are_one_number(first.words[0], second.words[0])
 }

@@ -44,8 +44,9 @@ pub fn pieces_of(name: Str) -> List<Text> {
   pieces.cut(terms, recorded("")).map(piece => words_of(piece).join(" "))
 }
 
-// Whether some of a name's text is heard unbroken, whatever else is on the list.
-pub fn is_never_parted(name: Str, part: Str) -> Bool {
-  words = words_of(wording.terms(part)).join(" ")
-  pieces_of(name).any(piece => " {piece} ".contains(" {words} "))
+// Some of a name's text has to be heard unbroken, whatever else is on the list.
+pub fn expect_never_parted(name: Str, part: Str) {
+  moved = " {pieces_of(name).join(" | ")} "
+  words = " {words_of(wording.terms(part)).join(" ")} "
+  expect moved.contains(words)
 }

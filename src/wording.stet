@@ -144,12 +144,7 @@ pub fn Cell.new(take all: List<Token>, context: Context) -> Cell {
     if context is :name and cell.false_whole_end(at) is some(end) { limit = end }
 
     if cell.next_term(at, limit, context) is some((term, end)) {
-      if cell.terms.last() is some(last)
-          and (last.is_number or term.is_number)
-          and runs_together(last, term) {
-        gap = gap.at_least(:pause)
-      }
-
+      if cell.needs_pause_before(term, end, context) { gap = gap.at_least(:pause) }
       cell.terms.push(Term { ..term, gap })
       cell.starts.push(at)
       cell.ends.push(end)
@@ -177,6 +172,18 @@ fn Cell.next_term(self, at: Int, limit: Int, context: Context) -> (Term, Int)? {
   }
 
   term_at(all, at, follows_number, context)
+}
+
+// Whether the last term so far and the next would wrongly be heard as one number. A name's
+// 10 Billion is one.
+fn Cell.needs_pause_before(self, next: Term, next_end: Int, context: Context) -> Bool {
+  last = @terms.size - 1
+  @terms.get(last) is some(term)
+    and (term.is_number or next.is_number)
+    and runs_together(term, next)
+    and (context is not :name
+      or quantities.past_scale(@written, @ends[last]) != next_end
+      or @is_end_of_word(@starts[last]))
 }
 
 // Where the amount just before a term starts. A unit in full is a term of its own, or two.
