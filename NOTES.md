@@ -142,6 +142,7 @@
 - An amount's unit is any that a pair or a range may have, written in any of their ways, or after sq,
   square, cu or cubic. The `Pack` of `Pack of 6` isn't one. Days, weeks, months and years only link an
   amount to a later one of their kind, as in `6 Months - 2 Years`.
+- A footnote's star parts no amount, so `10 Billion* CFU` moves whole.
 - A number in words is only an amount if it has a unit. So are figures that end a word, so "five
   milligrams" can lead `B12 5 mg`.
 

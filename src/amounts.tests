@@ -35,6 +35,11 @@ test "no part of a name's amount can be moved away from the rest" (_round: u8) {
   }
 }
 
+test "nor does a footnote's star part one" {
+  amount = each("10* Billion", "10 Billion* CFU", "12 Fluid* Ounces", "1 Pound* 4 Ounces")
+  expect_never_parted("Ham {amount}", amount)
+}
+
 test "nor does part of one go with a repeated brand" {
   (brand, name, heard) = each(
     ("Ham 1 lb", "Ham 1 lb. 4 oz", "ham one pound, four ounces"),

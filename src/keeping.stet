@@ -57,7 +57,7 @@ pub fn tied_name(take all: List<Token>) -> Cell {
   for run in amounts.runs(name) { tie(edit name.terms, terms_over(name, run)) }
   if stars.left_out(name) is some(starless) {
     plain = wording.name_cell(starless.tokens)
-    for run in held_runs(plain, pieces.denial_reach(plain.terms)) {
+    for run in held_runs(plain, pieces.denial_reach(plain.terms)) + amounts.runs(plain) {
       tie(edit name.terms, terms_over(name, starless.place_of(run.start, run.end)))
     }
   }

@@ -1,4 +1,5 @@
-// A footnote's star is said, but mustn't hide a denial, so those are looked for without it too.
+// A footnote's star is said, but mustn't hide a denial or an amount, so those are looked for
+// without it too.
 import ./rewording { Span }
 import ./tokens { Token }
 import ./wording { Cell }
