@@ -31,8 +31,9 @@ fn amount_at(name: Cell, index: Int) -> Amount? {
   term = name.terms[index]
   if not numbers.is_number_word(term.words[0]) { return none }
 
+  // The words of a number are bound to each other already, so just the last has to find the unit.
   number_end = name.number(index)?.end else name.ends[index]
-  end = past_scales(name.written, number_end)
+  end = if term.is_number { past_scales(name.written, number_end) } else { number_end }
   is_in_word = name.is_end_of_word(name.starts[index]) and end == number_end
   start = if is_in_word { end } else { name.starts[index] }
   if quantities.whole_unit_after(name.written, end) is some((unit, unit_end)) {
