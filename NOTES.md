@@ -1,9 +1,7 @@
 # Notes
 
 ## Open questions
-- May a repeated brand be parted from a later "free"? Rule 7 says no, and `Almond, Soy Free Bar` by
-  `Almond` needs that. So `Hillside Nut Free Bar` is "hillside nut free bar", and "nut free" can't
-  come before the brand, as it can for that brand's `Nut Free Bar`.
+- Should `No. 5` be exempt if its number has a unit? It is, so "nuts" can lead `Nuts - No. 12 pk`.
 
 ## Rules that must always hold
 1. I hear every word of a product's allergy warning, in the order that it was written.

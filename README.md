@@ -33,7 +33,8 @@ The inputs are CSV in UTF-8, with a header.
 | comparison.txt | each product's old and new transcript, both from the old C reader |
 
 The exit code is 0 if all is well, 1 if the files were saved but some products sound the same, 2 for
-bad input (nothing is saved), and 3 if saving failed.
+bad input (nothing is saved), and 3 if saving failed. **A list with only its header empties the
+product file,** and the exit code is 0.
 
 100,000 products, a quarter of them of one brand, take about 5 seconds. The time grows with the
 square of the number of similar names in a brand: 20,000 that are all similar take about 15.
@@ -174,6 +175,27 @@ In a brand or a name, a dash is heard as "to" only if these rules would take tha
 in `Formula 6-12 months`. Otherwise it's the word "dash", as in `Cola 6-12 fl oz` and `Beef 80-20`,
 and nothing is refused. The amounts on both sides move together.
 
+### What else could mislead a shopper
+
+Nothing warns of these, so check a list for them.
+
+- **Denials.** "Nuts" can lead `Nuts Not Included`, `Nuts: Zero`, `Nuts: None`, `with out Nuts`,
+  `w.o Nuts`, `0g Nuts` and `Non-Tree Nuts`. So it can after `doesn´t`, typed with an accent or a
+  backtick.
+- **Warnings.** A line break ends a sentence, so a wrapped one may be "does not contain. nuts". An
+  empty tick box and a dash for "none" are silent, so `[x] milk [ ] nuts` is "x, milk, nuts". The
+  bullet in `Contains: -5g nuts` is "minus".
+- **Units.** `6 L eggs` is "six liters eggs", and `12 M eggs` is meters. A grade or a grain written as
+  `Gr` is grams.
+- **Numbers.** `4 1/4 lb patties` is four and one quarter pounds. `24oz-1lb`, `B12-500mcg` and
+  `V8-12 pk` are ranges. Outside the quantity, a dash after a unit of one letter isn't "to", as in
+  `500g-750g`. `2 Thousand Island` is "two thousand island".
+- **Repeated brands.** `Low Sodium Soup` by `Low` can be "sodium. low. soup". `Two Point Five Percent`
+  by `2` is "two. point five percent", and `21st` by `21` is "twenty one. st". A denial in the brand,
+  as in `No Name`, keeps any word from leading.
+- **Similar names.** Nothing leads if they have the same words in another order, as
+  `with Milk, No Nuts` and `with Nuts, No Milk` do.
+
 ## What's proved, checked and tested
 
 **Proved**
@@ -208,6 +230,8 @@ and nothing is refused. The amounts on both sides move together.
     words aren't kept, so "nuts" can lead `Cookies, Nuts Not Included`.
   - "No added sugar", "no added salt", or the written word "zero" and its next word. These needn't
     keep the rest of the name, unless a list goes on with a pause, "and", "or", "nor" or a slash.
+
+  Here a star counts as a word. That a denial also keeps all it would without stars is only tested.
 - **Phrases.** The phrases chosen for some words have each word once, in order, and each phrase gets
   its clip if it has one. That a word with a recording is never spelled is only tested.
 - **Products that sound the same.** If two descriptions differ, and the old reader's transcripts of
@@ -230,6 +254,7 @@ panic.
   may go unsaid. It can't always tell punctuation from meaning, so these are only tested:
   - whether a dash before a number is said, after a word, a colon, a quote, a closing mark or a line
     break, or where it could be a warning's bullet before a percentage;
+  - whether a dash between E numbers is said;
   - whether a dash that's said is "to", "minus" or a name's "dash", so it wouldn't notice a multipack
     said as a range;
   - outside the quantity, whether a point is a decimal one, after anything but a space, a digit, an
