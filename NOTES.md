@@ -136,7 +136,7 @@
 
 **Amounts in a name**
 - `10 Billion` has no pause in a brand or a name, and keeps its next word as any number does. It's one
-  number, so it doesn't repeat the brand `10`.
+  number, so it doesn't repeat the brand `10`, though a glossary may match either part.
 - An amount's unit is any that a pair or a range may have, written in any of their ways, or after sq,
   square, cu or cubic. The `Pack` of `Pack of 6` isn't one. Days, weeks, months and years only link an
   amount to a later one of their kind, as in `6 Months - 2 Years`.

@@ -116,7 +116,7 @@ nor `21 Grain Bread` `20`.
 - In a name, a number stays with a following hundred, thousand, million or billion, and with all of
   its unit, short or in full. Two amounts stay together if only spaces, a dash or a short unit's period
   come between them, as in `1 lb. 4 oz` and `6 - 12 Months`. So do pounds and ounces with a comma.
-  Cups and spoons aren't known as units, so `1 Cup 2 Tbsp` can be parted.
+  Cups and spoons aren't known as units, so `1 Cup - 2 Cups` can be parted.
 - In any column and either case, `w/o` and `w/out` are the word "without", and `w/` before a space
   is "with". That doesn't apply if a letter, a digit or a slash comes directly before the `w`, or
   directly after `w/o` or `w/out`, so `w/oats` and `5% w/w` are said with "slash". Nor does it if an
