@@ -113,7 +113,7 @@ fn follows_short_denial(name: [Term], at: Int) -> Bool {
 }
 
 // For each term, whether a denial keeps it with the one before it.
-pub fn denial_bonds(name: [Term]) -> List<Bool> {
+fn denial_bonds(name: [Term]) -> List<Bool> {
   claim result.size == name.size
   claim every at in 1..name.size {
     if says(name[at..], "free") or has_without(name[..at]) { result[at] }
@@ -161,6 +161,11 @@ pub fn denial_reach(name: [Term]) -> List<Bool> {
 
 // For each term, whether a denial or another tie keeps it with the one before it.
 pub fn ties(name: [Term]) -> List<Bool> {
+  claim result.size == name.size
+  claim every at in 1..name.size {
+    if denials.is_tied(name, at) { result[at] }
+  }
+
   denied = denial_bonds(name)
   List.filled_by(name.size, at => denied[at] or name[at].is_kept)
 }
@@ -175,9 +180,9 @@ fn bonds(name: [Term], clips: Inventory) -> List<Bool> {
     if denials.is_tied(name, at) { result[at] }
   }
 
-  var held = denial_bonds(name)
+  var held = ties(name)
   for at in 1..name.size {
-    if name[at].is_kept or are_bound(name[at - 1], name[at]) { held[at] = true }
+    if are_bound(name[at - 1], name[at]) { held[at] = true }
   }
 
   // A recorded phrase is one idea, and its words may have no clips of their own.
