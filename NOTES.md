@@ -1,34 +1,23 @@
 # Notes
 
-## Open questions
-- Should `No. 5` be exempt if its number has a unit? It is, so "nuts" can lead `Nuts - No. 12 pk`.
-
 ## Rules that must always hold
-1. I hear every word of a product's allergy warning, in the order that it was written.
-2. The quantity that I hear is exactly the one on the list.
-3. No word is skipped. If it has no recording, I hear it spelled out.
+These are in a shopper's words, and hold whatever else is on the list. Comments in src/ cite them by
+number.
+
+1. I hear the whole of a product's allergy warning, unbroken and in the order that it was written,
+   whatever the glossary says.
+2. The quantity that I hear is exactly the one on the list, and is never negative. No glossary changes
+   a number in it, and a multipack's two numbers are never multiplied out.
+3. No word is skipped, or lost when words are moved. If it has no recording, I hear it spelled out.
 4. If two products with different descriptions sound the same, whoever made the file is told.
-5. Moving words forward never loses a word, and never parts "no" or "free" from what it's about.
+5. I never hear a denial parted from the words that README.md says it's tied to, whether it's written
+   in full or in short, with stars or without.
 6. My scanner is never given a file that its old reader can't read, or half of a file.
-7. I never hear "free" parted from any word that comes before it in the name, whatever else is on
-   the list.
-8. I never hear "without" parted from the words that follow it in the name, whether it was written
-   in full or in short.
-9. I never hear a pair, such as `24-16.9 FL OZ` or `3-4 lb`, as a range unless its second number is
-   larger than its first. README.md says what a pair is.
-10. I hear both numbers of a multipack exactly as they were written, and never multiplied out.
-11. In a quantity, brand or name, I never hear a dash as "to" unless the second number is larger or
-    has a larger unit, whether or not the two are a pair.
-12. I never hear a negative quantity.
-13. I never hear a listed denial parted from what it denies, with or without stars, whatever else is
-    on the list.
-14. I never hear a glossary match's words parted from each other, or from the neighbor that they
-    keep, whatever else is on the list.
-15. Whatever the glossary says, I hear the whole written warning unbroken, and every number of the
-    quantity unchanged.
-16. I hear every product's whole brand, with its words together and in order.
-17. If no name on a list repeats its brand, the rules about repeats change none of its files.
-18. I never hear part of a name's amount moved away from the rest, whatever else is on the list.
+7. In a quantity, brand or name, I never hear a dash as "to" unless the second number is larger than
+   the first, or has a larger unit.
+8. I never hear part of a name's amount, or of a glossary's match, moved away from the rest, nor a
+   match parted from the neighbor that it keeps.
+9. I hear every product's whole brand, with its words together and in order.
 
 ## Other rules
 **Input**

@@ -1,4 +1,4 @@
-// Finds the amounts in a name, which only move whole (rule 18 in NOTES.md).
+// Finds the amounts in a name, which only move whole (rule 8 in NOTES.md).
 import ./numbers
 import ./quantities { Unit }
 import ./rewording { Span }

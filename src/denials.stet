@@ -1,4 +1,4 @@
-// Which words of a name have to be heard together (rules 5, 7, 8, 13, 14 and 18 in NOTES.md).
+// Which words of a name have to be heard together (rules 5 and 8 in NOTES.md).
 // Only claims use this. It shares nothing with the code that cuts names, so one slip can't change
 // both.
 import ./wording { Term }

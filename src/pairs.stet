@@ -86,7 +86,7 @@ pub fn dashes(all: [Token], meaning: Meaning) -> Set<Int> {
 
 // Whether there's a pair that may be a multipack or a range, as in 6-12 fl oz.
 pub fn has_doubtful(all: [Token]) -> Bool {
-  // No pair that's let through is left as a range that doesn't rise (rule 9 in NOTES.md).
+  // No pair that's let through is left as a range that doesn't rise (rule 7 in NOTES.md).
   claim result
     or every pair in find(all) { pair.meaning() is :multipack or pair.has_larger_second() }
 
@@ -99,7 +99,7 @@ spec fn numbers_in(all: [Token]) -> [Token] {
 
 // Turns 24-16.9 fl oz into 24 x 16.9 fl oz, so that nothing later can tell them apart.
 pub fn write_out_multipacks(all: [Token]) -> List<Token> {
-  // The numbers stay as they were written (rule 10 in NOTES.md).
+  // The numbers stay as they were written (rule 2 in NOTES.md).
   claim numbers_in(result) == numbers_in(all)
 
   var written = List<Token>(), done = 0

@@ -16,8 +16,7 @@ spec fn gives_warning(sentence: [Term], warning: [Term]) -> Bool {
     and denials.says_at(sentence, warning, sentence.size - warning.size)
 }
 
-// All that's asked of the order of an announcement (rules 1, 2, 5, 7, 8, 13, 14, 16 and 18 in
-// NOTES.md).
+// All that's asked of the order of an announcement (rules 1, 2, 3, 5, 8 and 9 in NOTES.md).
 pub spec fn is_safe(sentences: Script, product: Wording) -> Bool {
   opaque
 
