@@ -7,6 +7,9 @@ import ./script { Script }
 import ./voice
 import ./wording { words_of }
 
+pub const list_header = "barcode,brand,name,quantity,warning\n"
+pub const glossary_header = "column,written,spoken,keep\n"
+
 // The letters are clips 1 to 26, and the phrases, which commas separate, start at 100.
 pub fn clip_sheet(phrases: Str) -> Text {
   var sheet = "number,text\n"
@@ -20,14 +23,12 @@ pub fn clip_sheet(phrases: Str) -> Text {
 
 pub fn recorded(phrases: Str) -> Inventory { inventory.parse(clip_sheet(phrases)) }
 
-pub fn glossary_of(rows: Str) -> Glossary { glossary.parse("column,written,spoken,keep\n{rows}") }
+pub fn glossary_of(rows: Str) -> Glossary { glossary.parse(glossary_header + rows) }
 
-pub fn listed(rows: Str) -> List<Product> {
-  products.parse("barcode,brand,name,quantity,warning\n{rows}")
-}
+pub fn listed(rows: Str) -> List<Product> { products.parse(list_header + rows) }
 
 pub fn listed_with(entries: Str, rows: Str) -> List<Product> {
-  products.parse("barcode,brand,name,quantity,warning\n{rows}", glossary_of(entries))
+  products.parse(list_header + rows, glossary_of(entries))
 }
 
 // Shows a script, with a period between its sentences and a comma for any other pause.
