@@ -78,3 +78,31 @@ test "an amount in a name leads whole" with scenarios {
     ]
   })
 }
+
+test "phrases are chosen to spell the least, and no move makes two names alike" with scenarios {
+  with_tool(() => {
+    outcome = write_and_read(
+      [
+        "7,,Chocolate Drink,,",
+        "1,Acme,Peanut Butter Cups,,",
+        "2,Brook,Crème Soup,,",
+        "3,Cole,Pie,,\"Contains peanut\nFree from milk\"",
+        "4,Cole,Pie,,",
+        "5,,Milk Chocolate Drink,,",
+        "6,,Chocolate Milk Drink,,",
+      ],
+      "acme, allergy warning, brook, butter cups, chocolate, cole, contains, drink, free from, "
+        + "milk, peanut, peanut butter, peanut free, pie, soup",
+    )
+    expect outcome.result == summary(7, changed: 3, old_warnings_missed: 1, to_record: 1)
+    expect outcome.heard == [
+      "0000000000001 acme. peanut butter cups",
+      "0000000000002 brook. c r e m e, soup",
+      "0000000000003 allergy warning, contains peanut. free from milk. cole. pie",
+      "0000000000004 cole. pie",
+      "0000000000005 milk chocolate drink",
+      "0000000000006 chocolate milk drink",
+      "0000000000007 chocolate drink",
+    ]
+  })
+}

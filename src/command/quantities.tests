@@ -68,10 +68,43 @@ test "a range has its to if its units are in full" with scenarios {
   })
 }
 
+test "an amount may have a rare unit, a doubled apostrophe, thousands or a plural" with scenarios {
+  with_tool(() => {
+    outcome = write_and_read(
+      [
+        `1,Acme,"Cream, 2 dl. 5 cl",,`,
+        `2,Acme,"Cream, 2 dl. 8 cl",,`,
+        "3,Brook,Juice,6-3 dl,",
+        "4,Cole,Soda,12-8 oz fl,",
+        "5,Dale,Pizza,12'',",
+        `6,Elm,Rice,"1,250.50 g",`,
+        "7,Fern,Tea,80's,",
+      ],
+      "acme, brook, centiliters, cole, cream, dale, dl, eight, eighty, elm, fern, fifty, five, fl, "
+        + "grams, hundred, inches, juice, one, ounces, pizza, point, rice, six, soda, tea, "
+        + "thousand, three, times, twelve, two, zero",
+    )
+    expect outcome.result == summary(7, changed: 7)
+    expect outcome.heard == [
+      "0000000000001 two dl. five centiliters. acme. cream",
+      "0000000000002 two dl. eight centiliters. acme. cream",
+      "0000000000003 brook. juice. six times three dl",
+      "0000000000004 cole. soda. twelve times eight ounces fl",
+      "0000000000005 dale. pizza. twelve inches",
+      "0000000000006 elm. rice. one thousand two hundred fifty point five zero grams",
+      "0000000000007 fern. tea. eighty s",
+    ]
+  })
+}
+
 test "a quantity that may be a multipack or a range is refused" with scenarios {
   with_tool(
     () => expect_refusal(each("6-12 FL OZ CANS", "6-12 FL OZ", "4-6 oz Cups", "900-1.1 kg"))
   )
+}
+
+test "a rising pair of deciliters, or of ounces with fl after them, is refused" with scenarios {
+  with_tool(() => expect_refusal(each("2-3 dl", "6-8 oz fl")))
 }
 
 test "a quantity whose range doesn't rise, or has a third number, is refused" with scenarios {

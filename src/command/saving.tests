@@ -2,7 +2,7 @@
 import server/scenarios {
   CommandResult, check_all_or_nothing, check_concurrent, read_file, run_command, write_file,
 }
-import ../main { refused, with_tool }
+import ../main { refused, with_tool, write_and_read }
 import ../samples { list_header }
 
 test "what's written can be read back" with scenarios {
@@ -33,6 +33,15 @@ test "bad input is named, and leaves the last file in place" with scenarios {
     expect run_command("write x clips --out o") == refused("x: no such file or folder")
     expect run_command("read tea clips") == refused("tea: not a product file")
     expect run_command("read o/products.tsp clips").stdout == "0000000000007 t e a\n"
+  })
+}
+
+test "a repeated barcode is refused, and so is a footnote's dagger" with scenarios {
+  with_tool(() => {
+    expect write_and_read(["012,Acme,Tea,,", "12,Acme,Pie,,"], "acme").result
+      == refused("list:3: this barcode is also on line 2")
+    expect write_and_read(["1,Acme,Pie,,Contains nuts†"], "acme").result
+      == refused("list:2: there's no clip to spell \"†\" (U+2020) with")
   })
 }
 
