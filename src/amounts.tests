@@ -63,7 +63,7 @@ test "other neighbors of an amount can still be moved without it" {
     ("Size 4 (Pack of 6)", "size four|pack of six"),
     ("Size 4, Thousand Island", "size four|thousand|island"),
   )
-  expect pieces_of(name).join("|") == moved
+  expect pieces_of(name) == moved
 }
 
 test "there's no pause before billion in a name, unless the figures end a word" {

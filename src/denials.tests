@@ -19,7 +19,7 @@ test "a no keeps all of a name if it follows a colon, or a slash or a pause foll
 
 test "any other no leaves the earlier words free to move, and so does No. 5" {
   end = each("No. 5", "No.5", "No 5", "- No Nuts", "(No. 1½)")
-  expect pieces_of("Pie: Lime {end}")[..2] == ["pie", "lime"]
+  expect pieces_of("Pie: Lime {end}").starts_with("pie|lime|")
 }
 
 // Each is a denial with all that it keeps. A star may be put at any bar.
@@ -58,7 +58,6 @@ test "a denial keeps all that it would without its stars" (_round: u8) {
 }
 
 test "a star ties nothing by itself, and the written word isn't passed over" {
-  expect pieces_of("Oat* Pie Zero** Sugar* Lime")
-    == ["oat star", "pie", "zero star star sugar star", "lime"]
-  expect pieces_of("Zero Star Anise") == ["zero star", "anise"]
+  expect pieces_of("Oat* Pie Zero** Sugar* Lime") == "oat star|pie|zero star star sugar star|lime"
+  expect pieces_of("Zero Star Anise") == "zero star|anise"
 }

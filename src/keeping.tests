@@ -1,54 +1,50 @@
 import ./ordering
-import ./samples { listed_with, recorded }
+import ./samples { listed_with, pieces_of, recorded }
 import ./wording { words_of }
 
-// Shows the pieces that a name may be moved in. Bars separate them, and the entries too.
-fn shown(name: Str, entries: Str) -> Text {
-  all = listed_with(entries.split('|').map(entry => "name,{entry}\n").join(""), "1,,\"{name}\",,")
-  pieces.cut(all[0].wording.name, recorded("")).map(piece => words_of(piece).join(" ")).join("|")
-}
-
 test "a match's words move together" {
-  expect shown("Soft WG tree nuts pie", "WG,whole grain,|tree nuts,,")
+  expect pieces_of("Soft WG tree nuts pie", ["WG,whole grain,", "tree nuts,,"])
     == "soft|whole grain|tree nuts|pie"
-  expect shown("Pie zero tree nuts lime", "tree nuts,,") == "pie|zero tree nuts|lime"
+  expect pieces_of("Pie zero tree nuts lime", ["tree nuts,,"]) == "pie|zero tree nuts|lime"
 }
 
 test "keep ties a match to a word of the spoken name, if there is one, across punctuation" {
-  expect shown("Hot Vegan. (Chkn) pie, vegan", "Vegan,,next|Chkn,roast chicken,")
+  expect pieces_of("Hot Vegan. (Chkn) pie, vegan", ["Vegan,,next", "Chkn,roast chicken,"])
     == "hot|vegan roast chicken|pie|vegan"
-  expect shown("Sub. oat milk - sub. drink", "sub.,substitute,previous")
+  expect pieces_of("Sub. oat milk - sub. drink", ["sub.,substitute,previous"])
     == "substitute|oat|milk substitute|drink"
 }
 
 test "a number and its unit are each other's neighbors" {
-  expect shown("Cola, 12 oz, lime", each("oz,,previous", "12,,next")) == "cola|twelve ounces|lime"
-  expect shown("Cola, 12z, lime", "z,oz,next") == "cola|twelve ounces lime"
+  entry = each("oz,,previous", "12,,next")
+  expect pieces_of("Cola, 12 oz, lime", [entry]) == "cola|twelve ounces|lime"
+  expect pieces_of("Cola, 12z, lime", ["z,oz,next"]) == "cola|twelve ounces lime"
 }
 
 test "a spoken denial is a denial" {
-  expect shown("Nut, Soy Fr oat pie", "Fr,free,") == "nut soy free|oat|pie"
-  expect shown("Pie Fr: nut, soy", "Fr,free,") == "pie free nut soy"
+  expect pieces_of("Nut, Soy Fr oat pie", ["Fr,free,"]) == "nut soy free|oat|pie"
+  expect pieces_of("Pie Fr: nut, soy", ["Fr,free,"]) == "pie free nut soy"
 }
 
 test "what a denial keeps together as written stays together" {
-  expect shown("Soy, Nut Free", "Nut Free,no nuts,") == "soy no nuts"
-  expect shown("Pie w/o soy lime egg", "w/o,zero,") == "pie|zero soy lime egg"
-  expect shown("Pie zero TN, soy", "TN,tree nuts,") == "pie|zero tree nuts soy"
-  expect shown("Pie zero soy n egg lime", "n,also,") == "pie|zero soy also egg lime"
+  expect pieces_of("Soy, Nut Free", ["Nut Free,no nuts,"]) == "soy no nuts"
+  expect pieces_of("Pie w/o soy lime egg", ["w/o,zero,"]) == "pie|zero soy lime egg"
+  expect pieces_of("Pie zero TN, soy", ["TN,tree nuts,"]) == "pie|zero tree nuts soy"
+  expect pieces_of("Pie zero soy n egg lime", ["n,also,"]) == "pie|zero soy also egg lime"
 
   // The dash is a word as written, and a pause as spoken.
-  expect shown("Pie sans soy 6–12 egg", "sans,zero,|12,dozen,") == "pie|zero soy six dozen egg"
+  expect pieces_of("Pie sans soy 6–12 egg", ["sans,zero,", "12,dozen,"])
+    == "pie|zero soy six dozen egg"
 }
 
 test "a star parts no denial, as it's written or as it's spoken" {
-  expect shown("Pie Fr* from nut, soy", "Fr,free,") == "pie free star from nut soy"
-  expect shown("Pie zero* TN*, soy", "TN,tree nuts,") == "pie|zero star tree nuts star soy"
+  expect pieces_of("Pie Fr* from nut, soy", ["Fr,free,"]) == "pie free star from nut soy"
+  expect pieces_of("Pie zero* TN*, soy", ["TN,tree nuts,"]) == "pie|zero star tree nuts star soy"
 }
 
 test "an amount stays whole, as it's written and as it's spoken" {
-  expect shown("Ham, 1 lb. 4 oz", "lb,pound,") == "ham|one pound four ounces"
-  expect shown("Ham, 1 pd, 4 oz", "pd,pound,") == "ham|one pound four ounces"
+  expect pieces_of("Ham, 1 lb. 4 oz", ["lb,pound,"]) == "ham|one pound four ounces"
+  expect pieces_of("Ham, 1 pd, 4 oz", ["pd,pound,"]) == "ham|one pound four ounces"
 }
 
 // How many words before it and after it each has to be heard with.

@@ -1,8 +1,8 @@
-import ./samples { glossary_of }
+import ./samples { glossary_of, name_entries }
 
-// Puts each match in brackets. Bars separate the entries' written texts.
-fn marked(text: Str, entries: Str) -> Text {
-  wordings = glossary_of(entries.split('|').map(written => "name,\"{written}\",,\n").join(""))
+// Puts each match of some written texts in brackets.
+fn marked(text: Str, written: [Text]) -> Text {
+  wordings = glossary_of(name_entries(written.map(each => "\"{each}\",,")))
   var spelled = Spelled(text)
   for each in find(wordings, :name, spelled) {
     spelled.spellings[each.start].insert(0, "[")
@@ -13,11 +13,11 @@ fn marked(text: Str, entries: Str) -> Text {
 }
 
 test "case, repeated spaces and the style of apostrophe are all that's ignored" {
-  expect marked("BEN’S \t Whl\u{a0}Grn", "Ben's Whl  grn") == "[ben's whl grn]"
+  expect marked("BEN’S \t Whl\u{a0}Grn", ["Ben's Whl  grn"]) == "[ben's whl grn]"
   (text, written) =
     each(("bens", "ben's"), ("w/o", "without"), ("a-b", "a b"), ("a\nb", "a b"), ("é", "e"))
-  expect marked(text, written) == text
-  expect marked(written, text) == written
+  expect marked(text, [written]) == text
+  expect marked(written, [text]) == written
 }
 
 test "an entry only applies to its column" {
@@ -26,14 +26,15 @@ test "an entry only applies to its column" {
 }
 
 test "the leftmost match wins, and then the longest that splits nothing" {
-  expect marked("Whl Grn Tea Whl Grns", "Whl|Grn|Whl Grn|Grn Tea Whl") == "[whl grn] tea [whl] grns"
-  expect marked("Size 1.5", "Size|Size 1|Size 1.") == "[size] 1.5"
+  expect marked("Whl Grn Tea Whl Grns", ["Whl", "Grn", "Whl Grn", "Grn Tea Whl"])
+    == "[whl grn] tea [whl] grns"
+  expect marked("Size 1.5", ["Size", "Size 1", "Size 1."]) == "[size] 1.5"
 }
 
 test "a match may end where a word meets a number or a mark" {
-  expect marked("1doz, 12 oz 1st", "doz|oz|1st") == "1[doz], 12 [oz] [1st]"
-  expect marked("Dr.Brook Choc-Chip w/OJ", "Dr.|Choc|OJ") == "[dr.]brook [choc]-chip w/[oj]"
-  expect marked("6-12 B-12 nut free. From", "12|free") == "6-[12] b-[12] nut [free]. from"
+  expect marked("1doz, 12 oz 1st", ["doz", "oz", "1st"]) == "1[doz], 12 [oz] [1st]"
+  expect marked("Dr.Brook Choc-Chip w/OJ", ["Dr.", "Choc", "OJ"]) == "[dr.]brook [choc]-chip w/[oj]"
+  expect marked("6-12 B-12 nut free. From", ["12", "free"]) == "6-[12] b-[12] nut [free]. from"
 }
 
 const wholes: List<Text> = ["1 1/2", "free from", "free-of", "no added sugar", "no added salt"]
@@ -50,7 +51,7 @@ test "no match takes just part of a word, a number or a listed denial" {
     for end in start + 1..=chars.size {
       if not [start, end].any(at => 2 < at < chars.size - 2) { continue }
       written = chars[start..end].map(c => "{c}").join("")
-      shown = marked(text, written) catch _ { continue }
+      shown = marked(text, [written]) catch _ { continue }
       expect (written, shown) == (written, text)
     }
   }
@@ -58,5 +59,5 @@ test "no match takes just part of a word, a number or a listed denial" {
 
 test "a match may take a whole number or denial" {
   whole = wholes[each(0..wholes.size)]
-  expect marked("q {whole} z", "q {whole} z") == "[q {whole} z]"
+  expect marked("q {whole} z", ["q {whole} z"]) == "[q {whole} z]"
 }

@@ -1,5 +1,5 @@
 import ./ordering
-import ./samples { listed_with, punctuated, recorded }
+import ./samples { listed_with, name_entries, punctuated, recorded }
 
 fn repeats(name: Str, brand: Str) -> Bool { is_repeated(wording.terms(brand), wording.terms(name)) }
 
@@ -36,11 +36,10 @@ test "a whole number counts, even with a unit or another number after it" {
   expect repeats(each("Twenty, One Grain", "Twenty 1 lb"), "20")
 }
 
-// What's heard of one brand's names. Bars separate the glossary's entries, which are for names.
-fn heard(brand: Str, names: [Text], entries: Str = "") -> List<Text> {
+// What's heard of one brand's names.
+fn heard(brand: Str, names: [Text], entries: [Text] = []) -> List<Text> {
   rows = List.filled_by(names.size, at => "{at},\"{brand}\",\"{names[at]}\",,\n").join("")
-  sheet = entries.split('|').filter(entry => entry != "").map(entry => "name,{entry}\n").join("")
-  ordering.scripts(listed_with(sheet, rows), recorded("")).map(punctuated)
+  ordering.scripts(listed_with(name_entries(entries), rows), recorded("")).map(punctuated)
 }
 
 test "just one copy is left out, and the brand keeps its own pauses outside a number" {
@@ -76,8 +75,8 @@ test "a brand that's a number stays with its unit or its range" {
 
 test "the name's copy is the one that's heard if a glossary ties it" {
   entry = each("Acme,,next", "Style,,previous", "Acme Style,,")
-  expect heard("Acme", ["Acme Style Pie"], entry) == ["acme style pie"]
-  expect heard("Brook, Farm", ["BF Eggs"], "BF,brook farm,") == ["brook farm. eggs"]
+  expect heard("Acme", ["Acme Style Pie"], [entry]) == ["acme style pie"]
+  expect heard("Brook, Farm", ["BF Eggs"], ["BF,brook farm,"]) == ["brook farm. eggs"]
 }
 
 test "a brand that's said in the name moves whole" {

@@ -25,6 +25,9 @@ pub fn recorded(phrases: Str) -> Inventory { inventory.parse(clip_sheet(phrases)
 
 pub fn glossary_of(rows: Str) -> Glossary { glossary.parse(glossary_header + rows) }
 
+// The rows of a glossary whose entries are all for names, given their other three cells.
+pub fn name_entries(entries: [Text]) -> Text { entries.map(entry => "name,{entry}\n").join("") }
+
 pub fn listed(rows: Str) -> List<Product> { products.parse(list_header + rows) }
 
 pub fn listed_with(entries: Str, rows: Str) -> List<Product> {
@@ -39,15 +42,17 @@ pub fn punctuated(sentences: Script) -> Text {
     .join(". ")
 }
 
-// The words of each piece that a name may be moved in.
-pub fn pieces_of(name: Str) -> List<Text> {
-  terms = listed("1,,\"{name.replace("\"", "\"\"")}\",,")[0].wording.name
-  pieces.cut(terms, recorded("")).map(piece => words_of(piece).join(" "))
+// The pieces that a listed name may be moved in, with bars between them.
+pub fn pieces_of(name: Str, entries: [Text] = [], phrases: Str = "") -> Text {
+  all = listed_with(name_entries(entries), "1,,\"{name.replace("\"", "\"\"")}\",,")
+  pieces.cut(all[0].wording.name, recorded(phrases))
+    .map(piece => words_of(piece).join(" "))
+    .join("|")
 }
 
 // Some of a name's text has to be heard unbroken, whatever else is on the list.
 pub fn expect_never_parted(name: Str, part: Str) {
-  moved = " {pieces_of(name).join(" | ")} "
+  moved = " {pieces_of(name).replace("|", " | ")} "
   words = " {words_of(wording.terms(part)).join(" ")} "
   expect moved.contains(words)
 }
