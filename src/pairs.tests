@@ -1,9 +1,11 @@
-import ./samples
-import ./wording
+import sim
+import ./proofreading
+import ./samples { heard_amount, listed, worded }
+import ./wording { is_ambiguous, terms, words_of }
 
 fn heard(quantity: Str) -> Text {
-  if wording.is_ambiguous(quantity) { return "refused" }
-  wording.words_of(wording.terms(quantity, :quantity)).join(" ")
+  if is_ambiguous(quantity) { return "refused" }
+  words_of(terms(quantity, :quantity)).join(" ")
 }
 
 test "each pair in a cell has its own meaning" {
@@ -57,7 +59,83 @@ test "a unit that's written with US, dry or wt still makes a pair" {
 
 test "a dash with a space beside it, or in another column, makes no multipack" {
   expect heard(each("24 - 2 l", "24- 2 l", "24 -2 l")) == "refused"
-  expect wording.words_of(wording.terms("6-2 oz", :name)) == ["six", "dash", "two", "ounces"]
-  expect wording.words_of(wording.terms("6-2 oz", :warning)) == ["six", "to", "two", "ounces"]
-  expect samples.listed("1,6-12 fl oz,6-12 fl oz,,6-12 fl oz\n").size == 1
+  expect words_of(terms("6-2 oz", :name)) == ["six", "dash", "two", "ounces"]
+  expect words_of(terms("6-2 oz", :warning)) == ["six", "to", "two", "ounces"]
+  expect listed("1,6-12 fl oz,6-12 fl oz,,6-12 fl oz\n").size == 1
+}
+
+const weights: List<Text> =
+  tokens.words("mcg µg mg g gr KG oz ozs lb lbs grams gramme kilos Ounce pounds")
+
+const volumes: List<Text> = (
+  "ml,cl,L,ltr,floz,FL OZ,fl. oz.,pt,qts,gal,liter,litres,fluid oz,fl ounces,Fluid Ounce,gallons,"
+    + "FZ,dl,deciliters,decilitre,cc,oz fl,OZ. FLUID"
+).split(',').map(unit => "{unit}")
+
+// What may stand between a number and its unit.
+const unit_openings =
+  " ,,-, (,\n, US , U.S. , UK , Imp. , imperial , dry , liq. , liquid , NET WT. , wt ".split(',')
+    .list()
+
+// Two numbers, a dash and a unit, and the cell around them.
+data PairSample {
+  before: Text,
+  first: Int,
+  dash: Text,
+  whole: Int,
+  decimals: Text,
+  opening: Text,
+  unit: Text,
+  after: Text,
+  has_commas: Bool,
+}
+
+fn any_pair() -> PairSample {
+  wholes = [0, 1, 2, 9, 10, 24, 99, 100, 999, 1000, 1024, Sim.below(120), Sim.below(2_000_000)]
+  first = sim.one_of(wholes)
+  PairSample {
+    before: sim.one_of(["", "net wt ", "(", "2x", "case/", "cans, ", "1.5 kg / "]),
+    first,
+    dash: sim.one_of(["-", "–"]),
+    whole: sim.one_of([first, sim.one_of(wholes), sim.one_of(wholes)]),
+    decimals: sim.one_of(["", "", ".0", ".00", ".01", ".5", ".9", ".00000000000000000000001"]),
+    opening: sim.one_of([" ", sim.one_of(unit_openings)]),
+    unit: sim.one_of(weights + volumes),
+    after: sim.one_of(["", "", " each", " bag", " cans", ") glass JARS"]),
+    has_commas: sim.one_of([false, true]),
+  }
+}
+
+fn PairSample.text(self) -> Text {
+  wholes = [@first, @whole].map(n => if @has_commas { n.with_commas() } else { "{n}" })
+  "{@before}{wholes.join(@dash)}{@decimals}{@opening}{@unit}{@after}"
+}
+
+fn PairSample.rises(self) -> Bool {
+  @whole > @first or (@whole == @first and @decimals is not "" | ".0" | ".00")
+}
+
+test "a pair that's heard has both its numbers, and is a range only if they rise" (_round: u8) {
+  pair = any_pair()
+  if is_ambiguous(pair.text()) { return }
+  expect proofreading.is_said_in_full(pair.text(), terms(pair.text(), :quantity), :quantity)
+  start = terms(pair.before, :quantity).size
+  heard = terms(pair.text(), :quantity)[start..].map(term => term.words)
+  expect heard_amount(heard[0]) == "{pair.first}"
+  expect heard[1] == ["times"] or (heard[1] == ["to"] and pair.rises())
+  expect heard_amount(heard[2]).cut(' ').0 == "{pair.whole}{pair.decimals}"
+}
+
+test "a pair is a multipack, refused or a range, by the first rule that fits" (_round: u8) {
+  pair = any_pair()
+  text = pair.text()
+  if 1 <= pair.first <= 99 and not pair.rises() {
+    expect not is_ambiguous(text)
+    expect terms(text, :quantity) == terms(PairSample { ..pair, dash: " x " }.text(), :quantity)
+  } else if volumes.has(pair.unit) or not pair.rises() or pair.after is " cans" | ") glass JARS" {
+    expect is_ambiguous(text)
+  } else {
+    expect not is_ambiguous(text)
+    expect worded(text, :quantity) == worded(PairSample { ..pair, dash: " to " }.text(), :quantity)
+  }
 }

@@ -1,6 +1,7 @@
 import sim
-import ./wording { Term, is_ambiguous }
 import ./proofreading
+import ./samples { worded }
+import ./wording { Term, is_ambiguous, terms, words_of }
 
 // Numbers from the smallest up. Those in one row are equal.
 const ascending: List<List<Text>> = [
@@ -122,8 +123,8 @@ fn expect_ranges_to_rise(text: Str, heard: [Term]) {
 test "a dash is only heard as to before a larger number or a larger unit" (_round: u8) {
   for _ in 0..50 {
     text = any_cell()
-    expect_ranges_to_rise(text, wording.terms(text, :name))
-    if not is_ambiguous(text) { expect_ranges_to_rise(text, wording.terms(text, :quantity)) }
+    expect_ranges_to_rise(text, terms(text, :name))
+    if not is_ambiguous(text) { expect_ranges_to_rise(text, terms(text, :quantity)) }
   }
 }
 
@@ -136,10 +137,9 @@ test "a name's dash is to just where a quantity's is, and is dash otherwise" {
   for first in amounts {
     for second in amounts + ["3 l", "500 g", "8 months"] {
       text = "{first}–{second}{end}"
-      is_range =
-        not is_ambiguous(text) and wording.words_of(wording.terms(text, :quantity)).has("to")
-      name = wording.terms("{start}{text}", :name)
-      said = wording.words_of(name).filter(word => word is "to" | "dash").join(" ")
+      is_range = not is_ambiguous(text) and words_of(terms(text, :quantity)).has("to")
+      name = terms("{start}{text}", :name)
+      said = words_of(name).filter(word => word is "to" | "dash").join(" ")
       expect (text, said) == (text, if is_range { "to" } else { "dash" })
       expect proofreading.is_said_in_full("{start}{text}", name, :name)
     }
@@ -153,8 +153,7 @@ test "spaces around a dash get a quantity refused if it would be to without them
   for first in all {
     for second in all {
       closed = "{start}{first}{dash}{second}"
-      is_range =
-        not is_ambiguous(closed) and wording.words_of(wording.terms(closed, :quantity)).has("to")
+      is_range = not is_ambiguous(closed) and words_of(terms(closed, :quantity)).has("to")
 
       // Any other is refused just if the two amounts would be with another pause between them.
       text = "{start}{first}{spaced}{second}"
@@ -177,8 +176,8 @@ test "a hyphen after a fraction is read as an en dash is, and so makes no mixed 
       dashed = text.replace("-", "–")
       expect (text, is_ambiguous(text)) == (text, is_ambiguous(dashed))
       for context in Context.all {
-        heard = wording.terms(text, context)
-        expect (text, heard) == (text, wording.terms(dashed, context))
+        heard = terms(text, context)
+        expect (text, heard) == (text, terms(dashed, context))
         expect proofreading.is_said_in_full(text, heard, context)
       }
     }
@@ -187,4 +186,84 @@ test "a hyphen after a fraction is read as an en dash is, and so makes no mixed 
 
 test "a mixed number may follow a slash that makes no fraction" {
   expect not is_ambiguous(each("6/1-1/2 lb", "2 oz/5-1/2 in"))
+}
+
+test "a hyphen before a fraction with no name may or may not be a range" {
+  expect is_ambiguous(each("1-5/16 oz", "1-1\u{2044}2 lb", "2 x 1-3/16\"", "10-12/100g"))
+  expect is_ambiguous(each("1/16-3/16 oz", "1.5-2/100g"))
+  expect not is_ambiguous(each("1-1/2 lb", "16-20/lb", "1 and 5/16 oz"))
+}
+
+test "a dash after a unit isn't taken for a range if what follows is another thing" {
+  expect is_ambiguous(each("1 lb-4 oz", "1 LB.-4 OZ.", "12 pk-12 oz", "330ml-6 bottles", `5'-6"`))
+}
+
+// Roughly how much of its kind each unit is.
+table SizedUnit | short: Str | in_full: Str   | kind: Str   | size: Int {
+  microgram     | "mcg"      | "micrograms"   | "metric g"  | 1
+  milligram     | "mg"       | "milligrams"   | "metric g"  | 1000
+  gram          | "g"        | "gms"          | "metric g"  | 1_000_000
+  kilogram      | "KG"       | "kilos"        | "metric g"  | 1_000_000_000
+  ounce         | "oz"       | "ounces"       | "US weight" | 1
+  pound         | "lb"       | "Pounds"       | "US weight" | 16
+  milliliter    | "ml"       | "mls"          | "metric l"  | 1
+  centiliter    | "cl"       | "centilitres"  | "metric l"  | 10
+  liter         | "L"        | "liter"        | "metric l"  | 1000
+  fluid_ounce   | "fl oz"    | "fluid ounces" | "US volume" | 1
+  pint          | "pt"       | "pints"        | "US volume" | 16
+  quart         | "qt"       | "quarts"       | "US volume" | 32
+  gallon        | "gal"      | "gallon"       | "US volume" | 128
+  millimeter    | "mm"       | "millimeters"  | "metric m"  | 1
+  centimeter    | "cm"       | "centimeters"  | "metric m"  | 10
+  meter         | "m"        | "meters"       | "metric m"  | 1000
+  inch          | "\""       | "inches"       | "US length" | 1
+  foot          | "ft"       | "feet"         | "US length" | 12
+  piece         | "pcs"      | "pieces"       | "piece"     | 1
+  pack          | "pk"       | "pack"         | "pack"      | 1
+  count         | "ct"       | "count"        | "count"     | 1
+  percent       | "%"        | "percent"      | "percent"   | 1
+}
+
+test "a range goes from a unit only to the same one, or to a larger one of its kind" {
+  for first in SizedUnit.all {
+    for dash in ["-", "–", ".-", ")-", "--"] {
+      start = "1½{first.short}{dash}"
+      expect is_ambiguous("{start}6") and is_ambiguous("{start}6 bottles")
+      for second in SizedUnit.all {
+        is_range = first.kind == second.kind and first.size <= second.size
+        for text in ["{start}2.5 {second.short}", "{start}3 {second.in_full}"] {
+          expect (text, is_ambiguous(text)) == (text, not is_range)
+          if is_range { expect words_of(terms(text, :quantity)).has("to") }
+        }
+      }
+    }
+  }
+}
+
+fn has_to(text: Str, context: Context) -> Bool {
+  words_of(terms(text, context)).has("to") and not (context is :quantity and is_ambiguous(text))
+}
+
+test "a unit in full gives to just where its short form makes a range" {
+  context = each(Context.all)
+  link = each("-3", "–3", ")-3", "-1")
+  for first in SizedUnit.all {
+    for second in SizedUnit.all {
+      for end in ["{link} {second.short}", "{link} {second.in_full}"] {
+        text = "2 {first.in_full}{end}"
+
+        // A warning's range needn't rise.
+        is_range =
+          has_to("2{first.short}{end}", :quantity) or (context is :warning and first == second)
+        expect (text, has_to(text, context)) == (text, is_range)
+        expect not is_ambiguous(text) and not worded(text).contains("dash")
+        expect proofreading.is_said_in_full(text, terms(text, context), context)
+      }
+    }
+  }
+}
+
+test "so does each other way to write a unit in full" {
+  unit = each("fl. ounces", "fluid oz", "litres", "metres", "centimetres", "microgrammes")
+  expect has_to("2 {unit}-3 {unit}", each(Context.all))
 }

@@ -1,8 +1,9 @@
-// Inputs that several modules' tests share.
+// Inputs and helpers that several modules' tests share.
 import ./glossary { Glossary }
 import ./inventory { Inventory }
 import ./pieces
 import ./products { Product }
+import ./quantities { Context }
 import ./script { Script }
 import ./voice
 import ./wording { words_of }
@@ -32,6 +33,52 @@ pub fn listed(rows: Str) -> List<Product> { products.parse(list_header + rows) }
 
 pub fn listed_with(entries: Str, rows: Str) -> List<Product> {
   products.parse(list_header + rows, glossary_of(entries))
+}
+
+// The words for a text, with a period for a long pause and a comma for a short one.
+pub fn worded(text: Str, context: Context = :name) -> Text {
+  var shown = ""
+  for term in wording.terms(text, context) {
+    if not shown.is_empty() {
+      shown.add(match term.gap {
+        :stop => ". "
+        :pause => ", "
+        else => " "
+      })
+    }
+
+    shown.add(term.words.join(" "))
+  }
+
+  shown
+}
+
+// Reads spoken words back into digits, knowing nothing of how they were made.
+pub fn heard_amount(words: [Text]) -> Text {
+  small = (
+    "zero one two three four five six seven eight nine ten eleven twelve thirteen fourteen "
+      + "fifteen sixteen seventeen eighteen nineteen"
+  ).split(' ').map(word => "{word}")
+  tens = "twenty thirty forty fifty sixty seventy eighty ninety".split(' ').map(word => "{word}")
+  var total = 0, group = 0, places = ""
+  for word in words {
+    if small.find(word) is some(n) {
+      if places.is_empty() { group += n } else { places.add_int(n) }
+    } else if tens.find(word) is some(n) {
+      group += 20 + 10 * n
+    } else {
+      match word {
+        "point" => places = "."
+        "hundred" => group *= 100
+        "thousand" => total += replace(edit group, 0) * 1000
+        "million" => total += replace(edit group, 0) * 1_000_000
+        "billion" => total += replace(edit group, 0) * 1_000_000_000
+        else => places.add(" {word}")
+      }
+    }
+  }
+
+  "{total + group}{places}"
 }
 
 // Shows a script, with a period between its sentences and a comma for any other pause.
