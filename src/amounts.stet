@@ -1,12 +1,11 @@
 // Finds the amounts in a name, which only move whole (rule 8 in NOTES.md).
 import ./numbers
 import ./quantities { Unit }
-import ./rewording { Span }
-import ./tokens { Token }
+import ./tokens { Span, Token }
 import ./wording { Cell }
 
-// The positions of the tokens of a number, any word such as "billion", and any unit.
-data Amount { start: Int, end: Int, unit: Unit? = none, is_age: Bool = false }
+// A number, any word such as "billion", and any unit.
+data Amount { span: Span, unit: Unit? = none, is_age: Bool = false }
 
 fn past_scales(all: [Token], number_end: Int) -> Int {
   var end = number_end
@@ -32,46 +31,45 @@ fn amount_at(name: Cell, index: Int) -> Amount? {
   if not numbers.is_number_word(term.words[0]) { return none }
 
   // The words of a number are bound to each other already, so just the last has to find the unit.
-  number_end = name.number(index)?.end else name.ends[index]
+  number_end = name.number(index)?.end else name.spans[index].end
   end = if term.is_number { past_scales(name.written, number_end) } else { number_end }
-  is_in_word = name.is_end_of_word(name.starts[index]) and end == number_end
-  start = if is_in_word { end } else { name.starts[index] }
+  is_in_word = name.is_end_of_word(name.spans[index].start) and end == number_end
+  start = if is_in_word { end } else { name.spans[index].start }
   if quantities.whole_unit_after(name.written, end) is some((unit, unit_end)) {
-    return Amount { start, end: unit_end, unit }
+    return Amount { span: Span { start, end: unit_end }, unit }
   }
 
   if is_in_word or not term.is_number { return none }
-  age_end = past_age(name.written, end) else return Amount { start, end }
-  Amount { start, end: age_end, is_age: true }
+  age_end = past_age(name.written, end) else return Amount { span: Span { start, end } }
+  Amount { span: Span { start, end: age_end }, is_age: true }
 }
 
 fn are_linked(all: [Token], first: Amount, second: Amount) -> Bool {
   if first.is_age and not second.is_age { return false }
   allows_comma = first.unit == :pound and second.unit == :ounce
-  all[first.end..second.start].all(
+  all[first.span.end..second.span.start].all(
     token => token is :space | :mark('-' | '–' | '—' | '−')
       or (allows_comma and token is :mark(','))
   )
 }
 
-// The runs of tokens to keep together. They may overlap.
-pub fn runs(name: Cell) -> List<Span> {
+// A number stays with the word after it, so 10 Billion has to stay with its CFU.
+fn with_word_after_scale(all: [Token], amount: Span) -> Span {
+  goes_on = all[amount.end - 1..] is [:word(word), :space, :word(_), ..] and numbers.is_scale(word)
+  if goes_on { Span { ..amount, end: amount.end + 2 } } else { amount }
+}
+
+// The spans to tie together. They may overlap.
+pub fn spans(name: Cell) -> List<Span> {
   var found = List<Span>(), last: Amount? = none
-  for index, start in name.starts {
-    if last is some(before) and start < before.end { continue }
+  for index, span in name.spans {
+    if last is some(before) and span.start < before.span.end { continue }
     amount = amount_at(name, index) else continue
     if last is some(before) and are_linked(name.written, before, amount) {
-      found.push(Span { start: before.start, end: amount.end })
+      found.push(Span { start: before.span.start, end: amount.span.end })
     }
 
-    // Any other number keeps the word after it, so 10 Billion keeps its CFU.
-    keeps_word = name.written[amount.end - 1..] is [:word(word), :space, :word(_), ..]
-      and numbers.is_scale(word)
-    found.push(Span {
-      start: amount.start,
-      end: if keeps_word { amount.end + 2 } else { amount.end },
-    })
-
+    found.push(with_word_after_scale(name.written, amount.span))
     last = amount
   }
 

@@ -1,34 +1,40 @@
 // Ties together the terms of a name's amounts, its denials with stars, and a glossary's matches.
 import ./amounts
+import ./glossary { Keep }
 import ./matching { Match }
 import ./pieces
-import ./rewording { Reworded, Span }
+import ./rewording { Reworded }
 import ./stars
-import ./tokens { Token }
+import ./tokens { Span, Token }
 import ./wording { Cell, Term }
 
-// The terms that have any of a run of tokens.
-fn terms_over(cell: Cell, run: Span) -> Span {
-  Span {
-    start: cell.ends.partition_point(end => end <= run.start),
-    end: cell.starts.partition_point(start => start < run.end),
+// How many terms have started before a token, and how many have ended.
+fn started_before(name: Cell, at: Int) -> Int {
+  name.spans.partition_point(span => span.start < at)
+}
+
+fn ended_before(name: Cell, at: Int) -> Int { name.spans.partition_point(span => span.end <= at) }
+
+// Ties together the terms that have any of a span's tokens.
+fn tie(edit name: Cell, span: Span) {
+  for index in ended_before(name, span.start) + 1..started_before(name, span.end) {
+    name.terms[index].is_kept = true
   }
 }
 
-// A match's terms, and any neighbor that it keeps. In 12 oz, that may be part of the same term.
-fn kept_by(found: Match, reworded: Reworded, spoken: Cell) -> Span {
-  place = reworded.place_of(found.start, found.end)
-  Span { start, end } = terms_over(spoken, place)
-  match found.entry.keep {
-    some(:previous) if start > 0 and spoken.starts[start] >= place.start => Span {
-      start: start - 1,
-      end,
+// Widens a match to any neighbor that it keeps. In 12 oz, that may be part of the same term.
+fn with_neighbor(name: Cell, span: Span, keep: Keep?) -> Span {
+  match keep {
+    some(:previous)
+      if name.spans.get(started_before(name, span.start) - 1) is some(previous) => Span {
+        ..span,
+        start: previous.start,
+      }
+    some(:next) if name.spans.get(ended_before(name, span.end)) is some(next) => Span {
+      ..span,
+      end: next.end,
     }
-    some(:next) if end < spoken.terms.size and spoken.ends[end - 1] <= place.end => Span {
-      start,
-      end: end + 1,
-    }
-    else => Span { start, end }
+    else => span
   }
 }
 
@@ -38,7 +44,7 @@ fn held_runs(name: Cell, held: [Bool]) -> List<Span> {
   for last in 0..held.size {
     if held.get(last + 1) == true { continue }
     if first < last {
-      runs.push(Span { start: name.starts[first], end: name.ends[last] })
+      runs.push(Span { start: name.spans[first].start, end: name.spans[last].end })
     }
 
     first = last + 1
@@ -47,18 +53,14 @@ fn held_runs(name: Cell, held: [Bool]) -> List<Span> {
   runs
 }
 
-fn tie(edit name: List<Term>, run: Span) {
-  for at in run.start + 1..run.end { name[at].is_kept = true }
-}
-
 // A name, with the ties that its terms alone don't show.
 pub fn tied_name(take all: List<Token>) -> Cell {
   var name = wording.name_cell(all)
-  for run in amounts.runs(name) { tie(edit name.terms, terms_over(name, run)) }
+  for span in amounts.spans(name) { tie(edit name, span) }
   if stars.left_out(name) is some(starless) {
     plain = wording.name_cell(starless.tokens)
-    for run in held_runs(plain, pieces.denial_reach(plain.terms)) + amounts.runs(plain) {
-      tie(edit name.terms, terms_over(name, starless.place_of(run.start, run.end)))
+    for span in held_runs(plain, pieces.denial_reach(plain.terms)) + amounts.spans(plain) {
+      tie(edit name, starless.place_of(span))
     }
   }
 
@@ -68,10 +70,14 @@ pub fn tied_name(take all: List<Token>) -> Cell {
 // A reworded name keeps together all that the written one would.
 pub fn name_terms(written: [Token], matches: [Match], reworded: Reworded) -> List<Term> {
   var spoken = tied_name(reworded.spoken.tokens)
+  for found in matches {
+    tie(edit spoken, with_neighbor(spoken, reworded.place_of(found.span), found.entry.keep))
+  }
+
   listed = tied_name(written)
-  runs = matches.map(found => kept_by(found, reworded, spoken))
-    + held_runs(listed, pieces.ties(listed.terms))
-      .map(run => terms_over(spoken, reworded.place_of(run.start, run.end)))
-  for run in runs { tie(edit spoken.terms, run) }
+  for span in held_runs(listed, pieces.ties(listed.terms)) {
+    tie(edit spoken, reworded.place_of(span))
+  }
+
   spoken.terms
 }

@@ -1,16 +1,14 @@
 // Finds where a glossary's entries match in a cell of the product list.
 import ./glossary { Column, Entry, Glossary }
 import ./quantities { Context }
-import ./rewording { Span }
 import ./stars
-import ./tokens { Spelled, Token }
+import ./tokens { Span, Spelled }
 import ./wording { Cell, Term }
 
-// An entry, and the positions of the tokens that it takes.
+// An entry, and the tokens that it takes.
 pub data Match {
   entry: Entry,
-  start: Int,
-  end: Int,
+  span: Span,
   stays_joined: Bool,  // A space after it would make a mixed number, as after the D of D3 1/2.
 }
 
@@ -27,39 +25,38 @@ fn denying_phrase_size(terms: [Term]) -> Int? {
 
 // The position after the word, number or listed denial that starts with a term.
 fn end_of_whole(cell: Cell, index: Int) -> Int {
-  start = cell.starts[index]
+  start = cell.spans[index].start
   if cell.number(index) is some(number) {
     is_plural = cell.written[number.end..] is [:mark('\'' | '’'), :word("s"), ..]
     return if is_plural { number.end + 2 } else { number.end }
   }
 
   if cell.says_mark_as(index, "minus")
-      and cell.starts.get(index + 1) == start + 1
+      and cell.spans.get(index + 1)?.start == start + 1
       and cell.number(index + 1) is some(number) {
     return number.end
   }
 
   if wording.punctuated_denial_size(cell.written[start..]) is some(size) { return start + size }
-  cell.starts[index + (denying_phrase_size(cell.terms[index..]) else 1) - 1] + 1
+  cell.spans[index + (denying_phrase_size(cell.terms[index..]) else 1) - 1].start + 1
 }
 
-fn unsplit_runs(cell: Cell) -> List<Span> {
+fn unsplit_spans(cell: Cell) -> List<Span> {
   List.filled_by(cell.terms.size, at => Span {
-    start: cell.starts[at],
+    start: cell.spans[at].start,
     end: end_of_whole(cell, at),
   })
 }
 
 // For each token, and for the end of the text, whether a match may start or end just before it.
 fn edges(cell: Cell, context: Context) -> List<Bool> {
-  var runs = unsplit_runs(cell), is_edge = List.filled(cell.written.size + 1, true)
+  var spans = unsplit_spans(cell), is_edge = List.filled(cell.written.size + 1, true)
   if stars.left_out(cell) is some(starless) {
-    runs += unsplit_runs(Cell(starless.tokens, context))
-      .map(run => starless.place_of(run.start, run.end))
+    spans += unsplit_spans(Cell(starless.tokens, context)).map(span => starless.place_of(span))
   }
 
-  for run in runs {
-    for at in run.start + 1..run.end { is_edge[at] = false }
+  for span in spans {
+    for at in span.start + 1..span.end { is_edge[at] = false }
   }
 
   is_edge
@@ -75,7 +72,8 @@ pub fn find(wordings: Glossary, column: Column, text: Spelled) -> List<Match> {
     if is_edge[at]
         and candidates.last_where(((_, size)) => is_edge[at + size]) is some((entry, size)) {
       stays_joined = column.context is :name and cell.false_whole_end(at + size) is not none
-      found.push(Match { entry: wordings.entries[entry], start: at, end: at + size, stays_joined })
+      span = Span { start: at, end: at + size }
+      found.push(Match { entry: wordings.entries[entry], span, stays_joined })
       at += size
     } else {
       at += 1

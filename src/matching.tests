@@ -5,8 +5,8 @@ fn marked(text: Str, written: [Text]) -> Text {
   wordings = glossary_of(name_entries(written.map(each => "\"{each}\",,")))
   var spelled = Spelled(text)
   for each in find(wordings, :name, spelled) {
-    spelled.spellings[each.start].insert(0, "[")
-    spelled.spellings[each.end - 1].add("]")
+    spelled.spellings[each.span.start].insert(0, "[")
+    spelled.spellings[each.span.end - 1].add("]")
   }
 
   spelled.text()

@@ -1,9 +1,6 @@
 // Puts a glossary's spoken words in place of its matches in a brand, a name or a quantity.
 import ./matching { Match }
-import ./tokens { Spelled, Token }
-
-// The positions of a run of tokens or terms.
-pub data Span { start: Int, end: Int }
+import ./tokens { Span, Spelled, Token }
 
 pub type Reworded {
   pub readonly spoken: Spelled = Spelled {},
@@ -11,8 +8,8 @@ pub type Reworded {
 }
 
 // The spoken tokens that stand for a run of written ones.
-pub fn Reworded.place_of(self, start: Int, end: Int) -> Span {
-  Span { start: @places[start].start, end: @places[end - 1].end }
+pub fn Reworded.place_of(self, written: Span) -> Span {
+  Span { start: @places[written.start].start, end: @places[written.end - 1].end }
 }
 
 fn Reworded.copy_until(edit self, written: Spelled, end: Int) {
@@ -41,8 +38,8 @@ fn Reworded.say(edit self, written: Spelled, found: Match) {
     @spoken.push(:word(word), tokens.spelling(word.char_list()))
   }
 
-  @places.grow_to(found.end, Span { start, end: @spoken.tokens.size })
-  if needs_space(written.tokens[found.end..]) and not found.stays_joined {
+  @places.grow_to(found.span.end, Span { start, end: @spoken.tokens.size })
+  if needs_space(written.tokens[found.span.end..]) and not found.stays_joined {
     @spoken.push(:space, " ")
   }
 }
@@ -51,7 +48,7 @@ pub fn reword(written: Spelled, matches: [Match]) -> Reworded {
   var reworded = Reworded {}
   for found in matches {
     if found.entry.spoken.is_empty() { continue }
-    reworded.copy_until(written, found.start)
+    reworded.copy_until(written, found.span.start)
     reworded.say(written, found)
   }
 

@@ -1,7 +1,6 @@
 // A footnote's star is said, but mustn't hide a denial or an amount, so those are looked for
 // without it too.
-import ./rewording { Span }
-import ./tokens { Token }
+import ./tokens { Span, Token }
 import ./wording { Cell }
 
 pub type Starless {
@@ -14,8 +13,8 @@ pub fn left_out(cell: Cell) -> Starless? {
   if not cell.written.has(:mark('*')) { return none }
 
   var stars = Set<Int>(), starless = Starless {}
-  for index, start in cell.starts {
-    if cell.says_mark_as(index, "star") { stars.add(start) }
+  for index, span in cell.spans {
+    if cell.says_mark_as(index, "star") { stars.add(span.start) }
   }
 
   for at, token in cell.written {
@@ -28,6 +27,6 @@ pub fn left_out(cell: Cell) -> Starless? {
 }
 
 // Where a run of its tokens was written, with the stars between them.
-pub fn Starless.place_of(self, start: Int, end: Int) -> Span {
-  Span { start: @places[start], end: @places[end - 1] + 1 }
+pub fn Starless.place_of(self, span: Span) -> Span {
+  Span { start: @places[span.start], end: @places[span.end - 1] + 1 }
 }

@@ -7,6 +7,9 @@ pub type Token =
   | mark(Char)  // Every kind of line break is an LF.
   | space
 
+// A run of tokens: the position of its first, and the position after its last.
+pub data Span { start: Int, end: Int }
+
 pub fn is_figure(token: Token) -> Bool { token is :digits(_) | :mark('¼'..='¾' | '⅐'..='⅞') }
 
 fn is_accent(c: Char) -> Bool { unicode.category(c).label.starts_with("M") }

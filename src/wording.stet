@@ -5,7 +5,7 @@ import ./pairs
 import ./quantities { Context, Reading }
 import ./quotes
 import ./ranges
-import ./tokens { Token }
+import ./tokens { Span, Token }
 
 // What comes before a term, from least to most. `joined` is a hyphen or nothing at all, and `stop`
 // is the end of a sentence.
@@ -131,13 +131,12 @@ fn widened(gap: Gap, token: Token) -> Gap {
   }
 }
 
-// A cell's tokens and its terms, with the positions of the tokens at which each term starts and
-// ends.
-pub data Cell { written: List<Token>, terms: List<Term>, starts: List<Int>, ends: List<Int> }
+// A cell's tokens and its terms, with the span of tokens that each term says.
+pub data Cell { written: List<Token>, terms: List<Term>, spans: List<Span> }
 
 pub fn Cell.new(take all: List<Token>, context: Context) -> Cell {
   commas = if context is :warning { additives.list_commas(all) } else { [] }
-  var cell = Cell { written: all, terms: [], starts: [], ends: [] }, gap = Gap.space, at = 0
+  var cell = Cell { written: all, terms: [], spans: [] }, gap = Gap.space, at = 0
   while at < cell.written.size {
     // A number stops at the next comma of a list, or before a fraction that isn't its own.
     var limit = commas.get(commas.partition_point(comma => comma <= at)) else cell.written.size
@@ -146,8 +145,7 @@ pub fn Cell.new(take all: List<Token>, context: Context) -> Cell {
     if cell.next_term(at, limit, context) is some((term, end)) {
       if cell.needs_pause_before(term, end, context) { gap = gap.at_least(:pause) }
       cell.terms.push(Term { ..term, gap })
-      cell.starts.push(at)
-      cell.ends.push(end)
+      cell.spans.push(Span { start: at, end })
       gap = :joined
       at = end
     } else {
@@ -182,8 +180,8 @@ fn Cell.needs_pause_before(self, next: Term, next_end: Int, context: Context) ->
     and (term.is_number or next.is_number)
     and runs_together(term, next)
     and (context is not :name
-      or quantities.past_scale(@written, @ends[last]) != next_end
-      or @is_end_of_word(@starts[last]))
+      or quantities.past_scale(@written, @spans[last].end) != next_end
+      or @is_end_of_word(@spans[last].start))
 }
 
 // Where the amount just before a term starts. A unit in full is a term of its own, or two.
@@ -191,8 +189,8 @@ fn Cell.amount_before(self, index: Int) -> Int? {
   for first in reverse max(index - 3, 0)..index {
     number = @number(first) else continue
     if first == index - 1
-        or quantities.past_unit_in_words(@written, number.end) == @ends[index - 1] {
-      return @starts[first]
+        or quantities.past_unit_in_words(@written, number.end) == @spans[index - 1].end {
+      return @spans[first].start
     }
   }
 
@@ -202,7 +200,7 @@ fn Cell.amount_before(self, index: Int) -> Int? {
 // Whether a token is figures that end a word, as in A2, but not in 2x1.
 pub fn Cell.is_end_of_word(self, at: Int) -> Bool {
   if at == 0 or @written[at - 1..] is not [:word(_), :digits(_), ..] { return false }
-  letters = @terms[@ends.partition_point(end => end < at)]
+  letters = @terms[@spans.partition_point(span => span.end < at)]
   not (@written[at - 1] is :word("x") and letters.words == ["times"])
 }
 
@@ -213,29 +211,29 @@ pub fn Cell.false_whole_end(self, at: Int) -> Int? {
 
 // The number that a term starts with, if it's one.
 pub fn Cell.number(self, index: Int) -> Reading? {
-  quantities.fraction_or_number_at(@written[..@ends[index]], @starts[index])
+  quantities.fraction_or_number_at(@written[..@spans[index].end], @spans[index].start)
 }
 
 // Whether a term is a certain word that stands for a mark, and so wasn't written as a word.
 pub fn Cell.says_mark_as(self, index: Int, word: Str) -> Bool {
-  @written[@starts[index]] is :mark(_) and @terms[index].words == [word]
+  @written[@spans[index].start] is :mark(_) and @terms[index].words == [word]
 }
 
 fn Cell.is_false_range(self, index: Int) -> Bool {
   if not @says_mark_as(index, "to") { return false }
   first_start = @amount_before(index) else panic("\"to\" comes after an amount")
-  not ranges.is_possible(@written, first_start, @starts[index + 1])
+  not ranges.is_possible(@written, first_start, @spans[index + 1].start)
 }
 
 fn Cell.ends_spaced_range(self, index: Int) -> Bool {
   @terms[index].is_number
     and @amount_before(index) is some(first_start)
-    and ranges.is_spaced_range(@written, first_start, @starts[index])
+    and ranges.is_spaced_range(@written, first_start, @spans[index].start)
 }
 
 // No quantity is negative, and the # in 5# doesn't mean "number".
 fn Cell.is_false_sign(self, index: Int) -> Bool {
-  at = @starts[index]
+  at = @spans[index].start
   if @says_mark_as(index, "minus") { return @written[..at] is not [.., :mark('+'), :mark('/')] }
   @written[at] is :mark('#') and @written.get(at + 1) is not some(:digits(_))
 }
@@ -245,7 +243,7 @@ pub fn name_cell(take all: List<Token>) -> Cell {
   doubtful = pairs.dashes(all, :doubtful)
   var cell = Cell(all, :name)
   for index in 0..cell.terms.size {
-    if cell.is_false_range(index) or doubtful.has(cell.starts[index]) {
+    if cell.is_false_range(index) or doubtful.has(cell.spans[index].start) {
       cell.terms[index] = Term { words: ["dash"], gap: cell.terms[index].gap, is_dash: true }
     }
   }
@@ -280,14 +278,16 @@ pub fn is_ambiguous(quantity: Str) -> Bool { are_ambiguous(tokens.split(quantity
 pub fn are_ambiguous(take quantity: List<Token>) -> Bool {
   // A multipack keeps its dash here, since that may join a range to a third number, as in 4-6-4 oz.
   cell = Cell(quantity, :quantity)
-  Cell { written, terms: all, starts, .. } = cell
+  Cell { written, terms: all, spans, .. } = cell
   multipacks = pairs.dashes(written, :multipack)
   quantities.has_stray_point(written)
     or ranges.has_dash_across_units(written)
     or pairs.has_doubtful(written)
     or quotes.has_doubtful(written)
     or words_of(all).has("comma")
-    or (any at in 0..all.size { cell.is_false_range(at) and not multipacks.has(starts[at]) })
+    or (any at in 0..all.size {
+      cell.is_false_range(at) and not multipacks.has(spans[at].start)
+    })
     or (any at in 0..all.size { cell.is_false_sign(at) or cell.ends_spaced_range(at) })
     or any at in 1..all.size { all[at].is_number and runs_together(all[at - 1], all[at]) }
 }
