@@ -1,5 +1,6 @@
 // Finds the amounts in a name, which only move whole (rule 8 in NOTES.md).
 import ./numbers
+import ./numerals
 import ./quantities { Unit }
 import ./tokens { Span, Token }
 import ./wording { Cell }
@@ -9,17 +10,17 @@ data Amount { span: Span, unit: Unit? = none, is_age: Bool = false }
 
 fn past_scales(all: [Token], number_end: Int) -> Int {
   var end = number_end
-  while quantities.past_scale(all, end) is some(next) { end = next }
+  while numerals.past_scale(all, end) is some(next) { end = next }
   end
 }
 
 // If a word such as "months" follows a number, the position after it and any period that it has.
 fn past_age(all: [Token], number_end: Int) -> Int? {
-  at = quantities.past_separator(all, number_end)
+  at = tokens.past_separator(all, number_end)
   some(:word(word)) = all.get(at) else return none
   match word.trim_suffix("s") {
     "day" | "week" | "month" | "year" => at + 1
-    "wk" | "mo" | "yr" => quantities.past_period(all, at + 1)
+    "wk" | "mo" | "yr" => tokens.past_period(all, at + 1)
     else => none
   }
 }

@@ -1,5 +1,6 @@
 // A shop's own wordings.
 import unicode
+import ./numerals
 import ./pieces
 import ./quantities { Context }
 import ./sheet { Mistake }
@@ -72,7 +73,7 @@ fn spoken_words(text: Str) -> List<Text>? {
 
 fn is_about_numbers(token: Token) -> Bool {
   match token {
-    :word(word) => quantities.is_used_for_numbers(word)
+    :word(word) => numerals.is_used_for_numbers(word)
     :mark(mark) if unicode.is_digit(mark) => true
     else => tokens.is_figure(token)
   }

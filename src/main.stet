@@ -5,7 +5,7 @@ import io
 import system
 import ./announce { MissingClips }
 import ./glossary
-import ./inventory { Inventory }
+import ./inventory
 import ./legacy { Legacy, Refused }
 import ./outputs { Outputs }
 import ./phrase_file { TooLarge }

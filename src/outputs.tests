@@ -1,7 +1,7 @@
+import ./numerals
 import ./samples { glossary_of, listed, listed_with, recorded }
 import ./tokens
 import ./wording { Term }
-import ./quantities
 
 table Fragment | text: Str {
   nut          | "nut"
@@ -60,7 +60,7 @@ const neighbors: List<Text> = tokens.words(
 ) + ["", " ", "\n"]
 
 fn number_words(quantity: [Term]) -> List<Text> {
-  wording.words_of(quantity).filter(word => quantities.is_used_for_numbers(word))
+  wording.words_of(quantity).filter(word => numerals.is_used_for_numbers(word))
 }
 
 // Lists each text in each column in turn. `make` panics if the proofreader raises an alarm.

@@ -1,6 +1,7 @@
 // In a quantity, the dash in 24-16.9 fl oz marks a multipack, and the one in 3-4 lb a range.
 import ./magnitudes { is_less, value }
-import ./quantities { Measure, Numeral }
+import ./numerals { Numeral }
+import ./quantities { Measure }
 import ./tokens { Token }
 
 // A whole number, a dash, and a whole or decimal number with a unit of weight or volume.
@@ -50,14 +51,14 @@ fn Pair.meaning(self) -> Meaning {
 // Whether a token goes on from a number, as the last digits of 1.5, 1,024 and 1/2 do.
 fn continues_number(all: [Token], at: Int) -> Bool {
   all[..at] is [.., :digits(_), :mark('.' | ',' | '/' | '\u{2044}')]
-    or quantities.is_leading_point(all, at - 1)
+    or numerals.is_leading_point(all, at - 1)
 }
 
 fn pair_at(all: [Token], at: Int, last_containers: Int?) -> Pair? {
   if continues_number(all, at) { return none }
-  first = try quantities.numeral_at(all, at)
+  first = try numerals.numeral_at(all, at)
   if not first.places.is_empty() or all.get(first.end) is not some(:mark('-' | '–')) { return none }
-  second = try quantities.numeral_at(all, first.end + 1)
+  second = try numerals.numeral_at(all, first.end + 1)
   Pair {
     first: first.whole,
     dash: first.end,

@@ -1,9 +1,10 @@
 // Whether the dash between two numbers can mean "to". pairs.stet has more rules for 6-12 fl oz.
-import ./quantities { Context, Reading }
+import ./numerals { Reading }
+import ./quantities { Context }
 import ./tokens { Token, is_figure }
 
 fn number_at(all: [Token], at: Int) -> Reading {
-  quantities.fraction_or_number_at(all, at) else panic("\"to\" is between two numbers")
+  numerals.fraction_or_number_at(all, at) else panic("\"to\" is between two numbers")
 }
 
 fn rises(all: [Token], first: Reading, second: Reading) -> Bool {
@@ -26,7 +27,7 @@ fn has_link_before(all: [Token], start: Int) -> Bool {
 fn has_link_after(all: [Token], end: Int) -> Bool {
   all[end..].find_where(token => not is_link(token)) is some(links)
     and links > 0
-    and quantities.fraction_or_number_at(all, end + links) is not none
+    and numerals.fraction_or_number_at(all, end + links) is not none
 }
 
 // Whether the numbers that start at two tokens can be the ends of a range. Those in 12-8 and in

@@ -1,8 +1,8 @@
 // Finds a brand that's repeated at the start of its product's name, and chooses the copy to say.
 import ./denials
 import ./numbers
+import ./numerals
 import ./pieces
-import ./quantities
 import ./wording { Term, said, says_first }
 
 // Whether two terms are heard as one word or number, as those of 80's, -18 and "twenty one" are.
@@ -44,7 +44,7 @@ fn find(brand: [Term], name: [Term]) -> Repeat? {
     partial = (try name.get(size)).words
     if not partial.starts_with(left) { return none }
     next = partial[left.size]
-    if next == "and" or quantities.is_used_for_numbers(next) { return none }
+    if next == "and" or numerals.is_used_for_numbers(next) { return none }
   } else if size == 0 or (size < name.size and are_heard_as_one(name[size - 1], name[size])) {
     return none
   }

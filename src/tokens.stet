@@ -12,6 +12,18 @@ pub data Span { start: Int, end: Int }
 
 pub fn is_figure(token: Token) -> Bool { token is :digits(_) | :mark('¼'..='¾' | '⅐'..='⅞') }
 
+pub fn has(all: [Token], at: Int, token: Token) -> Bool {
+  all.get(at) is some(found) and found == token
+}
+
+pub fn past_separator(all: [Token], at: Int) -> Int {
+  if all.get(at) is some(:space | :mark('-')) { at + 1 } else { at }
+}
+
+pub fn past_period(all: [Token], at: Int) -> Int {
+  if has(all, at, :mark('.')) { at + 1 } else { at }
+}
+
 fn is_accent(c: Char) -> Bool { unicode.category(c).label.starts_with("M") }
 
 // Whether a neighbor makes a short form part of something longer, as in w/oats and b/w/o.

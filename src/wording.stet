@@ -1,8 +1,9 @@
 // Works out the words that a person would say for a piece of text.
 import ./additives
 import ./numbers
+import ./numerals { Reading }
 import ./pairs
-import ./quantities { Context, Reading }
+import ./quantities { Context }
 import ./quotes
 import ./ranges
 import ./tokens { Span, Token }
@@ -180,7 +181,7 @@ fn Cell.needs_pause_before(self, next: Term, next_end: Int, context: Context) ->
     and (term.is_number or next.is_number)
     and runs_together(term, next)
     and (context is not :name
-      or quantities.past_scale(@written, @spans[last].end) != next_end
+      or numerals.past_scale(@written, @spans[last].end) != next_end
       or @is_end_of_word(@spans[last].start))
 }
 
@@ -206,12 +207,12 @@ pub fn Cell.is_end_of_word(self, at: Int) -> Bool {
 
 // If a token only looks like the start of a mixed number, as in A2 1/2, where its own number ends.
 pub fn Cell.false_whole_end(self, at: Int) -> Int? {
-  if @is_end_of_word(at) { quantities.mixed_whole_end(@written, at) } else { none }
+  if @is_end_of_word(at) { numerals.mixed_whole_end(@written, at) } else { none }
 }
 
 // The number that a term starts with, if it's one.
 pub fn Cell.number(self, index: Int) -> Reading? {
-  quantities.fraction_or_number_at(@written[..@spans[index].end], @spans[index].start)
+  numerals.fraction_or_number_at(@written[..@spans[index].end], @spans[index].start)
 }
 
 // Whether a term is a certain word that stands for a mark, and so wasn't written as a word.
@@ -280,7 +281,7 @@ pub fn are_ambiguous(take quantity: List<Token>) -> Bool {
   cell = Cell(quantity, :quantity)
   Cell { written, terms: all, spans, .. } = cell
   multipacks = pairs.dashes(written, :multipack)
-  quantities.has_stray_point(written)
+  numerals.has_stray_point(written)
     or ranges.has_dash_across_units(written)
     or pairs.has_doubtful(written)
     or quotes.has_doubtful(written)
