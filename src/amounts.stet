@@ -1,8 +1,8 @@
 // Finds the amounts in a name, which only move whole (rule 8 in NOTES.md).
 import ./numbers
 import ./numerals
-import ./quantities { Unit }
 import ./tokens { Span, Token }
+import ./units { Unit }
 import ./wording { Cell }
 
 // A number, any word such as "billion", and any unit.
@@ -36,8 +36,8 @@ fn amount_at(name: Cell, index: Int) -> Amount? {
   end = if term.is_number { past_scales(name.written, number_end) } else { number_end }
   is_in_word = name.is_end_of_word(name.spans[index].start) and end == number_end
   start = if is_in_word { end } else { name.spans[index].start }
-  if quantities.whole_unit_after(name.written, end) is some((unit, unit_end)) {
-    return Amount { span: Span { start, end: unit_end }, unit }
+  if units.whole_unit_after(name.written, end) is some(found) {
+    return Amount { span: Span { start, end: found.end }, unit: found.unit }
   }
 
   if is_in_word or not term.is_number { return none }

@@ -5,6 +5,7 @@ import ./pieces
 import ./quantities { Context }
 import ./sheet { Mistake }
 import ./tokens { Spelled, Token }
+import ./units
 import ./wording
 
 pub table Column | context: Context {
@@ -106,7 +107,7 @@ fn Entry.fault(self) -> Text? {
       return "a quantity's entry can't have a figure or a word for a number"
     }
 
-    if quantities.has_unit(written) { return "a quantity's known unit can't be reworded" }
+    if units.has_unit(written) { return "a quantity's known unit can't be reworded" }
   }
 
   none

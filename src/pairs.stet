@@ -1,8 +1,8 @@
 // In a quantity, the dash in 24-16.9 fl oz marks a multipack, and the one in 3-4 lb a range.
 import ./magnitudes { is_less, value }
 import ./numerals { Numeral }
-import ./quantities { Measure }
 import ./tokens { Token }
+import ./units { Measure }
 
 // A whole number, a dash, and a whole or decimal number with a unit of weight or volume.
 data Pair {
@@ -63,7 +63,7 @@ fn pair_at(all: [Token], at: Int, last_containers: Int?) -> Pair? {
     first: first.whole,
     dash: first.end,
     second,
-    measure: try quantities.measure_after(all, second.end),
+    measure: try units.measure_after(all, second.end),
     precedes_containers: last_containers is some(last) and last > at,
   }
 }

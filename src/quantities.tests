@@ -1,14 +1,5 @@
-import ./proofreading
 import ./samples { heard_amount, worded }
 import ./wording { terms, words_of }
-
-test "the proofreader agrees on each spelling of each unit" {
-  for spelling, _ in units {
-    for text in ["1{spelling}", "2 {spelling}"] {
-      expect proofreading.is_said_in_full(text, terms(text, :quantity), :quantity)
-    }
-  }
-}
 
 test "units are said in full, and agree with their number" {
   expect worded("415g", :quantity) == "four hundred fifteen grams"

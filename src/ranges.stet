@@ -2,13 +2,14 @@
 import ./numerals { Reading }
 import ./quantities { Context }
 import ./tokens { Token, is_figure }
+import ./units
 
 fn number_at(all: [Token], at: Int) -> Reading {
   numerals.fraction_or_number_at(all, at) else panic("\"to\" is between two numbers")
 }
 
 fn rises(all: [Token], first: Reading, second: Reading) -> Bool {
-  match quantities.unit_step(all, first, second) {
+  match units.step_in_range(all, first.end, second.end) {
     :same => first.magnitude is some(low) and second.magnitude is some(high) and low.is_below(high)
     :larger => true
     :other => false
@@ -44,7 +45,8 @@ pub fn is_possible(all: [Token], first_start: Int, second_start: Int) -> Bool {
 pub fn is_range_dash(all: [Token], first_start: Int, at: Int, context: Context) -> Bool {
   if quantities.sign_at(all, at, true, context) != "to" { return false }
   if context is not :warning { return is_possible(all, first_start, at + 1) }
-  quantities.unit_step(all, number_at(all, first_start), number_at(all, at + 1)) is not :other
+  units.step_in_range(all, number_at(all, first_start).end, number_at(all, at + 1).end)
+    is not :other
 }
 
 // Whether two neighboring amounts of a quantity would be a range but for the spaces around a dash.
@@ -70,7 +72,7 @@ pub fn has_dash_across_units(all: [Token]) -> Bool {
     if all[at] is :word(_) { last = none }
     if last is some(first)
         and quantities.sign_at(all, at, true, :quantity) == "to"
-        and quantities.unit_step(all, first, number_at(all, at + 1)) is :other {
+        and units.step_in_range(all, first.end, number_at(all, at + 1).end) is :other {
       return true
     }
 

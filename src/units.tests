@@ -1,5 +1,14 @@
+import ./proofreading
 import ./samples { glossary_of, pieces_of, worded }
-import ./wording { is_ambiguous }
+import ./wording { is_ambiguous, terms }
+
+test "the proofreader agrees on each spelling of each unit" {
+  for spelling, _ in by_short_form {
+    for text in ["1{spelling}", "2 {spelling}"] {
+      expect proofreading.is_said_in_full(text, terms(text, :quantity), :quantity)
+    }
+  }
+}
 
 test "a pair, a name's amount and a glossary all know each rare way to write a volume" {
   unit = each("cc", "lts", "fz", "dl", "deciliters", "decilitre", "oz fl", "ounces fluid")

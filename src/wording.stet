@@ -7,6 +7,7 @@ import ./quantities { Context }
 import ./quotes
 import ./ranges
 import ./tokens { Span, Token }
+import ./units
 
 // What comes before a term, from least to most. `joined` is a hyphen or nothing at all, and `stop`
 // is the end of a sentence.
@@ -190,7 +191,7 @@ fn Cell.amount_before(self, index: Int) -> Int? {
   for first in reverse max(index - 3, 0)..index {
     number = @number(first) else continue
     if first == index - 1
-        or quantities.past_unit_in_words(@written, number.end) == @spans[index - 1].end {
+        or units.past_first_in_range(@written, number.end) == @spans[index - 1].end {
       return @spans[first].start
     }
   }
