@@ -1,10 +1,10 @@
 import sim
 import ./proofreading
-import ./samples { heard_amount, listed, worded }
-import ./wording { is_ambiguous, terms, words_of }
+import ./samples { heard_amount, is_refused, listed, worded }
+import ./wording { terms, words_of }
 
 fn heard(quantity: Str) -> Text {
-  if is_ambiguous(quantity) { return "refused" }
+  if is_refused(quantity) { return "refused" }
   words_of(terms(quantity, :quantity)).join(" ")
 }
 
@@ -117,7 +117,7 @@ fn PairSample.rises(self) -> Bool {
 
 test "a pair that's heard has both its numbers, and is a range only if they rise" (_round: u8) {
   pair = any_pair()
-  if is_ambiguous(pair.text()) { return }
+  if is_refused(pair.text()) { return }
   expect proofreading.is_said_in_full(pair.text(), terms(pair.text(), :quantity), :quantity)
   start = terms(pair.before, :quantity).size
   heard = terms(pair.text(), :quantity)[start..].map(term => term.words)
@@ -130,12 +130,12 @@ test "a pair is a multipack, refused or a range, by the first rule that fits" (_
   pair = any_pair()
   text = pair.text()
   if 1 <= pair.first <= 99 and not pair.rises() {
-    expect not is_ambiguous(text)
+    expect not is_refused(text)
     expect terms(text, :quantity) == terms(PairSample { ..pair, dash: " x " }.text(), :quantity)
   } else if volumes.has(pair.unit) or not pair.rises() or pair.after is " cans" | ") glass JARS" {
-    expect is_ambiguous(text)
+    expect is_refused(text)
   } else {
-    expect not is_ambiguous(text)
+    expect not is_refused(text)
     expect worded(text, :quantity) == worded(PairSample { ..pair, dash: " to " }.text(), :quantity)
   }
 }

@@ -3,6 +3,7 @@ import ./explaining
 import ./glossary { Column, Glossary }
 import ./keeping
 import ./matching
+import ./refusals
 import ./repeats { Title }
 import ./rewording
 import ./sheet { Mistake }
@@ -58,7 +59,7 @@ pub fn show_barcode(barcode: u64) -> Text { "{barcode}".pad_start(13, '0') }
 
 fn parse_barcode(digits: Str) -> Barcode? { Barcode.of(try digits.parse_digits(10)) }
 
-const ambiguous_quantity =
+const refused_quantity =
   "the quantity could be read in two ways, so write it like 1500 g, 0.5 l or 6 x 330 ml"
 
 fn fault(description: Description, spoken: Wording) -> Text? {
@@ -67,7 +68,7 @@ fn fault(description: Description, spoken: Wording) -> Text? {
     return "the warning has no words, so write it out or leave it empty"
   }
 
-  if wording.is_ambiguous(description.quantity) { return ambiguous_quantity }
+  if refusals.reason(tokens.split(description.quantity)) is not none { return refused_quantity }
 
   none
 }
@@ -92,8 +93,8 @@ fn Product.apply(edit self, wordings: Glossary, column: Column) {
     }
     :quantity => {
       spoken = rewording.reword(written, matches).spoken
-      if wording.are_ambiguous(spoken.tokens) {
-        fail Mistake { line: @line, message: ambiguous_quantity }
+      if refusals.reason(spoken.tokens) is not none {
+        fail Mistake { line: @line, message: refused_quantity }
       }
 
       @reworded.quantity = spoken.text()

@@ -1,3 +1,5 @@
+import ./samples { is_refused }
+
 // Whether the words for `said` would pass as those for `written`.
 fn passes(written: Str, said: Str, context: Context = :name) -> Bool {
   is_said_in_full(written, wording.terms(said, context), context)
@@ -116,7 +118,7 @@ const fragments: List<Text> = (
 
 // A false alarm would stop a run. A quantity such as ca.5 is refused before it's proofread.
 fn expect_no_alarm(text: Str, context: Context) {
-  if context is :quantity and wording.is_ambiguous(text) { return }
+  if context is :quantity and is_refused(text) { return }
   expect (text, passes(text, text, context)) == (text, true)
 }
 

@@ -1,7 +1,7 @@
 import sim
 import ./quantities { Context }
-import ./samples { worded }
-import ./wording { is_ambiguous, terms, words_of }
+import ./samples { is_refused, worded }
+import ./wording { terms, words_of }
 
 test "an inch mark isn't taken for a quotation mark, nor a size for a multipack" {
   expect worded("12\" or 14\" pizza") == "twelve inches or fourteen inches pizza"
@@ -16,7 +16,7 @@ test "an inch mark is said after a quotation that has ended" {
 }
 
 test "a quantity is refused if a quotation mark would be heard as inches or feet" {
-  expect is_ambiguous(each(`6 "Jumbo" eggs`, "6 'Large' eggs", `"Pack of 6"`, "6 ''Jumbo''"))
+  expect is_refused(each(`6 "Jumbo" eggs`, "6 'Large' eggs", `"Pack of 6"`, "6 ''Jumbo''"))
 }
 
 // What a cell may have. A quantity is in doubt if a quote comes after a number and isn't its unit.
@@ -41,8 +41,8 @@ table Part     | text: Str       | inches: Int | is_doubtful: Bool {
 test "inches are heard just where a size was written" (parts: List<Part>, context: Context) {
   text = parts.map(part => part.text).join(sim.one_of([" ", ", ", "/"]))
   if context is :quantity {
-    expect is_ambiguous(text) == parts.any(part => part.is_doubtful)
-    if is_ambiguous(text) { return }
+    expect is_refused(text) == parts.any(part => part.is_doubtful)
+    if is_refused(text) { return }
   }
 
   heard = words_of(terms(text, context))
@@ -52,7 +52,7 @@ test "inches are heard just where a size was written" (parts: List<Part>, contex
 
 test "a space before an inch mark doesn't make it a quotation mark" {
   size = each(`12 " x 14 "`, `(12 ") x 14"`, "12 '' x 14 ''", "12''x14''")
-  expect not is_ambiguous(size)
+  expect not is_refused(size)
   expect worded(size, :quantity).replace(",", "") == "twelve inches times fourteen inches"
 }
 

@@ -1,7 +1,7 @@
 import sim
 import ./proofreading
-import ./samples { worded }
-import ./wording { Term, is_ambiguous, terms, words_of }
+import ./samples { is_refused, worded }
+import ./wording { Term, terms, words_of }
 
 // Numbers from the smallest up. Those in one row are equal.
 const ascending: List<List<Text>> = [
@@ -36,7 +36,7 @@ test "a range in one unit is refused just if its second number isn't larger" {
       for first in firsts {
         for second in seconds {
           text = "{first}{first_unit}–{second}{second_unit}"
-          expect (text, is_ambiguous(text)) == (text, high <= low)
+          expect (text, is_refused(text)) == (text, high <= low)
         }
       }
     }
@@ -48,19 +48,19 @@ test "a range is refused if a dash or a slash joins it directly to a third numbe
   for third in ["9", "20", "2.5"] {
     for link in ["-", "–", "--", "/", "\u{2044}"] {
       for text in ["{third}{link}{range} ct", "{range}{link}{third} oz"] {
-        expect (text, is_ambiguous(text)) == (text, true)
+        expect (text, is_refused(text)) == (text, true)
       }
     }
 
     for text in ["{third} x {range} ct", "{third} oz/{range} ct", "{range} ct/{third} oz"] {
-      expect (text, is_ambiguous(text)) == (text, false)
+      expect (text, is_refused(text)) == (text, false)
     }
   }
 }
 
 test "a dash that isn't heard as to needn't rise, but can't lead from a unit to another thing" {
-  expect not is_ambiguous(each("12°-8°", "12m²-10m²", "12 to 8 ct", "12 bars-8 oz"))
-  expect is_ambiguous("10m²-6 rolls")
+  expect not is_refused(each("12°-8°", "12m²-10m²", "12 to 8 ct", "12 bars-8 oz"))
+  expect is_refused("10m²-6 rolls")
 }
 
 table worth(word: Str) -> F64? {
@@ -124,7 +124,7 @@ test "a dash is only heard as to before a larger number or a larger unit" (_roun
   for _ in 0..50 {
     text = any_cell()
     expect_ranges_to_rise(text, terms(text, :name))
-    if not is_ambiguous(text) { expect_ranges_to_rise(text, terms(text, :quantity)) }
+    if not is_refused(text) { expect_ranges_to_rise(text, terms(text, :quantity)) }
   }
 }
 
@@ -137,7 +137,7 @@ test "a name's dash is to just where a quantity's is, and is dash otherwise" {
   for first in amounts {
     for second in amounts + ["3 l", "500 g", "8 months"] {
       text = "{first}–{second}{end}"
-      is_range = not is_ambiguous(text) and words_of(terms(text, :quantity)).has("to")
+      is_range = not is_refused(text) and words_of(terms(text, :quantity)).has("to")
       name = terms("{start}{text}", :name)
       said = words_of(name).filter(word => word is "to" | "dash").join(" ")
       expect (text, said) == (text, if is_range { "to" } else { "dash" })
@@ -153,18 +153,17 @@ test "spaces around a dash get a quantity refused if it would be to without them
   for first in all {
     for second in all {
       closed = "{start}{first}{dash}{second}"
-      is_range = not is_ambiguous(closed) and words_of(terms(closed, :quantity)).has("to")
+      is_range = not is_refused(closed) and words_of(terms(closed, :quantity)).has("to")
 
       // Any other is refused just if the two amounts would be with another pause between them.
       text = "{start}{first}{spaced}{second}"
-      expect (text, is_ambiguous(text))
-        == (text, is_range or is_ambiguous("{start}{first}; {second}"))
+      expect (text, is_refused(text)) == (text, is_range or is_refused("{start}{first}; {second}"))
     }
   }
 }
 
 test "a list of amounts with bullets isn't taken for a range" {
-  expect not is_ambiguous(each("- 500g\n- 750g", "500g: - 750g"))
+  expect not is_refused(each("- 500g\n- 750g", "500g: - 750g"))
 }
 
 test "a hyphen after a fraction is read as an en dash is, and so makes no mixed number" {
@@ -174,7 +173,7 @@ test "a hyphen after a fraction is read as an en dash is, and so makes no mixed 
     for top in 1..bottom {
       text = "{top}{slash}{bottom}-{end}"
       dashed = text.replace("-", "–")
-      expect (text, is_ambiguous(text)) == (text, is_ambiguous(dashed))
+      expect (text, is_refused(text)) == (text, is_refused(dashed))
       for context in Context.all {
         heard = terms(text, context)
         expect (text, heard) == (text, terms(dashed, context))
@@ -185,17 +184,17 @@ test "a hyphen after a fraction is read as an en dash is, and so makes no mixed 
 }
 
 test "a mixed number may follow a slash that makes no fraction" {
-  expect not is_ambiguous(each("6/1-1/2 lb", "2 oz/5-1/2 in"))
+  expect not is_refused(each("6/1-1/2 lb", "2 oz/5-1/2 in"))
 }
 
 test "a hyphen before a fraction with no name may or may not be a range" {
-  expect is_ambiguous(each("1-5/16 oz", "1-1\u{2044}2 lb", "2 x 1-3/16\"", "10-12/100g"))
-  expect is_ambiguous(each("1/16-3/16 oz", "1.5-2/100g"))
-  expect not is_ambiguous(each("1-1/2 lb", "16-20/lb", "1 and 5/16 oz"))
+  expect is_refused(each("1-5/16 oz", "1-1\u{2044}2 lb", "2 x 1-3/16\"", "10-12/100g"))
+  expect is_refused(each("1/16-3/16 oz", "1.5-2/100g"))
+  expect not is_refused(each("1-1/2 lb", "16-20/lb", "1 and 5/16 oz"))
 }
 
 test "a dash after a unit isn't taken for a range if what follows is another thing" {
-  expect is_ambiguous(each("1 lb-4 oz", "1 LB.-4 OZ.", "12 pk-12 oz", "330ml-6 bottles", `5'-6"`))
+  expect is_refused(each("1 lb-4 oz", "1 LB.-4 OZ.", "12 pk-12 oz", "330ml-6 bottles", `5'-6"`))
 }
 
 // Roughly how much of its kind each unit is.
@@ -228,11 +227,11 @@ test "a range goes from a unit only to the same one, or to a larger one of its k
   for first in SizedUnit.all {
     for dash in ["-", "–", ".-", ")-", "--"] {
       start = "1½{first.short}{dash}"
-      expect is_ambiguous("{start}6") and is_ambiguous("{start}6 bottles")
+      expect is_refused("{start}6") and is_refused("{start}6 bottles")
       for second in SizedUnit.all {
         is_range = first.kind == second.kind and first.size <= second.size
         for text in ["{start}2.5 {second.short}", "{start}3 {second.in_full}"] {
-          expect (text, is_ambiguous(text)) == (text, not is_range)
+          expect (text, is_refused(text)) == (text, not is_range)
           if is_range { expect words_of(terms(text, :quantity)).has("to") }
         }
       }
@@ -241,7 +240,7 @@ test "a range goes from a unit only to the same one, or to a larger one of its k
 }
 
 fn has_to(text: Str, context: Context) -> Bool {
-  words_of(terms(text, context)).has("to") and not (context is :quantity and is_ambiguous(text))
+  words_of(terms(text, context)).has("to") and not (context is :quantity and is_refused(text))
 }
 
 test "a unit in full gives to just where its short form makes a range" {
@@ -256,7 +255,7 @@ test "a unit in full gives to just where its short form makes a range" {
         is_range =
           has_to("2{first.short}{end}", :quantity) or (context is :warning and first == second)
         expect (text, has_to(text, context)) == (text, is_range)
-        expect not is_ambiguous(text) and not worded(text).contains("dash")
+        expect not is_refused(text) and not worded(text).contains("dash")
         expect proofreading.is_said_in_full(text, terms(text, context), context)
       }
     }

@@ -4,7 +4,9 @@ import ./inventory { Inventory }
 import ./pieces
 import ./products { Product }
 import ./quantities { Context }
+import ./refusals
 import ./script { Script }
+import ./tokens
 import ./voice
 import ./wording { words_of }
 
@@ -34,6 +36,8 @@ pub fn listed(rows: Str) -> List<Product> { products.parse(list_header + rows) }
 pub fn listed_with(entries: Str, rows: Str) -> List<Product> {
   products.parse(list_header + rows, glossary_of(entries))
 }
+
+pub fn is_refused(quantity: Str) -> Bool { refusals.reason(tokens.split(quantity)) is not none }
 
 // The words for a text, with a period for a long pause and a comma for a short one.
 pub fn worded(text: Str, context: Context = :name) -> Text {

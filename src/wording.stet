@@ -4,7 +4,6 @@ import ./numbers
 import ./numerals { Reading }
 import ./pairs
 import ./quantities { Context }
-import ./quotes
 import ./ranges
 import ./tokens { Span, Token }
 import ./units
@@ -187,7 +186,7 @@ fn Cell.needs_pause_before(self, next: Term, next_end: Int, context: Context) ->
 }
 
 // Where the amount just before a term starts. A unit in full is a term of its own, or two.
-fn Cell.amount_before(self, index: Int) -> Int? {
+pub fn Cell.amount_before(self, index: Int) -> Int? {
   for first in reverse max(index - 3, 0)..index {
     number = @number(first) else continue
     if first == index - 1
@@ -221,23 +220,10 @@ pub fn Cell.says_mark_as(self, index: Int, word: Str) -> Bool {
   @written[@spans[index].start] is :mark(_) and @terms[index].words == [word]
 }
 
-fn Cell.is_false_range(self, index: Int) -> Bool {
+pub fn Cell.is_false_range(self, index: Int) -> Bool {
   if not @says_mark_as(index, "to") { return false }
   first_start = @amount_before(index) else panic("\"to\" comes after an amount")
   not ranges.is_possible(@written, first_start, @spans[index + 1].start)
-}
-
-fn Cell.ends_spaced_range(self, index: Int) -> Bool {
-  @terms[index].is_number
-    and @amount_before(index) is some(first_start)
-    and ranges.is_spaced_range(@written, first_start, @spans[index].start)
-}
-
-// No quantity is negative, and the # in 5# doesn't mean "number".
-fn Cell.is_false_sign(self, index: Int) -> Bool {
-  at = @spans[index].start
-  if @says_mark_as(index, "minus") { return @written[..at] is not [.., :mark('+'), :mark('/')] }
-  @written[at] is :mark('#') and @written.get(at + 1) is not some(:digits(_))
 }
 
 // A name isn't refused for a dash that a quantity couldn't have as a range. It's called what it is.
@@ -273,23 +259,3 @@ pub spec fn says_first(all: [Term], start: [Term]) -> Bool {
 }
 
 pub fn words_of(all: [Term]) -> List<Text> { all.flat_map(term => term.words) }
-
-// Whether a quantity could be read as two different amounts, as 1,5 l and 1 500 g could.
-pub fn is_ambiguous(quantity: Str) -> Bool { are_ambiguous(tokens.split(quantity)) }
-
-pub fn are_ambiguous(take quantity: List<Token>) -> Bool {
-  // A multipack keeps its dash here, since that may join a range to a third number, as in 4-6-4 oz.
-  cell = Cell(quantity, :quantity)
-  Cell { written, terms: all, spans, .. } = cell
-  multipacks = pairs.dashes(written, :multipack)
-  numerals.has_stray_point(written)
-    or ranges.has_dash_across_units(written)
-    or pairs.has_doubtful(written)
-    or quotes.has_doubtful(written)
-    or words_of(all).has("comma")
-    or (any at in 0..all.size {
-      cell.is_false_range(at) and not multipacks.has(spans[at].start)
-    })
-    or (any at in 0..all.size { cell.is_false_sign(at) or cell.ends_spaced_range(at) })
-    or any at in 1..all.size { all[at].is_number and runs_together(all[at - 1], all[at]) }
-}
