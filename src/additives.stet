@@ -44,8 +44,8 @@ fn ENumber.is_below(self, other: ENumber) -> Bool {
 const max_e_number_tokens = 4
 
 // Whether a token is a dash that leads from one E number to a larger one.
-pub fn is_range_dash(all: [Token], at: Int) -> Bool {
-  all[at] is :mark('-' | '–')
+pub fn links_rising_e_numbers(all: [Token], at: Int) -> Bool {
+  tokens.is_dash(all[at])
     and e_number_at(all, at + 1) is some(second)
     and any start in at - max_e_number_tokens..at {
       e_number_at(all, start) is some(first) and first.end == at and first.is_below(second)

@@ -55,10 +55,10 @@ fn held_runs(name: Cell, held: [Bool]) -> List<Span> {
 
 // A name, with the ties that its terms alone don't show.
 pub fn tied_name(take all: List<Token>) -> Cell {
-  var name = wording.name_cell(all)
+  var name = Cell(all, :name)
   for span in amounts.spans(name) { tie(edit name, span) }
   if stars.left_out(name) is some(starless) {
-    plain = wording.name_cell(starless.tokens)
+    plain = Cell(starless.tokens, :name)
     for span in held_runs(plain, pieces.denial_reach(plain.terms)) + amounts.spans(plain) {
       tie(edit name, starless.place_of(span))
     }

@@ -31,48 +31,13 @@ pub fn amount_at(all: [Token], at: Int, context: Context) -> Reading? {
   Reading { ..number, words: number.words + tokens.words(name), end }
 }
 
-// Whether a warning's dash is the bullet of an item such as "2% milk".
-fn is_bullet(all: [Token], at: Int) -> Bool {
-  all.get(at - 1) is none | some(:space)
-    and numerals.fraction_or_number_at(all, at + 1) is some(number)
-    and tokens.has(all, tokens.past_separator(all, number.end), :mark('%'))
-}
-
-// Whether a dash goes on from the amount before it. The quote mark in 12 "-14 " belongs to that.
-pub fn links_back(all: [Token], at: Int) -> Bool {
-  all[at - 1] is not :mark('\n' | ':')
-    and (quotes.is_mark(all[at - 1]) or not numerals.starts_afresh(all, at))
-}
-
-// Names a sign by the numbers around it, as in 4 x 330, 6-12 and -18.
-pub fn sign_at(all: [Token], at: Int, follows_number: Bool, context: Context) -> Str? {
-  match all[at] {
-    :word("x") | :mark('*') => {
-      precedes_number = amount_at(all, tokens.past_separator(all, at + 1), context) is not none
-      is_product = if context is :quantity and all[at] is :word(_) {
-        follows_number or precedes_number
-      } else {
-        follows_number and precedes_number
-      }
-
-      if is_product { "times" } else { none }
-    }
-    :mark('-' | '–') => {
-      amount = try amount_at(all, at + 1, context)
-      if follows_number and links_back(all, at) { return "to" }
-
-      // Here a dash is often a bullet, and "minus two percent milk" would sound like a denial.
-      if all.get(at - 1) is some(:mark('\n' | ':')) {
-        return if tokens.has(all, tokens.past_separator(all, amount.end), :mark('°')) {
-          "minus"
-        } else {
-          none
-        }
-      }
-
-      if context is :warning and is_bullet(all, at) { return none }
-      if numerals.starts_afresh(all, at) { "minus" } else { none }
-    }
-    else => none
+// Whether a token is an x or a star that's heard as "times", as in 4 x 330.
+pub fn is_times(all: [Token], at: Int, follows_number: Bool, context: Context) -> Bool {
+  if all[at] is not :word("x") | :mark('*') { return false }
+  precedes_number = amount_at(all, tokens.past_separator(all, at + 1), context) is not none
+  if context is :quantity and all[at] is :word(_) {
+    follows_number or precedes_number
+  } else {
+    follows_number and precedes_number
   }
 }

@@ -1,6 +1,7 @@
 // Whether the dash between two numbers can mean "to". pairs.stet has more rules for 6-12 fl oz.
 import ./numerals { Reading }
 import ./quantities { Context }
+import ./quotes
 import ./tokens { Token, is_figure }
 import ./units
 
@@ -40,13 +41,23 @@ pub fn is_possible(all: [Token], first_start: Int, second_start: Int) -> Bool {
     and not has_link_after(all, second.end)
 }
 
-// Whether a token is the dash of a range, given where the amount before it starts. A warning's
-// range needn't rise.
-pub fn is_range_dash(all: [Token], first_start: Int, at: Int, context: Context) -> Bool {
-  if quantities.sign_at(all, at, true, context) != "to" { return false }
-  if context is not :warning { return is_possible(all, first_start, at + 1) }
-  units.step_in_range(all, number_at(all, first_start).end, number_at(all, at + 1).end)
-    is not :other
+// The same for just their units, whether or not the numbers rise.
+pub fn units_fit(all: [Token], first_start: Int, second_start: Int) -> Bool {
+  first = number_at(all, first_start)
+  units.step_in_range(all, first.end, number_at(all, second_start).end) is not :other
+}
+
+// Whether a dash goes on from the amount before it. The quote mark in 12 "-14 " belongs to that.
+fn links_back(all: [Token], at: Int) -> Bool {
+  all[at - 1] is not :mark('\n' | ':')
+    and (quotes.is_mark(all[at - 1]) or not numerals.starts_afresh(all, at))
+}
+
+// Whether a token after an amount is a dash that leads from it to another.
+pub fn links_amounts(all: [Token], at: Int) -> Bool {
+  tokens.is_dash(all[at])
+    and numerals.fraction_or_number_at(all, at + 1) is not none
+    and links_back(all, at)
 }
 
 // Whether two neighboring amounts of a quantity would be a range but for the spaces around a dash.
@@ -54,8 +65,7 @@ pub fn is_range_dash(all: [Token], first_start: Int, at: Int, context: Context) 
 pub fn is_spaced_range(all: [Token], first_start: Int, second_start: Int) -> Bool {
   if all[..second_start] is not [.., :mark('-' | '–'), :space] { return false }
   closed_up = all[first_start..second_start].filter(token => token is not :space)
-  quantities.links_back(closed_up, closed_up.size - 1)
-    and is_possible(all, first_start, second_start)
+  links_back(closed_up, closed_up.size - 1) and is_possible(all, first_start, second_start)
 }
 
 // Whether a dash leads from a unit to another thing, as in 1 lb-4 oz. This counts one that a symbol
@@ -71,7 +81,7 @@ pub fn has_dash_across_units(all: [Token]) -> Bool {
 
     if all[at] is :word(_) { last = none }
     if last is some(first)
-        and quantities.sign_at(all, at, true, :quantity) == "to"
+        and links_amounts(all, at)
         and units.step_in_range(all, first.end, number_at(all, at + 1).end) is :other {
       return true
     }

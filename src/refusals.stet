@@ -30,7 +30,7 @@ pub fn reason(take quantity: List<Token>) -> Reason? {
   cell = Cell(quantity, :quantity)
   for index, span in cell.spans {
     if cell.terms[index].words.has("comma") { return :spoken_comma }
-    if cell.is_false_range(index) and not multipacks.has(span.start) { return :false_range }
+    if is_false_range(cell, index) and not multipacks.has(span.start) { return :false_range }
     if ends_spaced_range(cell, index) { return :spaced_range }
     if merges_with_last_number(cell, index) { return :merging_numbers }
     if makes_negative(cell, index) { return :negative }
@@ -40,10 +40,16 @@ pub fn reason(take quantity: List<Token>) -> Reason? {
   none
 }
 
+fn is_false_range(cell: Cell, index: Int) -> Bool {
+  if not cell.says_mark_as(index, "to") { return false }
+  first = cell.amount_before(index) else panic("\"to\" comes after an amount")
+  not ranges.is_possible(cell.written, first.start, cell.spans[index + 1].start)
+}
+
 fn ends_spaced_range(cell: Cell, index: Int) -> Bool {
   cell.terms[index].is_number
-    and cell.amount_before(index) is some(first_start)
-    and ranges.is_spaced_range(cell.written, first_start, cell.spans[index].start)
+    and cell.amount_before(index) is some(first)
+    and ranges.is_spaced_range(cell.written, first.start, cell.spans[index].start)
 }
 
 fn merges_with_last_number(cell: Cell, index: Int) -> Bool {

@@ -12,6 +12,9 @@ pub data Span { start: Int, end: Int }
 
 pub fn is_figure(token: Token) -> Bool { token is :digits(_) | :mark('¼'..='¾' | '⅐'..='⅞') }
 
+// A hyphen or an en dash. An em dash is only ever a pause.
+pub fn is_dash(token: Token) -> Bool { token is :mark('-' | '–') }
+
 pub fn has(all: [Token], at: Int, token: Token) -> Bool {
   all.get(at) is some(found) and found == token
 }

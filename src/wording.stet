@@ -1,10 +1,10 @@
 // Works out the words that a person would say for a piece of text.
 import ./additives
+import ./dashes { AmountBefore, Dashes }
 import ./numbers
 import ./numerals { Reading }
 import ./pairs
 import ./quantities { Context }
-import ./ranges
 import ./tokens { Span, Token }
 import ./units
 
@@ -90,8 +90,8 @@ fn term_at(all: [Token], at: Int, follows_number: Bool, context: Context) -> (Te
     return (Term { words: amount.words, is_number: true }, amount.end)
   }
 
-  if quantities.sign_at(all, at, follows_number, context) is some(sign) {
-    return (Term { words: [sign] }, at + 1)
+  if quantities.is_times(all, at, follows_number, context) {
+    return (Term { words: ["times"] }, at + 1)
   }
 
   match all[at] {
@@ -106,8 +106,6 @@ fn term_at(all: [Token], at: Int, follows_number: Bool, context: Context) -> (Te
     }
     :digits(_) => panic("digits always start an amount")
     :space => none
-    :mark(_) if context is :warning and additives.is_range_dash(all, at) =>
-      (Term { words: ["to"] }, at + 1)
     :mark(mark) if is_punctuation(mark) => none
     // A symbol with no name is a word of its own, so that it can't go unsaid.
     :mark(mark) => (Term { words: tokens.words(symbol_name(mark) else "{mark}") }, at + 1)
@@ -137,13 +135,14 @@ pub data Cell { written: List<Token>, terms: List<Term>, spans: List<Span> }
 
 pub fn Cell.new(take all: List<Token>, context: Context) -> Cell {
   commas = if context is :warning { additives.list_commas(all) } else { [] }
+  cell_dashes = Dashes(all, context)
   var cell = Cell { written: all, terms: [], spans: [] }, gap = Gap.space, at = 0
   while at < cell.written.size {
     // A number stops at the next comma of a list, or before a fraction that isn't its own.
     var limit = commas.get(commas.partition_point(comma => comma <= at)) else cell.written.size
     if context is :name and cell.false_whole_end(at) is some(end) { limit = end }
 
-    if cell.next_term(at, limit, context) is some((term, end)) {
+    if cell.next_term(at, limit, context, cell_dashes) is some((term, end)) {
       if cell.needs_pause_before(term, end, context) { gap = gap.at_least(:pause) }
       cell.terms.push(Term { ..term, gap })
       cell.spans.push(Span { start: at, end })
@@ -158,18 +157,21 @@ pub fn Cell.new(take all: List<Token>, context: Context) -> Cell {
   cell
 }
 
-// Reads on from the terms so far, as far as a limit. After a unit in full, a dash that isn't a
-// range's is silent, as in 1 pound-4 ounces.
-fn Cell.next_term(self, at: Int, limit: Int, context: Context) -> (Term, Int)? {
+// Reads on from the terms so far, as far as a limit.
+fn Cell.next_term(
+  self,
+  at: Int,
+  limit: Int,
+  context: Context,
+  cell_dashes: Dashes,
+) -> (Term, Int)? {
   all = @written[..limit]
-  follows_number = @terms.last() is some(last) and last.is_number
-  if not follows_number
-      and all[at] is :mark('-' | '–')
-      and @amount_before(@terms.size) is some(first_start)
-      and ranges.is_range_dash(all, first_start, at, context) {
-    return (Term { words: ["to"] }, at + 1)
+  if tokens.is_dash(all[at]) {
+    word = try cell_dashes.word_for(all, at, @amount_before(@terms.size))
+    return (Term { words: [word.name], is_dash: word is :dash }, at + 1)
   }
 
+  follows_number = @terms.last() is some(last) and last.is_number
   term_at(all, at, follows_number, context)
 }
 
@@ -185,13 +187,15 @@ fn Cell.needs_pause_before(self, next: Term, next_end: Int, context: Context) ->
       or @is_end_of_word(@spans[last].start))
 }
 
-// Where the amount just before a term starts. A unit in full is a term of its own, or two.
-pub fn Cell.amount_before(self, index: Int) -> Int? {
+// The amount just before a term. A unit in full is a term of its own, or two.
+pub fn Cell.amount_before(self, index: Int) -> AmountBefore? {
   for first in reverse max(index - 3, 0)..index {
-    number = @number(first) else continue
-    if first == index - 1
-        or units.past_first_in_range(@written, number.end) == @spans[index - 1].end {
-      return @spans[first].start
+    if not @terms[first].is_number { continue }
+    start = @spans[first].start
+    if first == index - 1 { return AmountBefore { start, has_unit_in_full: false } }
+    if @number(first) is some(number)
+        and units.past_first_in_range(@written, number.end) == @spans[index - 1].end {
+      return AmountBefore { start, has_unit_in_full: true }
     }
   }
 
@@ -220,35 +224,12 @@ pub fn Cell.says_mark_as(self, index: Int, word: Str) -> Bool {
   @written[@spans[index].start] is :mark(_) and @terms[index].words == [word]
 }
 
-pub fn Cell.is_false_range(self, index: Int) -> Bool {
-  if not @says_mark_as(index, "to") { return false }
-  first_start = @amount_before(index) else panic("\"to\" comes after an amount")
-  not ranges.is_possible(@written, first_start, @spans[index + 1].start)
-}
-
-// A name isn't refused for a dash that a quantity couldn't have as a range. It's called what it is.
-pub fn name_cell(take all: List<Token>) -> Cell {
-  doubtful = pairs.dashes(all, :doubtful)
-  var cell = Cell(all, :name)
-  for index in 0..cell.terms.size {
-    if cell.is_false_range(index) or doubtful.has(cell.spans[index].start) {
-      cell.terms[index] = Term { words: ["dash"], gap: cell.terms[index].gap, is_dash: true }
-    }
-  }
-
-  cell
-}
-
 pub fn terms(text: Str, context: Context = :name) -> List<Term> {
   terms_of(tokens.split(text), context)
 }
 
 pub fn terms_of(take all: List<Token>, context: Context) -> List<Term> {
-  match context {
-    :name => name_cell(all).terms
-    :quantity => Cell(pairs.write_out_multipacks(all), context).terms
-    :warning => Cell(all, context).terms
-  }
+  Cell(if context is :quantity { pairs.write_out_multipacks(all) } else { all }, context).terms
 }
 
 pub spec fn said(all: [Term]) -> [Text] { all.flat_map(term => term.words) }
