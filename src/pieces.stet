@@ -56,7 +56,6 @@ fn list_goes_on(name: [Term], at: Int) -> Bool {
 // There's no telling where "no nuts, milk or egg" ends, so it's taken to run to the end of the
 // name.
 fn denies_what_follows(name: [Term], at: Int) -> Bool {
-  claim if name.get(at) is some(term) and term.words == ["without"] { result }
   claim if denials.denies_the_rest(name, at) { result }
 
   if name[at].is_punctuated_denial { return true }
@@ -73,7 +72,6 @@ fn denies_what_follows(name: [Term], at: Int) -> Bool {
 // There's no telling where the list in "cookies, nut, dairy free" or "nut, dairy: no" starts, so
 // it's taken to run from the start of the name.
 fn denies_what_precedes(name: [Term], at: Int) -> Bool {
-  claim if name.get(at) is some(term) and term.words.has("free") { result }
   claim if denials.denies_the_start(name, at) { result }
 
   if starts(name[at]) == "no" {
@@ -94,9 +92,7 @@ pub fn has_denial(terms: [Term]) -> Bool {
 
 fn last_backward_denial(name: [Term]) -> Int? {
   claim every at in 0..name.size {
-    if name[at].words.has("free") or denials.denies_the_start(name, at) {
-      result is some(last) and at <= last
-    }
+    if denials.denies_the_start(name, at) { result is some(last) and at <= last }
   }
 
   for at in reverse 0..name.size {
@@ -115,10 +111,6 @@ fn follows_short_denial(name: [Term], at: Int) -> Bool {
 // For each term, whether a denial keeps it with the one before it.
 fn denial_bonds(name: [Term]) -> List<Bool> {
   claim result.size == name.size
-  claim every at in 1..name.size {
-    if says(name[at..], "free") or has_without(name[..at]) { result[at] }
-  }
-
   claim every at in 1..name.size {
     if denials.is_tied_by_denial(name, at) { result[at] }
   }
@@ -173,10 +165,6 @@ pub fn ties(name: [Term]) -> List<Bool> {
 // For each term, whether it has to stay with the one before it.
 fn bonds(name: [Term], clips: Inventory) -> List<Bool> {
   claim every at in 1..name.size {
-    if says(name[at..], "free") or has_without(name[..at]) { result[at] }
-  }
-
-  claim every at in 1..name.size {
     if denials.is_tied(name, at) { result[at] }
   }
 
@@ -198,27 +186,10 @@ fn bonds(name: [Term], clips: Inventory) -> List<Bool> {
   held
 }
 
-spec fn says(piece: [Term], word: Str) -> Bool {
-  any term in piece { term.words.has(word) }
-}
-
-spec fn has_without(piece: [Term]) -> Bool {
-  any term in piece { term.words == ["without"] }
-}
-
 pub fn cut(name: [Term], clips: Inventory) -> List<List<Term>> {
   claim result.flat_map(piece => piece) == name
   claim denials.are_kept(name, result)
-
-  // There's no cut anywhere before a "free".
-  claim every at, piece in result {
-    if says(piece, "free") { at == 0 }
-  }
-
-  // Nor is there one anywhere after a "without".
-  claim every at, piece in result {
-    if has_without(piece) { at == result.size - 1 }
-  }
+  claim every piece in result { not piece.is_empty() }
 
   held = bonds(name, clips)
   var all = List<List<Term>>(), start = 0
