@@ -77,7 +77,7 @@ pub spec fn is_tied_by_denial(name: [Term], at: Int) -> Bool {
 
 // Whether a term has to be heard directly after the one before it.
 pub spec fn is_tied(name: [Term], at: Int) -> Bool {
-  is_tied_by_denial(name, at) or (name.get(at) is some(term) and term.is_kept)
+  is_tied_by_denial(name, at) or (name.get(at) is some(term) and term.is_marked_tied)
 }
 
 pub spec fn is_tied_run(name: [Term], start: Int, end: Int) -> Bool {
@@ -101,7 +101,7 @@ pub spec fn has_unbroken(parts: [List<Term>], run: [Term]) -> Bool {
 }
 
 // Whether each run of tied terms in a name is unbroken within one of some pieces or sentences.
-pub spec fn are_kept(name: [Term], parts: [List<Term>]) -> Bool {
+pub spec fn breaks_no_tie(name: [Term], parts: [List<Term>]) -> Bool {
   every start in 0..name.size {
     every end in 0..=name.size {
       if is_tied_run(name, start, end) { has_unbroken(parts, name[start..end]) }
@@ -124,9 +124,13 @@ proof fn unbroken_within(sentence: [Term], piece: [Term], run: [Term]) {
   }
 }
 
-pub proof fn whole_pieces_keep_them(name: [Term], pieces: [List<Term>], sentences: [List<Term>]) {
-  require are_kept(name, pieces), every piece in pieces { has_unbroken(sentences, piece) }
-  claim are_kept(name, sentences)
+pub proof fn whole_pieces_break_no_tie(
+  name: [Term],
+  pieces: [List<Term>],
+  sentences: [List<Term>],
+) {
+  require breaks_no_tie(name, pieces), every piece in pieces { has_unbroken(sentences, piece) }
+  claim breaks_no_tie(name, sentences)
 
   prove every start in 0..name.size {
     every end in 0..=name.size {
@@ -152,7 +156,7 @@ pub spec fn is_end_of(name: [Term], rest: [Term]) -> Bool {
       and (at == 0
         or (term.gap == listed.gap
           and term.is_answer == listed.is_answer
-          and (term.is_kept or not listed.is_kept)))
+          and (term.is_marked_tied or not listed.is_marked_tied)))
   }
 }
 
@@ -179,14 +183,16 @@ proof fn end_has_its_tie(name: [Term], rest: [Term], from: Int, at: Int) {
   }
 }
 
-pub proof fn safe_split_keeps_them(
+pub proof fn safe_split_breaks_no_tie(
   name: [Term],
   sentence: List<Term>,
   rest: [Term],
   sentences: [List<Term>],
 ) {
-  require is_safe_split(name, sentence, rest), sentences.has(sentence), are_kept(rest, sentences)
-  claim are_kept(name, sentences)
+  require is_safe_split(name, sentence, rest),
+    sentences.has(sentence),
+    breaks_no_tie(rest, sentences)
+  claim breaks_no_tie(name, sentences)
 
   from = name.size - rest.size
   prove every start in 0..name.size {

@@ -1,4 +1,9 @@
 // Cuts a product's name into the pieces that can be moved without changing what they mean.
+//
+// A term is tied if it has to be heard directly after the one before it, and the claims say that no
+// tie is broken. A denial's ties are found here, from the terms. Any other is marked on its term.
+// A name also isn't cut between words that just belong together, or inside a recorded phrase, but
+// those aren't ties, so a repeated brand may end there.
 import ./denials
 import ./inventory { Inventory }
 import ./numbers
@@ -28,7 +33,8 @@ fn is_label(term: Term) -> Bool {
   if term.is_number { numbers.is_number_word(ends(term)) } else { starts(term).char_count() == 1 }
 }
 
-fn are_bound(first: Term, second: Term) -> Bool {
+// Whether two neighbors would sound odd apart, as those of "semi skimmed" and "size 4" would.
+fn belong_together(first: Term, second: Term) -> Bool {
   claim if first.words == ["no"] or first.words == ["added"] { result }
   claim if denials.is_written_zero(first) { result }
 
@@ -108,69 +114,69 @@ fn follows_short_denial(name: [Term], at: Int) -> Bool {
     or (at > 1 and name[at - 1].words == ["added"] and starts(name[at - 2]) == "no")
 }
 
-// For each term, whether a denial keeps it with the one before it.
-fn denial_bonds(name: [Term]) -> List<Bool> {
+// For each term, whether a denial ties it to the one before it.
+fn denial_ties(name: [Term]) -> List<Bool> {
   claim result.size == name.size
   claim every at in 1..name.size {
     if denials.is_tied_by_denial(name, at) { result[at] }
   }
 
-  var held = List.filled_by(name.size, at => follows_short_denial(name, at))
+  var is_tied = List.filled_by(name.size, at => follows_short_denial(name, at))
   for at in 0..name.size {
     invariant every denial in 0..at {
       if denials.denies_the_rest(name, denial) {
-        every later in denial + 1..name.size { held[later] }
+        every later in denial + 1..name.size { is_tied[later] }
       }
     }
 
     invariant every later in 1..name.size {
-      if follows_short_denial(name, later) { held[later] }
+      if follows_short_denial(name, later) { is_tied[later] }
     }
 
     if denies_what_follows(name, at) {
-      for later in at + 1..name.size { held[later] = true }
+      for later in at + 1..name.size { is_tied[later] = true }
     }
   }
 
   if last_backward_denial(name) is some(denial) {
-    for earlier in 1..=denial { held[earlier] = true }
+    for earlier in 1..=denial { is_tied[earlier] = true }
   }
 
-  held
+  is_tied
 }
 
-// The same, along with the words that go on from a denied one, as in "zero added nuts". "Non"
-// counts as a denial here.
-pub fn denial_reach(name: [Term]) -> List<Bool> {
-  var held = denial_bonds(name)
+// The same, along with the words that belong with a denied one, as in "zero added nuts", or with
+// "non". tying.stet marks these across a footnote's star, which would otherwise part them.
+pub fn extended_denial_ties(name: [Term]) -> List<Bool> {
+  var is_tied = denial_ties(name)
   for at in 1..name.size {
-    follows_denial = held[at - 1] or name[at - 1].words == ["non"]
-    if follows_denial and are_bound(name[at - 1], name[at]) { held[at] = true }
+    follows_denial = is_tied[at - 1] or name[at - 1].words == ["non"]
+    if follows_denial and belong_together(name[at - 1], name[at]) { is_tied[at] = true }
   }
 
-  held
+  is_tied
 }
 
-// For each term, whether a denial or another tie keeps it with the one before it.
-pub fn ties(name: [Term]) -> List<Bool> {
+// For each term, whether a denial ties it to the one before it, or it's marked as tied.
+pub fn all_ties(name: [Term]) -> List<Bool> {
   claim result.size == name.size
   claim every at in 1..name.size {
     if denials.is_tied(name, at) { result[at] }
   }
 
-  denied = denial_bonds(name)
-  List.filled_by(name.size, at => denied[at] or name[at].is_kept)
+  denied = denial_ties(name)
+  List.filled_by(name.size, at => denied[at] or name[at].is_marked_tied)
 }
 
-// For each term, whether it has to stay with the one before it.
-fn bonds(name: [Term], clips: Inventory) -> List<Bool> {
+// For each term, whether it goes in the same piece as the one before it.
+fn continues_piece(name: [Term], clips: Inventory) -> List<Bool> {
   claim every at in 1..name.size {
     if denials.is_tied(name, at) { result[at] }
   }
 
-  var held = ties(name)
+  var in_same_piece = all_ties(name)
   for at in 1..name.size {
-    if are_bound(name[at - 1], name[at]) { held[at] = true }
+    if belong_together(name[at - 1], name[at]) { in_same_piece[at] = true }
   }
 
   // A recorded phrase is one idea, and its words may have no clips of their own.
@@ -179,29 +185,29 @@ fn bonds(name: [Term], clips: Inventory) -> List<Bool> {
     .flat_map(phrase => List.filled_by(phrase.words.size, at => at > 0))
   var word_count = 0
   for at, term in name {
-    if is_inside_phrase[word_count] { held[at] = true }
+    if is_inside_phrase[word_count] { in_same_piece[at] = true }
     word_count += term.words.size
   }
 
-  held
+  in_same_piece
 }
 
 pub fn cut(name: [Term], clips: Inventory) -> List<List<Term>> {
   claim result.flat_map(piece => piece) == name
-  claim denials.are_kept(name, result)
+  claim denials.breaks_no_tie(name, result)
   claim every piece in result { not piece.is_empty() }
 
-  held = bonds(name, clips)
+  in_same_piece = continues_piece(name, clips)
   var all = List<List<Term>>(), start = 0
   for end in 1..name.size {
-    if held[end] { continue }
-    proof next_piece_keeps_its_runs(name, all, start, end)
+    if in_same_piece[end] { continue }
+    proof next_piece_has_its_runs(name, all, start, end)
     all.push(name[start..end])
     start = end
   }
 
   if start < name.size {
-    proof next_piece_keeps_its_runs(name, all, start, name.size)
+    proof next_piece_has_its_runs(name, all, start, name.size)
     all.push(name[start..])
   }
 
@@ -209,7 +215,7 @@ pub fn cut(name: [Term], clips: Inventory) -> List<List<Term>> {
 }
 
 // Whether the pieces have each run of tied terms that starts before a position.
-spec fn keeps_runs_before(name: [Term], all: [List<Term>], limit: Int) -> Bool {
+spec fn has_runs_before(name: [Term], all: [List<Term>], limit: Int) -> Bool {
   every start in 0..limit {
     every end in 0..=name.size {
       if denials.is_tied_run(name, start, end) { denials.has_unbroken(all, name[start..end]) }
@@ -218,10 +224,10 @@ spec fn keeps_runs_before(name: [Term], all: [List<Term>], limit: Int) -> Bool {
 }
 
 // A run that starts in a piece ends in it too, since the piece ends where nothing is tied.
-proof fn next_piece_keeps_its_runs(name: [Term], all: [List<Term>], from: Int, to: Int) {
+proof fn next_piece_has_its_runs(name: [Term], all: [List<Term>], from: Int, to: Int) {
   require 0 <= from < to <= name.size, to == name.size or not denials.is_tied(name, to)
-  require keeps_runs_before(name, all, from)
-  claim keeps_runs_before(name, all + [name[from..to]], to)
+  require has_runs_before(name, all, from)
+  claim has_runs_before(name, all + [name[from..to]], to)
 
   prove every start in 0..to {
     every end in 0..=name.size {

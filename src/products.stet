@@ -1,7 +1,7 @@
 // The product list.
 import ./explaining
 import ./glossary { Column, Glossary }
-import ./keeping
+import ./tying
 import ./matching
 import ./refusals
 import ./repeats { Title }
@@ -49,7 +49,7 @@ fn Description.cell(self, column: Column) -> Str {
 pub fn Description.wording(self) -> Wording {
   Wording {
     brand: wording.terms(@brand),
-    name: keeping.tied_name(tokens.split(@name)).terms,
+    name: tying.written_name(tokens.split(@name)),
     quantity: wording.terms(@quantity, :quantity),
     warning: wording.terms(@warning, :warning),
   }
@@ -89,7 +89,7 @@ fn Product.apply(edit self, wordings: Glossary, column: Column) {
     :name => {
       reworded = rewording.reword(written, matches)
       @reworded.name = reworded.spoken.text()
-      @wording.name = keeping.name_terms(written.tokens, matches, reworded)
+      @wording.name = tying.reworded_name(written.tokens, matches, reworded)
     }
     :quantity => {
       spoken = rewording.reword(written, matches).spoken

@@ -70,7 +70,7 @@ fn needs_term_before(before: Term, rest: [Term]) -> Bool {
 // The rest of a name, as it would be if it had been listed with no repeat.
 fn after_repeat(name: [Term], size: Int) -> List<Term> {
   if size == 0 or size == name.size { return name[size..] }
-  [Term { ..name[size], gap: :space, is_answer: false, is_kept: false }] + name[size + 1..]
+  [Term { ..name[size], gap: :space, is_answer: false, is_marked_tied: false }] + name[size + 1..]
 }
 
 // What's said of a product's brand and name.
@@ -97,11 +97,11 @@ pub fn Title.new(brand: [Term], name: [Term]) -> Title {
   claim if not says_first(name, brand) { result == Title { brand, name } }
 
   Repeat { size, ends_inside_term } = find(brand, name) else return Title { brand, name }
-  is_tied = pieces.ties(name)
+  is_tied = pieces.all_ties(name)
   if size < name.size
       and (ends_inside_term or is_tied[size] or needs_term_before(name[size - 1], name[size..])) {
     var whole = copy name
-    for at in 1..=size { whole[at].is_kept = true }
+    for at in 1..=size { whole[at].is_marked_tied = true }
     return Title { brand: [], name: whole, repeat_size: size }
   }
 

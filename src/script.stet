@@ -26,7 +26,7 @@ pub spec fn is_safe(sentences: Script, product: Wording) -> Bool {
     and (any sentence in sentences {
       gives_warning(sentence, product.warning + product.explanations)
     })
-    and denials.are_kept(product.name, sentences)
+    and denials.breaks_no_tie(product.name, sentences)
 }
 
 spec fn has_whole_brand(sentences: Script, brand: [Term]) -> Bool {
@@ -76,7 +76,7 @@ pub fn plain(product: Wording) -> Script {
     product.quantity,
     warning_sentence(product.explained_warning()),
   ]
-  proof kept_title_is_enough(product, listed, sentences)
+  proof true_title_is_enough(product, listed, sentences)
   sentences
 }
 
@@ -91,7 +91,7 @@ pub spec fn is_safe_cut(pieces: [Piece], name: [Term]) -> Bool {
   opaque
 
   pieces.flat_map(piece => piece.terms) == name
-    and denials.are_kept(name, pieces.map(piece => piece.terms))
+    and denials.breaks_no_tie(name, pieces.map(piece => piece.terms))
 }
 
 // Joins the pieces that lead, or those that don't. There's a pause wherever a piece is left out, so
@@ -138,12 +138,12 @@ pub fn reordered(product: Wording, lead: Lead) -> Script {
   }
 
   prove if is_safe_cut(lead.name, title.name) {
-    denials.are_kept(product.name, sentences) and has_whole_brand(sentences, product.brand)
+    denials.breaks_no_tie(product.name, sentences) and has_whole_brand(sentences, product.brand)
   } by {
     prove sentences.has(leading) and sentences.has(trailing)
     prove every piece in lead.name { denials.has_unbroken(sentences, piece.terms) }
-    denials.whole_pieces_keep_them(title.name, lead.name.map(piece => piece.terms), sentences)
-    kept_title_is_enough(product, title, sentences)
+    denials.whole_pieces_break_no_tie(title.name, lead.name.map(piece => piece.terms), sentences)
+    true_title_is_enough(product, title, sentences)
   }
 
   sentences
@@ -159,13 +159,13 @@ proof fn sorting_pieces_keeps_words(name: [Piece]) {
   )
 }
 
-proof fn kept_title_is_enough(product: Wording, title: Title, sentences: Script) {
+proof fn true_title_is_enough(product: Wording, title: Title, sentences: Script) {
   require title.is_true_to(product.brand, product.name)
-  require sentences.has(title.brand), denials.are_kept(title.name, sentences)
-  claim denials.are_kept(product.name, sentences)
+  require sentences.has(title.brand), denials.breaks_no_tie(title.name, sentences)
+  claim denials.breaks_no_tie(product.name, sentences)
   claim has_whole_brand(sentences, product.brand)
 
-  denials.safe_split_keeps_them(product.name, title.brand, title.name, sentences)
+  denials.safe_split_breaks_no_tie(product.name, title.brand, title.name, sentences)
 
   // A brand that's said in the name is part of a tied run.
   if said(title.brand) != said(product.brand) {

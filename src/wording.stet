@@ -27,7 +27,9 @@ pub data Term {
   is_punctuated_denial: Bool = false,  // It starts w.o., with-out or free:.
   is_answer: Bool = false,  // It's a "no" after a colon, as in Nuts: No.
   is_numbering: Bool = false,  // It's a "no" that's written as in No. 5.
-  is_kept: Bool = false,  // keeping.stet has tied it to the term before it.
+  // It's tied to the term before it, for a reason that the terms don't show. tying.stet sets this
+  // for amounts, stars and a glossary, and Title.new for a brand that's said in the name.
+  is_marked_tied: Bool = false,
 }
 
 table symbol_name(mark: Char) -> Str? {

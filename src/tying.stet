@@ -1,4 +1,5 @@
-// Ties together the terms of a name's amounts, its denials with stars, and a glossary's matches.
+// Makes a name's terms, and marks the ties that they alone don't show: those of its amounts, its
+// denials with stars, and a glossary's matches.
 import ./amounts
 import ./glossary { Keep }
 import ./matching { Match }
@@ -18,7 +19,7 @@ fn ended_before(name: Cell, at: Int) -> Int { name.spans.partition_point(span =>
 // Ties together the terms that have any of a span's tokens.
 fn tie(edit name: Cell, span: Span) {
   for index in ended_before(name, span.start) + 1..started_before(name, span.end) {
-    name.terms[index].is_kept = true
+    name.terms[index].is_marked_tied = true
   }
 }
 
@@ -38,28 +39,28 @@ fn with_neighbor(name: Cell, span: Span, keep: Keep?) -> Span {
   }
 }
 
-// Each run of tokens that's kept together, given whether each term is held to the one before it.
-fn held_runs(name: Cell, held: [Bool]) -> List<Span> {
-  var runs = List<Span>(), first = 0
-  for last in 0..held.size {
-    if held.get(last + 1) == true { continue }
+// The span of each run of tied terms, given whether each term is tied to the one before it.
+fn tied_spans(name: Cell, is_tied: [Bool]) -> List<Span> {
+  var spans = List<Span>(), first = 0
+  for last in 0..is_tied.size {
+    if is_tied.get(last + 1) == true { continue }
     if first < last {
-      runs.push(Span { start: name.spans[first].start, end: name.spans[last].end })
+      spans.push(Span { start: name.spans[first].start, end: name.spans[last].end })
     }
 
     first = last + 1
   }
 
-  runs
+  spans
 }
 
-// A name, with the ties that its terms alone don't show.
-pub fn tied_name(take all: List<Token>) -> Cell {
+// A name, with the ties of its amounts and of its denials with stars marked.
+fn marked_cell(take all: List<Token>) -> Cell {
   var name = Cell(all, :name)
   for span in amounts.spans(name) { tie(edit name, span) }
   if stars.left_out(name) is some(starless) {
     plain = Cell(starless.tokens, :name)
-    for span in held_runs(plain, pieces.denial_reach(plain.terms)) + amounts.spans(plain) {
+    for span in tied_spans(plain, pieces.extended_denial_ties(plain.terms)) + amounts.spans(plain) {
       tie(edit name, starless.place_of(span))
     }
   }
@@ -67,15 +68,18 @@ pub fn tied_name(take all: List<Token>) -> Cell {
   name
 }
 
-// A reworded name keeps together all that the written one would.
-pub fn name_terms(written: [Token], matches: [Match], reworded: Reworded) -> List<Term> {
-  var spoken = tied_name(reworded.spoken.tokens)
+// The terms of a name in which a glossary has no match.
+pub fn written_name(take written: List<Token>) -> List<Term> { marked_cell(written).terms }
+
+// The terms of one in which it has some. All that was tied as it was written is still tied.
+pub fn reworded_name(written: [Token], matches: [Match], reworded: Reworded) -> List<Term> {
+  var spoken = marked_cell(reworded.spoken.tokens)
   for found in matches {
     tie(edit spoken, with_neighbor(spoken, reworded.place_of(found.span), found.entry.keep))
   }
 
-  listed = tied_name(written)
-  for span in held_runs(listed, pieces.ties(listed.terms)) {
+  listed = marked_cell(written)
+  for span in tied_spans(listed, pieces.all_ties(listed.terms)) {
     tie(edit spoken, reworded.place_of(span))
   }
 
