@@ -38,23 +38,23 @@ pub fn Dashes.word_for(self, all: [Token], at: Int, before: AmountBefore?) -> Wo
   if is_minus(all, at, @context) { :minus } else { none }
 }
 
-// If two amounts make no range, their dash is silent after a unit in full, as in 1 pound-4 ounces.
 fn Dashes.between_amounts(self, all: [Token], at: Int, first: AmountBefore) -> Word? {
-  match (@context, first.has_unit_in_full) {
-    // A warning's range needn't rise.
-    (:warning, false) => :to
-    (:warning, true) => if ranges.units_fit(all, first.start, at + 1) { :to } else { none }
-    // refusals.stet refuses the quantity if this is no range.
-    (:quantity, false) => :to
-    // A name isn't refused, so there such a dash is called what it is.
-    (:name, false) if @in_doubtful_pairs.has(at) => :dash
-    (:name, false) => if ranges.is_possible(all, first.start, at + 1) { :to } else { :dash }
-    (:name | :quantity, true) => if ranges.is_possible(all, first.start, at + 1) {
-      :to
-    } else {
-      none
-    }
+  // After a unit in full, a dash that makes no range is silent, as in 1 pound-4 ounces.
+  if first.has_unit_in_full {
+    return if @makes_range(all, at, first) { :to } else { none }
   }
+
+  // refusals.stet refuses a quantity if this is no range, and a warning is taken as it comes.
+  if @context is not :name { return :to }
+
+  // A name isn't refused, so there such a dash is called what it is.
+  if @makes_range(all, at, first) and not @in_doubtful_pairs.has(at) { :to } else { :dash }
+}
+
+// A warning's range needn't rise.
+fn Dashes.makes_range(self, all: [Token], at: Int, first: AmountBefore) -> Bool {
+  if @context is :warning { return ranges.units_fit(all, first.start, at + 1) }
+  ranges.is_possible(all, first.start, at + 1)
 }
 
 fn is_minus(all: [Token], at: Int, context: Context) -> Bool {

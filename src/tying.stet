@@ -25,18 +25,15 @@ fn tie(edit name: Cell, span: Span) {
 
 // Widens a match to any neighbor that it keeps. In 12 oz, that may be part of the same term.
 fn with_neighbor(name: Cell, span: Span, keep: Keep?) -> Span {
-  match keep {
-    some(:previous)
-      if name.spans.get(started_before(name, span.start) - 1) is some(previous) => Span {
-        ..span,
-        start: previous.start,
-      }
-    some(:next) if name.spans.get(ended_before(name, span.end)) is some(next) => Span {
-      ..span,
-      end: next.end,
-    }
-    else => span
+  if keep == :previous and name.spans.get(started_before(name, span.start) - 1) is some(previous) {
+    return Span { ..span, start: previous.start }
   }
+
+  if keep == :next and name.spans.get(ended_before(name, span.end)) is some(next) {
+    return Span { ..span, end: next.end }
+  }
+
+  span
 }
 
 // The span of each run of tied terms, given whether each term is tied to the one before it.
