@@ -1,48 +1,57 @@
 # phrasefile
 
-Writes the product file of a talking shopping scanner, which announces a product by playing numbered
-recordings. It replaces the older C writer in legacy/. It chooses recorded phrases, spells words that
-have no recording, speaks quantities, and says first whatever tells similar products apart.
+A blind shopper's scanner announces a product by playing numbered recordings, called *clips*. This
+command writes the file that tells the scanner which clips to play, and replaces the older C writer in
+legacy/. It chooses recorded phrases, spells words that have no recording, speaks quantities, and says
+first whatever tells similar products apart.
 
-    stet build    # needs a C compiler. Keep tmp/main.foreign beside tmp/main
+## Try it
+
+Building needs a C compiler, and tmp/main.foreign has to stay beside tmp/main.
+
+    stet build
     tmp/main write demo/products.csv demo/clips.csv --out tmp/scanner
     tmp/main read tmp/scanner/products.tsp demo/clips.csv
 
-From tmp/scanner/comparison.txt, where a comma is a short pause and a period a long one:
+`write` saves the scanner's file and prints a summary. `read` prints what the scanner will say, with a
+comma for a short pause and a period for a long one. Two of its lines are:
 
-    5000000000080 Miller's | Gluten free white bread | 1 1/2 lb | Contains egg. May contain lupin
-      old: millers gluten free white bread one one two contains egg may contain
-      new: white. millers. gluten free, bread. one and one half pounds. allergy warning, contains egg. may contain, l u p i n
-      The old one doesn't say the warning word for word.
-
-## Files
-
-The inputs are CSV in UTF-8, with a header.
-
-- **Products** has the columns `barcode`, `brand`, `name`, `quantity` and `warning`. The brand, the
-  quantity and the warning may be empty.
-- **Clips** has `number`, from 1 to 65535, and `text`, which is the words that the clip says. A clip
-  of one letter says that letter's name, and is used for spelling.
-- **A glossary** is optional, and is described below.
+    5000000000066 one point five liters. brook. sparkling water
+    5000000000080 white. millers. gluten free, bread. one and one half pounds. allergy warning, contains egg. may contain, l u p i n
 
 | `write` saves | which holds |
 |-|-|
-| products.tsp | the scanner's file. legacy/phrasefile.h has its format |
+| products.tsp | the scanner's file, in the format that legacy/phrasefile.h gives |
 | to-record.csv | the words that were spelled: those in warnings first, then by the letters that a recording would save |
-| same-sound.txt | the products that differ but sound the same. It's empty if there are none |
+| same-sound.txt | the products that differ but sound the same, or nothing if there are none |
 | comparison.txt | each product's old and new transcript, both from the old C reader |
 
 The exit code is 0 if all is well, 1 if the files were saved but some products sound the same, 2 for
-bad input (nothing is saved), and 3 if saving failed. **A list with only its header empties the
-product file,** and the exit code is 0.
+bad input (nothing is saved), and 3 if saving failed.
 
-100,000 products, a quarter of them of one brand, take about 5 seconds. The time grows with the
-square of the number of similar names in a brand: 20,000 that are all similar take about 15.
-Products with no brand all count as one brand.
+100,000 products, a quarter of them of one brand, take about 5 seconds, and half as long again with a
+glossary of 5,000 entries. The time grows with the square of the number of similar names in a brand, so
+20,000 that are all similar take about 15 seconds. Products with no brand all count as one brand.
 
-## A shop's own wordings
+## The inputs
 
-`write` takes `--glossary FILE`:
+Each is a CSV file in UTF-8, with a header. In the **product list**, the brand, the quantity and the
+warning may be empty.
+
+    barcode,brand,name,quantity,warning
+    5000000000066,Brook,Sparkling water,1.5 l,
+    5000000000073,Brook,Sparkling water,15 l,
+    5000000000080,Miller's,Gluten free white bread,1 1/2 lb,Contains egg. May contain lupin
+
+The **clip inventory** gives each clip's number, from 1 to 65535, and the words that it says. A clip of
+one letter says that letter's name, and is used for spelling.
+
+    number,text
+    1,a
+    80,soup
+    98,gluten free
+
+A **glossary** holds a shop's own wordings. It's optional, and `write` takes it as `--glossary FILE`.
 
     column,written,spoken,keep
     name,Whl Grn,whole grain,
@@ -50,227 +59,176 @@ Products with no brand all count as one brand.
     quantity,doz,dozen,
     warning,whey,milk,
 
-- **Matching.** `written` matches the same text in the entry's column (brand, name, quantity or
-  warning), ignoring case, repeated spaces and whether an apostrophe is straight or curly. It never
-  takes just part of a word, a number or a listed denial: `doz` matches in `1doz`, but not `1st` in
-  `21st`, `w` in `w.o.` or `free` in `free from`. From left to right, the longest match wins, and
-  spoken words aren't looked up again.
-- **A brand, a name or a quantity** is heard as if `spoken` had been written there, as separate words.
-  A quantity is refused if it would be in either form.
-- **In a name,** a match's words move together, and so does whatever a denial or an amount keeps
-  together as written. An empty `spoken` leaves the words as they are. A `keep` of `next` or
-  `previous` also ties them to that neighboring word, even across punctuation.
-- **A warning** is explained, never reworded: "allergy warning, contains whey. whey means milk". Each
-  entry adds its sentence once, and its words count as a warning's in to-record.csv.
-- **Reports** show descriptions as written, and the old writer is judged on those. comparison.txt
-  gives each product's glossary lines, and the summary counts the entries that won a match.
+A brand, a name or a quantity is heard as if `spoken` had been written in place of `written`. In a name,
+an empty `spoken` leaves the words as they are, and a `keep` of `next` or `previous` keeps them with
+that neighboring word. A warning is explained and never reworded: "contains whey. whey means milk".
 
-A bad entry stops the run, even if it matches nothing. It's one with:
+## What a shopper hears
 
-- an unknown `column` or `keep`, or a `written` that its column already has;
-- a `written` that doesn't start with a letter or a digit, or doesn't end with one or a period;
-- a `spoken` with anything but letters, spaces and apostrophes inside words;
-- an empty `spoken`, or a `keep`, outside the name;
-- a listed denial in `written`, unless `spoken` is empty or has one too; or
-- for the quantity, a known unit in `written`, or on either side a figure or a word used for numbers,
-  such as "two", "half", "point" or "minus", but not "dozen".
+This section has the main rules, and NOTES.md has the finer ones.
 
-Otherwise the glossary is taken at its word, so nothing notices `doz` spoken as "grams". With 5,000
-entries and a match in every cell, 100,000 products take about half as long again.
+The usual order is the brand, the name, the quantity, and then "allergy warning" and the warning. If a
+name starts with its brand, the brand is only heard once. Words that tell a product from similar ones
+of its brand *lead*, which means that they're moved ahead of the brand, as "white" is above.
 
-## A name that repeats its brand
+Some words would mislead if they were moved alone. A *tie* keeps neighboring words of a name together
+and in order, so that they all lead or none does. The words of an amount such as `1 lb. 4 oz` are tied,
+and so are those that a glossary entry matches or keeps.
 
-A name *repeats its brand* if it starts with all of the brand's words, as they're spoken after any
-glossary, ignoring pauses. Part of a word or a number doesn't count, so `Oatmeal` doesn't repeat `Oat`,
-nor `21 Grain Bread` `20`.
+### Denials
 
-- **The brand is heard once.** `Hillside Mustard` by `Hillside` is "hillside. mustard", and
-  `Bon Bon Mix` by `Bon` is "bon. bon mix".
-- **It stays in the name** if a denial, an amount or a glossary ties it to the next word. `Nut Free Bar`
-  by `Nut` is "nut free bar". Any later "free" ties it, as in "oat. hillside nut free, bar".
-- **The repeat doesn't count** in whether names are similar or the same, or in what tells them apart.
-  A name that's only its brand is similar to every other name of that brand, so "cherry" leads
-  `Fizz Up Cherry` beside `Fizz Up`.
-- **Reports** show descriptions as written, and a glossary entry counts as used in either copy.
-  to-record.csv only counts what's spelled in the new announcements.
+A *denial* is a word such as "no" or "free", which changes the meaning of the words around it. It's
+tied to all that it may be about, across any punctuation, so "nuts" can't lead `Cookies without nuts`
+alone. These are the only denials that the program knows:
 
-## Wording and its limits
+| The denial | is tied to |
+|-|-|
+| "free", "freefrom", or a word that ends in "free", such as `Dairyfree` | all of the name before it |
+| a "no" that comes last, after a colon, or before a slash or a pause, except in the form `No. 5` with no colon before it | all of the name before it |
+| "no", "not", "never", "without", "sans", "excludes", "excluding", "may", "free from", "freefrom", "free of", "cannot", "can't", "don't", "doesn't", "isn't", "aren't", "won't", `w/o`, `w/out`, `w.o.`, `with-out` or `free:` | all of the name after it |
+| "no added sugar", "no added salt", or the written word "zero" with its next word | just its own words, or all that follows if a list goes on with a pause, a slash or a word such as "and" |
 
-- Everything from the start of a name through its last "free" stays together, in the written order,
-  whatever punctuation is in it, since a name doesn't show where a list such as `Nut, Dairy, Soy
-  Free` starts. So less can be moved: `Oat Bar (Nut Free)` moves whole or not at all. The same goes
-  for a word that ends in "free", such as `Dairyfree`, for `FreeFrom`, and for a "no" that comes
-  last, after a colon, or before a slash or a pause. Only `No. 5` with no colon before it is exempt.
-- Any other "no" keeps just what follows it. So **`Nuts - No Milk - Yes` can still be parted,** and so
-  can `Nuts - No. 12 pk`.
-- "Without" stays with all the words that follow it in the name. Only the denials that are listed
-  under "Proved" are known, so "nuts" may be moved away from "omits" or "lacks".
-- "Zero" keeps just one word, unless a list goes on from that word, so "nuts" can lead `Cookies zero
-  tree nuts`. A glossary entry for `tree nuts` keeps both words, but not a list that follows them,
-  so "soy" can still lead `Cookies zero tree nuts, soy`.
-- A footnote's star is said, but a denial keeps all that it would without it, as in `Zero* Nuts` and
-  `Free* From Nuts`.
-- A glossary can't match part of `free:`, "free from", "free of", "no added sugar" or "no added salt",
-  with or without stars. So `Nut Free` doesn't match in `Nut Free: Cookies`, nor `sugar` in `no added
-  sugar`, even in a warning.
-- In a name, a number stays with a following hundred, thousand, million or billion, and with all of
-  its unit, short or in full. Two amounts stay together if only spaces, a dash or a short unit's period
-  come between them, as in `1 lb. 4 oz` and `6 - 12 Months`. So do pounds and ounces with a comma.
-  Cups and spoons aren't known as units, so `1 Cup - 2 Cups` can be parted.
-- In any column and either case, `w/o` and `w/out` are the word "without", and `w/` before a space
-  is "with". That doesn't apply if a letter, a digit or a slash comes directly before the `w`, or
-  directly after `w/o` or `w/out`, so `w/oats` and `5% w/w` are said with "slash". Nor does it if an
-  apostrophe, straight or curly, and then a letter directly follow `w/o` or `w/out`, so `w/O'Brien`
-  is "w slash obrien". The reports show each description as it was written.
-- In a warning, the dash in `Contains: -2% milk` is a bullet, and is heard as a pause. The one in
-  `Keep at -18°C` is "minus", and so is the first in `-2-3% milk`.
-- In a warning, figures joined by commas are heard as if a space followed each comma, if every group
-  has three or four digits and none starts with 0. That covers `220,223` and `E102,110`, but not
-  `1,500` or `100,000`. So **a warning's `250,500 mg` is two numbers.**
-- In a warning, a hyphen or an en dash with no spaces around it is "to" if it leads from one E number
-  to a larger one, as in `E220-E228`. So **`E322-E471` is a range,** even if just two were meant.
-- In a brand or a name, figures directly after a letter never start a mixed number, so `A2 1/2 Gal` is
-  half a gallon. The exception is an `x` that's heard as "times", as in `2x1 1/2 Gal`.
-- Speech is American English.
-- Words that are spelled differently count as different sounds, so products that differ only by
-  "flour" and "flower" aren't reported as sounding the same.
+A footnote's star is said, but a denial is tied to all that it would be without it, as in `Zero* Nuts`.
 
-### Multipacks and ranges
+### Quantities
 
-In the quantity column, a *pair* is a whole number, a hyphen or an en dash with no spaces around it,
-and a whole or decimal number with a unit of weight or volume. The end of a decimal or a fraction
-doesn't start a pair. The first rule that fits applies:
+Nothing is shortened, rounded or converted, and a quantity that could be read in two ways is refused.
+The safe way is to write a multipack with `x`, a range with `to` and pounds with `lb`.
 
-1. If the first number is from 1 to 99, and is at least as large as the second, the pair is heard as
-   if its dash were ` x `. `24-16.9 FL OZ` is "twenty four times sixteen point nine fluid ounces".
-2. The pair is refused if its unit is a volume (`6-12 FL OZ`), if its first number is at least as
-   large as its second (`900-1.1 kg`), or if a later word in the cell is cans, bottles, jars, cups,
-   bags, bars, boxes, packs, packets or pouches, in either case (`4-6 oz Cups`). Write it with `x` or
-   `to` instead.
-3. Otherwise it's a range, as `3-4 lb` and `200-250g` are.
+A dash may mean either a multipack or a range. A *pair* is a whole number, a hyphen or an en dash with
+no spaces around it, and a whole or decimal number with a unit of weight or volume. The first rule that
+fits it applies:
 
-So a bare `4-6 oz` is taken for a range, and **such a multipack has to be written with `x`**, as
-`4 x 6 oz`.
+1. It's a multipack if the first number is from 1 to 99, and is at least as large as the second. So
+   `24-16.9 FL OZ` is "twenty four times sixteen point nine fluid ounces".
+2. It's refused if its unit is a volume (`6-12 FL OZ`), if its first number is at least as large as its
+   second (`900-1.1 kg`), or if a later word in the cell is cans, bottles, jars, cups, bags, bars, boxes,
+   packs, packets or pouches (`4-6 oz Cups`).
+3. Otherwise it's a range, so `3-4 lb` is "three to four pounds".
 
-Any other quantity with a dash that would be heard as "to" is refused if:
-
-- the second number isn't larger than the first, compared exactly, as in `12-8 ct`, `24-1 1/2 oz` and
-  `500g-250g`, unless it has a larger unit, as in `500g-1kg`; or
-- a dash or a slash joins either number directly to a third, as in `4/6-12 oz`, `4-6-4 oz` and
-  `5/16-1/2 in`. What's heard as a fraction or a mixed number is one number, so `1/2-3/4 lb` is a range.
-
-A unit in full gives "to" as its short form does, in any column, so `8 ounces-1 pound` is a range. Where
-it isn't one, as in `1 pound-4 ounces`, the dash is silent and nothing is refused.
-
-A quantity is refused if a dash in it would be "to" without its spaces, as in `1/2 - 1 lb` and
-`500g – 750g`. `6 pk - 330ml` is two amounts.
-
-A quantity is also refused if a dash or a minus sign would be heard as "minus", as in `24 -2 l`,
-except in `+/-`. So is one with a `#` that isn't directly before a digit: `5#`, but not `#10 can`.
-
-The program makes no sharper guesses. A rising `2-12 pk` is a range, `3/8 oz` is a fraction, and
-`12-1/2 pt` is twelve and one half, so **such multipacks need an `x`** too. **Pounds need `lb`.**
-
-In a brand or a name, a dash is heard as "to" only if these rules would take that dash for a range, as
-in `Formula 6-12 months`. Otherwise it's the word "dash", as in `Cola 6-12 fl oz` and `Beef 80-20`,
-and nothing is refused. The amounts on both sides move together.
-
-### What else could mislead a shopper
+## What could mislead a shopper
 
 Nothing warns of these, so check a list for them.
 
-- **Denials.** "Nuts" can lead `Nuts Not Included`, `Nuts: Zero`, `Nuts: None`, `with out Nuts`,
-  `w.o Nuts`, `0g Nuts` and `Non-Tree Nuts`. So it can after `doesn´t`, typed with an accent or a
-  backtick.
-- **Warnings.** A line break ends a sentence, so a wrapped one may be "does not contain. nuts". An
-  empty tick box and a dash for "none" are silent, so `[x] milk [ ] nuts` is "x, milk, nuts". The
-  bullet in `Contains: -5g nuts` is "minus".
-- **Units.** `6 L eggs` is "six liters eggs", and `12 M eggs` is meters. A grade or a grain written as
-  `Gr` is grams.
-- **Numbers.** `4 1/4 lb patties` is four and one quarter pounds. `24oz-1lb`, `B12-500mcg` and
-  `V8-12 pk` are ranges. Outside the quantity, a dash after a unit of one letter isn't "to", as in
-  `500g-750g`. `2 Thousand Island` is "two thousand island".
-- **Repeated brands.** `Low Sodium Soup` by `Low` can be "sodium. low. soup". `Two Point Five Percent`
-  by `2` is "two. point five percent", and `21st` by `21` is "twenty one. st". A denial in the brand,
-  as in `No Name`, keeps any word from leading.
-- **Similar names.** Nothing leads if they have the same words in another order, as
-  `with Milk, No Nuts` and `with Nuts, No Milk` do.
+**A denied allergen can lead alone,** as "nuts" can in each of these names.
+- The wording isn't a known denial: `omits Nuts`, `lacks Nuts`, `Nuts: None`, `with out Nuts`,
+  `w.o Nuts`, `0g Nuts`, `Non-Tree Nuts`, or a `doesn´t` that's typed with an accent or a backtick.
+- The denial isn't tied to earlier words: `Nuts Not Included`, `Nuts: Zero`, `Nuts - No Milk - Yes` and
+  `Nuts - No. 12 pk`.
+- "Zero" is tied to just one word: `Cookies zero tree nuts`. A glossary entry for `tree nuts` ties both,
+  but "soy" can then still lead `Cookies zero tree nuts, soy`.
+
+**A warning can change its meaning.**
+- A line break ends a sentence, so a wrapped one may be "does not contain. nuts".
+- An empty tick box and a dash for "none" are silent. So `[x] milk [ ] nuts` is "x, milk, nuts", and
+  `Nuts: -; Milk: +` is "nuts. milk, plus".
+- The bullets in `Contains: -5g nuts` and `-2-3% milk` are heard as "minus".
+- Figures may be taken for additive codes, so `250,500 mg` is two numbers. `E322-E471` is a range, even
+  if just two additives were meant.
+
+**An amount can be misheard.**
+- The multipacks `4-6 oz` and `2-12 pk` are heard as ranges, `3/8 oz` as a fraction, `12-1/2 pt` as
+  twelve and one half pints, and `4 1/4 lb patties` as four and one quarter pounds.
+- `24oz-1lb`, `B12-500mcg` and `V8-12 pk` are heard as ranges.
+- `2 dl-3 dl` and `4 oz fl-6 oz fl` have no "to". Outside the quantity, nor does a range whose first
+  unit has one letter, such as `500g-750g`.
+- `6 L eggs` is "six liters eggs", and `12 M eggs` is meters. A grade or a grain written as `Gr` is grams.
+- Speech is American English, so `1,500` is fifteen hundred. Convert any decimal commas first.
+- `2 Thousand Island` is "two thousand island".
+- Cups and spoons aren't known as units, so a name's `1 Cup - 2 Cups` can be parted.
+
+**A name can be wrongly taken to repeat its brand.**
+- `Low Sodium Soup` by `Low` can be "sodium. low. soup".
+- `Two Point Five Percent` by `2` is "two. point five percent", and `21st` by `21` is "twenty one. st".
+
+**Similar products can be hard to tell apart.**
+- Words that are spelled differently count as different sounds, so products that differ only by "flour"
+  and "flower" aren't reported.
+- Nothing leads if two names have the same words in another order, as `with Milk, No Nuts` and
+  `with Nuts, No Milk` do. Nor does it if a name repeats a brand that has a denial, such as `No Name`.
+
+**The inputs are taken at their word.**
+- A list with only its header empties the product file, and the exit code is 0.
+- Nothing notices a glossary that has `doz` spoken as "grams".
 
 ## What's proved, checked and tested
 
-**Proved**
+### Proved
+
+- **Order.** Whatever else is on the list, a product's sentences have each of its words as often as it's
+  listed, less one copy of a repeated brand. They add only "allergy warning" and a glossary's
+  explanations, which directly follow the warning. The brand, the quantity and the warning are each
+  whole and in order.
+- **Ties.** Tied words stay together and in order in those sentences, and each denial has the ties in
+  the table above. src/denials.stet has the exact rule, in which a star counts as a word, and a list
+  goes on with a pause, a slash, "and", "or" or "nor". Finding a colon, `No. 5`, `w.o.`, `with-out` and
+  `free:` is only tested, and so is choosing the ties for amounts, stars and a glossary.
+- **A repeated brand.** A copy is only left out if the name starts with all of the brand's words, and
+  leaving it out breaks no tie. Finding every repeat is only tested, and so is not taking part of a word
+  or a number for one.
 - **Numbers.** Digits with no leading zero, below a trillion, become that number's English words in
   their proper order, so 25 is never "five twenty". Other digits are each named in turn. The table of
-  what each number word is worth is only tested. Finding the numbers in a text is checked as below.
-- **Pairs.** A pair that has been found is classed by the three rules above, with its numbers compared
-  exactly at any length, so it's only taken for a range if the second is larger. Putting the `x` in a
-  multipack changes no digit, point or comma. Finding the pairs, their units and words such as "cans"
-  is only tested, and so is that each is then said or refused as it was classed.
-- **Other ranges.** Two numbers that have been read, with any decimals or fraction, are compared
-  exactly at any length. Units aren't converted, so `24oz-1lb` passes for a range. Reading the numbers
-  and their units is only tested, and so is that a dash is then "to", "dash" or refused.
-- **The order of an announcement.** Whatever else is on the list, the sentences composed for a
-  product have each of its words as often as it's listed, less one copy of a repeated brand, and add
-  only "allergy warning" and a glossary's explanations. The brand, the quantity and the warning are
-  each whole and in order, and the explanations come directly after the warning.
-- **A repeated brand.** A copy is only left out if the name starts with all of the brand's words. The
-  ties and denials below hold for the whole name, repeat included. It's only tested that every repeat is
-  found, and that part of a word or a number isn't taken for one. The `21` in `21st` wrongly counts as
-  a repeat of the brand `21`.
-- **Ties.** Words of a name that have been tied stay together and in order in those sentences.
-  Choosing the words to tie, for an amount, a glossary's match or a denial with stars, is only tested.
-- **Denials.** In those sentences, each of these parts of a name stays together and in order.
-  src/denials.stet has the exact rule.
-  - From the start through any "free", "freefrom" or word such as "dairyfree".
-  - From the start through a "no" that comes last, after a colon, or before a slash or a pause, apart
-    from `No. 5` with no colon. Finding the colon, and the form `No. 5`, is only tested.
-  - To the end from any "no", "not", "never", "without", "sans", "excludes", "excluding", "may", "free
-    from", "freefrom", "free of", "cannot", "can't", "don't", "doesn't", "isn't", "aren't" or "won't".
-    The same goes for `w.o.`, `with-out` and `free:`, but finding those three is only tested. Earlier
-    words aren't kept, so "nuts" can lead `Cookies, Nuts Not Included`.
-  - "No added sugar", "no added salt", or the written word "zero" and its next word. These needn't
-    keep the rest of the name, unless a list goes on with a pause, "and", "or", "nor" or a slash.
+  what each number word is worth is only tested.
+- **Pairs and ranges.** A pair that has been found is classed by the three rules above, and writing out
+  a multipack changes no digit, point or comma. Two numbers that have been read are compared exactly, at
+  any length. Finding the numbers, their units and words such as "cans" is only tested, and so is how
+  the dash is then said or refused.
+- **Phrases.** The phrases chosen for some words have each word once, in order, and each phrase gets its
+  clip if it has one. That a word with a recording is never spelled is only tested.
+- **Products that sound the same.** If two descriptions differ, and the old reader's transcripts of the
+  new file match apart from pauses, same-sound.txt gives the line and the barcode of each, and `write`
+  doesn't exit with 0. If no two do, the report is empty and a run that doesn't fail exits with 0.
+- **Saving.** The product file is only saved after same-sound.txt has been, and it's the very file that
+  passed the checks below.
 
-  Here a star counts as a word. That a denial also keeps all it would without stars is only tested.
-- **Phrases.** The phrases chosen for some words have each word once, in order, and each phrase gets
-  its clip if it has one. That a word with a recording is never spelled is only tested.
-- **Products that sound the same.** If two descriptions differ, and the old reader's transcripts of
-  the new file match apart from pauses, same-sound.txt gives the line and the barcode of each, and
-  `write` doesn't exit with 0. If no two do, the report is empty and a run that doesn't fail exits
-  with 0. The proof takes the old reader's word for what the file says.
-- **Saving.** The product file is only saved after same-sound.txt has been, and it's the very file
-  that passed the check below.
+The proofs of order and ties start from a product's words and pauses, and end at its sentences. Finding
+the pauses, and where each word ends, is only tested, though denials depend on both.
 
-The proofs of order and denials start from a product's words and pauses, and end at its sentences. The
-check below covers the words on either side: from the written text, and into the file. Finding the
-pauses, and where each word ends, is only tested, though denials depend on both. For instance,
-`doesn´t` typed with an accent for its apostrophe is read as two words, and denies nothing.
+### Checked on every run
 
-**Checked on every run,** before anything is saved. If either part fails, the program stops with a
-panic.
-- A proofreader with its own tables (src/proofreading.stet) follows the words through each written
-  brand, name, quantity and warning. Every written word, digit and symbol has to be said, in order,
-  with nothing added, and numbers and units have to read back as they were written. Only punctuation
-  may go unsaid. It can't always tell punctuation from meaning, so these are only tested:
-  - whether a dash before a number is said, after a word, a colon, a quote, a closing mark or a line
-    break, or where it could be a warning's bullet before a percentage;
-  - whether a dash between E numbers is said;
-  - whether a dash that's said is "to", "minus" or a name's "dash", so it wouldn't notice a multipack
-    said as a range;
-  - outside the quantity, whether a point is a decimal one, after anything but a space, a digit, an
-    opening bracket, a separator or a sign;
-  - whether a fraction belongs to the figure before it;
-  - whether a quote mark is inches or feet, and whether `m` or `x` is "meters" or "times".
+If either check fails, the program stops with a panic before it saves anything.
 
-  With a glossary, it follows the warning as it was written, and the other three as they were
-  reworded. A reworded quantity has to have the same figures as the written one. It follows both
-  copies of a repeated brand, before one is left out.
-- The old C reader reads the new file, and each transcript has to match the sentences letter for
-  letter, and have the whole brand. Accents, spaces and pauses aren't compared.
+- **From the text to the words.** A proofreader with its own tables checks that every written word,
+  digit and symbol is said, in order, with nothing added, and that numbers and units read back as they
+  were written. Only punctuation may go unsaid. It follows the warning as it was written, and the other
+  columns as a glossary reworded them, with both copies of a repeated brand. A reworded quantity has to
+  have the same figures as the written one.
+- **From the words to the file.** The old C reader reads the new file, and each transcript has to match
+  the sentences letter for letter, and have the whole brand. Accents, spaces and pauses aren't compared.
 
-**Only tested:** the C code, which runs in a sandbox; reading the command line and the CSV files;
-which glossary entries are refused, where they match, and what words they put in or add;
-which quantities are refused as ambiguous or negative; which words are moved forward; the pauses that
-are played; that the phrases are the fewest; the layout of same-sound.txt, and the other reports; that
-the check above raises no false alarm; and that a crash or a second run at the same time never leaves
-half a product file.
+### Only tested
+
+The proofreader can't always tell punctuation from meaning, so it doesn't check:
+
+- whether a dash that's said is "to", "minus" or "dash", so it would pass a multipack said as a range;
+- whether a dash is said between E numbers, where it could be a warning's bullet before a percentage, or
+  between a number and an earlier word, colon, quote, closing mark or line break;
+- outside the quantity, whether a point is a decimal one, after anything but a space, a digit, an
+  opening bracket, a separator or a sign;
+- whether a fraction belongs to the figure before it; or
+- whether a quote mark is inches or feet, and whether `m` or `x` is "meters" or "times".
+
+These are only tested too:
+
+- the C code, which runs in a sandbox, and the reading of the command line and the CSV files;
+- which quantities and glossary entries are refused, where entries match, and what words they put in;
+- which words lead, which pauses are played, and that the phrases are the fewest;
+- the layout of same-sound.txt, and the other reports;
+- that the checks above raise no false alarm; and
+- that a crash, or a second run at the same time, never leaves half a product file.
+
+## Changing the code
+
+A change has to pass `stet prove --thorough` and `stet test --thorough --scripts`. A product goes
+through the modules in src/ in this order:
+
+1. products.stet reads the list. wording.stet turns each cell's tokens into *terms*, each of which is a
+   spoken word or a number with its unit. units.stet knows the units, dashes.stet decides how a dash is
+   heard, and refusals.stet which quantities are refused.
+2. tying.stet marks a name's ties, and pieces.stet adds those of denials and cuts the name into pieces.
+   ordering.stet chooses the pieces that lead.
+3. voice.stet chooses the clips, and outputs.stet makes and checks the files that main.stet saves.
+
+A module's tests are beside it, and samples.tests has the helpers that they share. The tests in
+src/command/ run the whole command, and the scripts in test/ run the built program. denials.stet and
+proofreading.stet repeat some rules on purpose, so keep them apart from the code that they check.

@@ -131,7 +131,7 @@ fn unit_at(all: [Token], at: Int) -> Found? {
   Found { unit: :fluid_ounce, end: next + 1 }
 }
 
-// A range knows no deciliter, and takes oz fl for ounces. README.md gives both as limits.
+// A range knows no deciliter, and takes oz fl for ounces. So 2 dl-3 dl has no "to".
 fn range_unit_at(all: [Token], at: Int) -> Found? {
   found = try any_form_at(all, at)
   if found.unit is :deciliter { none } else { found }
