@@ -64,21 +64,21 @@ README.md has the main rules, and says what a denial, a tie, a pair and leading 
   `12''` is inches, but `80's` is "eighty s".
 
 **Ranges**
-- Apart from a pair's, a dash between two amounts makes a range if the second number is larger, in the
-  same unit, or has a larger unit of its kind, as in `500g-1kg`. The end of a decimal or a fraction
-  doesn't start a pair.
+- Apart from a pair's, a dash that joins two amounts makes a range if they share a unit, or the first
+  has none, and the second number is larger. So it does if the second has a larger unit of the same
+  kind, as in `500g-1kg`. The end of a decimal or a fraction doesn't start a pair.
 - It makes none if a dash or a slash joins either number directly to a third, as in `4/6-12 oz`,
   `4-6-4 oz` and `5/16-1/2 in`. What's heard as a fraction or a mixed number is one number, and a unit
   keeps two numbers apart, so `1/2-3/4 lb` and `6-8 ct/12 oz` are ranges.
 - After a unit in full, a range's dash is "to" in any column, as in `8 ounces-1 pound`. Any other is
   silent and isn't refused, as in `1 pound-4 ounces`. In a warning the number needn't be larger.
-- Otherwise, a dash between amounts in a brand or a name is "to" just where a quantity's would be a
-  range, as in `Formula 6-12 months`. Any other is the word "dash", as in `Cola 6-12 fl oz`,
-  `Beef 80-20`, `2-4-6 oz` and `1,5-2 l`.
+- Otherwise, a dash that joins two amounts in a brand or a name is "to" just where a quantity's would be
+  a range, as in `Formula 6-12 months`. Any other is the word "dash", as in `Cola 6-12 fl oz`,
+  `Beef 80-20`, `1,5-2 l` and both of those in `2-4-6 oz`. The amounts on both sides move together.
 
 **A quantity is refused**
 - if its figures could be read in two ways, as in `1,5 l`, `1 500 g`, `1-5/16 oz` and `10-12/100g`. In a
-  name or a warning they're read out as written, so `1,5` is "one comma five".
+  name or a warning they're read out as written: "one comma five", "one to five slash sixteen".
 - if a dash that would be "to" makes no range, as in `12-8 ct`, `24-1 1/2 oz`, `500g-250g`, `1 lb-4 oz`
   and `12 pk-12 oz`.
 - if a dash would be "to" without its spaces, as in `1/2 - 1 lb`. `6 pk - 330ml` is two amounts.

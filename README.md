@@ -103,7 +103,7 @@ fits it applies:
    `24-16.9 FL OZ` is "twenty four times sixteen point nine fluid ounces".
 2. It's refused if its unit is a volume (`6-12 FL OZ`), if its first number is at least as large as its
    second (`900-1.1 kg`), or if a later word in the cell is cans, bottles, jars, cups, bags, bars, boxes,
-   packs, packets or pouches (`4-6 oz Cups`).
+   packs, packets or pouches, in either case (`4-6 oz Cups`).
 3. Otherwise it's a range, so `3-4 lb` is "three to four pounds".
 
 ## What could mislead a shopper
@@ -145,7 +145,8 @@ Nothing warns of these, so check a list for them.
 - Words that are spelled differently count as different sounds, so products that differ only by "flour"
   and "flower" aren't reported.
 - Nothing leads if two names have the same words in another order, as `with Milk, No Nuts` and
-  `with Nuts, No Milk` do. Nor does it if a name repeats a brand that has a denial, such as `No Name`.
+  `with Nuts, No Milk` do. Nor does it if a name repeats a brand such as `No Name`, whose denial is tied
+  to all the rest.
 
 **The inputs are taken at their word.**
 - A list with only its header empties the product file, and the exit code is 0.

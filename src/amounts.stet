@@ -31,7 +31,7 @@ fn amount_at(name: Cell, index: Int) -> Amount? {
   term = name.terms[index]
   if not numbers.is_number_word(term.words[0]) { return none }
 
-  // The words of a number are bound to each other already, so just the last has to find the unit.
+  // The words of a number move together already, so just the last has to find the unit.
   number_end = name.number(index)?.end else name.spans[index].end
   end = if term.is_number { past_scales(name.written, number_end) } else { number_end }
   is_in_word = name.is_end_of_word(name.spans[index].start) and end == number_end

@@ -12,7 +12,7 @@ pub data Match {
   stays_joined: Bool,  // A space after it would make a mixed number, as after the D of D3 1/2.
 }
 
-// How many terms there are in the listed denial of several words that some terms start with.
+// How many terms there are in the denial of several words that some terms start with.
 fn denying_phrase_size(terms: [Term]) -> Int? {
   size = match terms.first_items(3).map(term => term.words[0][..]) {
     ["free", "from" | "of", ..] => 2
@@ -23,7 +23,7 @@ fn denying_phrase_size(terms: [Term]) -> Int? {
   if terms[1..size].any(term => term.gap.is_heard()) { none } else { size }
 }
 
-// The position after the word, number or listed denial that starts with a term.
+// The position after the word, number or denial that starts with a term.
 fn end_of_whole(cell: Cell, index: Int) -> Int {
   start = cell.spans[index].start
   if cell.number(index) is some(number) {

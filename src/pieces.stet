@@ -89,7 +89,7 @@ fn denies_what_precedes(name: [Term], at: Int) -> Bool {
   name[at].words.any(word => word.ends_with("free") or word == "freefrom")
 }
 
-// Whether there's a listed denial, even one with nothing beside it to deny.
+// Whether there's a denial, even one with nothing beside it to deny.
 pub fn has_denial(terms: [Term]) -> Bool {
   any at, term in terms {
     denies_next_word(term) or denies_what_follows(terms, at) or denies_what_precedes(terms, at)

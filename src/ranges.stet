@@ -1,6 +1,6 @@
 // Whether the dash between two numbers can mean "to". pairs.stet has more rules for 6-12 fl oz.
 import ./numerals { Reading }
-import ./quantities { Context }
+import ./quantities
 import ./quotes
 import ./tokens { Token, is_figure }
 import ./units

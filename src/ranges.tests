@@ -1,5 +1,6 @@
 import sim
 import ./proofreading
+import ./quantities { Context }
 import ./samples { is_refused, worded }
 import ./wording { Term, terms, words_of }
 

@@ -10,6 +10,7 @@ import ./tokens { Token, has, past_period, past_separator }
 
 pub type Measure = weight | volume
 
+// A short form that ends in s has to be listed without it too, as lbs is.
 pub table Unit | short_forms: Str | singular: Str | plural: Str    | measure: Measure? {
   microgram    | "mcg ug µg μg"   | "microgram"   | "micrograms"   | :weight
   milligram    | "mg"             | "milligram"   | "milligrams"   | :weight
