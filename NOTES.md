@@ -78,7 +78,8 @@ README.md has the main rules, and says what a denial, a tie, a pair and leading 
 
 **A quantity is refused**
 - if its figures could be read in two ways, as in `1,5 l`, `1 500 g`, `1-5/16 oz` and `10-12/100g`. In a
-  name or a warning they're read out as written: "one comma five", "one to five slash sixteen".
+  name or a warning they're read out as written, so `1,5` is "one comma five", and a warning's
+  `1-5/16` is "one to five slash sixteen".
 - if a dash that would be "to" makes no range, as in `12-8 ct`, `24-1 1/2 oz`, `500g-250g`, `1 lb-4 oz`
   and `12 pk-12 oz`.
 - if a dash would be "to" without its spaces, as in `1/2 - 1 lb`. `6 pk - 330ml` is two amounts.
